@@ -1,0 +1,34 @@
+// These tests run the real main on a simulated machine.
+import server/scenarios { CommandResult, run_command }
+
+fn with_tool(scene: fn()) { scenarios.run(main, autostart: false, scene) }
+
+fn printed(text: Str, exit_code: u8 = 0) -> CommandResult {
+  CommandResult { exit_code, stdout: "{text}\n" }
+}
+
+fn refused(message: Str) -> CommandResult {
+  CommandResult { exit_code: 2, stderr: "stance: {message}\n" }
+}
+
+test "decode prints a metric tire's dimensions" with scenarios {
+  with_tool(() => {
+    expect run_command("decode '245/40r19 98y'") == printed("""
+      Tire 245/40R19 98Y
+        width           245.0 mm
+        sidewall        98.0 mm (40% of the width)
+        rim diameter    482.6 mm (19 in)
+        overall height  678.6 mm
+        load index      98
+        speed symbol    Y
+      """)
+  })
+}
+
+test "decode prints nothing if a marking can't be read" with scenarios {
+  with_tool(() => {
+    expect run_command("decode 245/40R19 245/0R19")
+      == refused(`"245/0R19": the sidewall has to be a whole percentage, from 1 to 999`)
+    expect run_command("decode").exit_code == 2
+  })
+}

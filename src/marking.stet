@@ -1,0 +1,42 @@
+// What the readers of tire markings and wheel codes have in common.
+import scan { Scanner }
+import ./units { Inches, MarkedInches }
+
+pub table Problem | message: Str {
+  not_a_tire      | "expected a tire marking, such as 245/40R19 98Y"
+  bad_width       | "the width has to be a whole number of millimeters, from 1 to 999"
+  bad_sidewall    | "the sidewall has to be a whole percentage, from 1 to 999"
+  bad_inches      | "a size in inches has to be above 0 and below 100, with at most two decimals"
+  bad_ratings     | "after the size, expected a load index and a speed symbol, such as 98Y"
+}
+
+pub const digits = ascii_set("0123456789")
+pub const letters = ascii_set_where(c => c is 'A'..='Z')
+const number_characters = ascii_set("0123456789.")
+
+// Returns the marking in capitals, with one space between its words.
+pub fn normalize(text: Str) -> Text { text.upper_ascii().words().list().join(" ") }
+
+// Returns the number that comes next, or none if there isn't one.
+pub fn eat_number(edit scanner: Scanner) -> Str? {
+  number = scanner.eat_word(number_characters)
+  if number.is_empty() { none } else { number }
+}
+
+// Consumes the first of these that comes next, and returns whether one did.
+pub fn eat_one_of(edit scanner: Scanner, tokens: [Str]) -> Bool {
+  for token in tokens {
+    if scanner.eat_token(token) { return true }
+  }
+
+  false
+}
+
+pub fn read_inches(number: Str) -> MarkedInches {
+  inches = Inches.read(number) else fail Problem.bad_inches
+  MarkedInches.of(inches) else fail Problem.bad_inches
+}
+
+expect normalize(" 245/40r19\t 98y ") == "245/40R19 98Y"
+expect read_inches("16.50") == 16.5
+expect read_inches(each("0", "100", "8.125", "1.2.3", ".")) fails Problem.bad_inches

@@ -1,0 +1,45 @@
+// Words and lays out all that the commands print.
+import unicode
+import ./tires { Tire }
+import ./units { Millimeters }
+
+pub fn tire(decoded: Tire) -> Text {
+  size = decoded.size
+  var rows: List<List<Text>> = [
+    ["width", length(size.width)],
+    [
+      "sidewall",
+      "{length(size.sidewall())} ({percent(size.sidewall(), size.width)}% of the width)",
+    ],
+    ["rim diameter", inches(size.rim)],
+    ["overall height", length(size.height)],
+  ]
+
+  if decoded.ratings is some(ratings) {
+    rows.push(["load index", ratings.load])
+    if ratings.dual_load is some(load) { rows.push(["load in pairs", load]) }
+    rows.push(["speed symbol", ratings.speed])
+  } else {
+    rows.push(["ratings", "not marked"])
+  }
+
+  section("Tire {decoded.marking}", rows)
+}
+
+fn section(title: Str, rows: [List<Text>]) -> Text {
+  var text = "{title}\n"
+  for line in unicode.format_table(rows, []).lines() { text.add("  {line}\n") }
+  text
+}
+
+fn length(value: Millimeters) -> Text { "{units.to_tenths(value)} mm" }
+
+fn inches(value: units.MarkedInches) -> Text {
+  "{length(units.millimeters(value))} ({units.plain(value)} in)"
+}
+
+fn percent(part: Millimeters, whole: tires.Extent) -> Text {
+  share = units.Percent.from_ratio(part.units * 100, whole.units, :half_up)
+    else panic("an extent is above 0")
+  share.text().without_trailing_zeros()
+}

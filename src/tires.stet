@@ -1,0 +1,84 @@
+// Tire markings, such as 245/40R19 98Y, and the dimensions that they stand for.
+import scan { Scanner }
+import ./marking { Problem, eat_number, eat_one_of }
+import ./units { MarkedInches, Millimeters }
+
+// Markings have room for three digits of each.
+type MarkedWidth = Int where 1 <= it <= 999
+type SidewallPercent = Int where 1 <= it <= 999
+
+// The most that a marking can spell is a height of about 22.5 m.
+pub type Extent = Millimeters where 0 < it < 25_000
+
+// Nominal dimensions. The height is the overall diameter.
+pub data TireSize { width: Extent, height: Extent, rim: MarkedInches }
+
+// `dual_load` is the second index in 120/116S, for tires that are mounted in pairs.
+pub data Ratings { load: Text, dual_load: Text? = none, speed: Text }
+
+pub data Tire { marking: Text, size: TireSize, ratings: Ratings? }
+
+pub fn TireSize.sidewall(self) -> Millimeters {
+  (@height - units.millimeters(@rim)).div(2, :half_up)
+}
+
+fn metric_size(width: MarkedWidth, percent: SidewallPercent, rim: MarkedInches) -> TireSize {
+  claim result.width == Millimeters(width) and result.rim == rim
+  claim result.sidewall() * 100 == result.width * percent
+
+  sidewall = Millimeters.units(width * percent * 10)
+  TireSize { width: Millimeters(width), height: units.millimeters(rim) + sidewall * 2, rim }
+}
+
+pub fn parse(text: Str) -> Tire {
+  normal = marking.normalize(text)
+  var scanner = scan.new(normal)
+  size = read_size(edit scanner)
+  ratings = read_ratings(edit scanner)
+  while eat_one_of(edit scanner, ["XL", "RF", "M+S"]) {}
+  if scanner.skip_to_token() is not none { fail Problem.bad_ratings }
+  Tire { marking: normal, size, ratings }
+}
+
+// The letters for a tire's service and construction don't change its nominal size.
+fn read_size(edit scanner: Scanner) -> TireSize {
+  _ = eat_one_of(edit scanner, ["P", "LT", "HL", "ST", "T"])
+  first = eat_number(edit scanner) else fail Problem.not_a_tire
+  if not scanner.eat_token("/") { fail Problem.not_a_tire }
+  second = eat_number(edit scanner) else fail Problem.not_a_tire
+  if not eat_construction(edit scanner) { fail Problem.not_a_tire }
+  rim = marking.read_inches(eat_number(edit scanner) else fail Problem.not_a_tire)
+  _ = eat_one_of(edit scanner, ["LT", "C"])
+
+  width = MarkedWidth.of(first.to_int() else fail Problem.bad_width) else fail Problem.bad_width
+  percent = second.to_int() else fail Problem.bad_sidewall
+  metric_size(width, SidewallPercent.of(percent) else fail Problem.bad_sidewall, rim)
+}
+
+fn eat_construction(edit scanner: Scanner) -> Bool {
+  eat_one_of(edit scanner, ["ZRF", "ZR", "RF", "R", "D", "B", "-"])
+}
+
+// Reads 98Y or 120/116S. Both (98Y) and 98(Y) have the speed symbol (Y), which is not Y.
+fn read_ratings(edit scanner: Scanner) -> Ratings? {
+  var is_bracketed = scanner.eat_token("(")
+  load = scanner.eat_word(marking.digits)
+  if load.is_empty() {
+    if is_bracketed { fail Problem.bad_ratings }
+    return none
+  }
+
+  var dual_load: Text? = none
+  if scanner.eat_token("/") {
+    second = scanner.eat_word(marking.digits)
+    if second.is_empty() { fail Problem.bad_ratings }
+    dual_load = second
+  }
+
+  if not is_bracketed { is_bracketed = scanner.eat_token("(") }
+  letter = scanner.eat_word(marking.letters)
+  if letter.size != 1 { fail Problem.bad_ratings }
+  symbol = "{letter}{scanner.eat_while(marking.digits)}"  // The slowest are A1 to A8.
+  if is_bracketed and not scanner.eat_token(")") { fail Problem.bad_ratings }
+  Ratings { load, dual_load, speed: if is_bracketed { "({symbol})" } else { symbol } }
+}

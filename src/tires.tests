@@ -1,0 +1,46 @@
+expect parse("245/40R19 98Y") == Tire {
+  marking: "245/40R19 98Y",
+  size: TireSize { width: 245, height: 678.6, rim: 19 },
+  ratings: Ratings { load: "98", speed: "Y" },
+}
+
+expect parse("225/70R19.5").size == TireSize { width: 225, height: 810.3, rim: 19.5 }
+
+test "other spellings have the same size" {
+  text = each("P245/40R19", "245/40 zr 19", "LT245/40-19", "245/40RF19 98Y XL", "245/40R19C M+S")
+  expect parse(text).size == parse("245/40R19").size
+}
+
+test "ratings are kept as they're marked" {
+  expect parse("245/40ZR19").ratings is none
+  expect parse("245/40ZR19 {each("(98Y)", "98(Y)", "98 (y) XL")}").ratings
+    == Ratings { load: "98", speed: "(Y)" }
+  expect parse("LT245/75R16 120/116S").ratings
+    == Ratings { load: "120", dual_load: "116", speed: "S" }
+  expect parse("280/85R24 115A8").ratings == Ratings { load: "115", speed: "A8" }
+}
+
+expect parse(
+  each("", "245", "245/40", "245/40R", "245/R19", "245/40Q19", "-245/40R19")
+) fails Problem.not_a_tire
+
+expect parse(
+  each("0/40R19", "24.5/40R19", "1000/40R19", "99999999999999999999/40R19")
+) fails Problem.bad_width
+
+expect parse(each("245/0R19", "245/40.5R19", "245/1000R19")) fails Problem.bad_sidewall
+expect parse(each("245/40R0", "220/55R390", "245/40R1998Y")) fails Problem.bad_inches
+
+expect parse(
+  "245/40R19 {each("98", "Y", "98YY", "(98Y", "98Y)", "98/Y", "()", "98 XL", "98Y 91V")}"
+) fails Problem.bad_ratings
+
+test "a metric marking has the textbook height" (
+  width: MarkedWidth,
+  percent: SidewallPercent,
+  rim: MarkedInches,
+) {
+  size = parse("{width}/{percent}R{rim}").size
+  expect size.width == Millimeters(width) and size.rim == rim
+  expect (F64(size.height) - (F64(rim) * 25.4 + 2.0 * F64(width * percent) / 100.0)).abs() < 1e-6
+}
