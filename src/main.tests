@@ -25,6 +25,19 @@ test "decode prints a metric tire's dimensions" with scenarios {
   })
 }
 
+test "decode prints an inch-based tire's dimensions" with scenarios {
+  with_tool(() => {
+    expect run_command("decode 31X10.50R15LT") == printed("""
+      Tire 31x10.50R15LT
+        width           266.7 mm
+        sidewall        203.2 mm (76.2% of the width)
+        rim diameter    381.0 mm (15 in)
+        overall height  787.4 mm
+        ratings         not marked
+      """)
+  })
+}
+
 test "decode prints nothing if a marking can't be read" with scenarios {
   with_tool(() => {
     expect run_command("decode 245/40R19 245/0R19")

@@ -3,10 +3,12 @@ import scan { Scanner }
 import ./units { Inches, MarkedInches }
 
 pub table Problem | message: Str {
-  not_a_tire      | "expected a tire marking, such as 245/40R19 98Y"
+  not_a_tire      | "expected a tire marking, such as 245/40R19 98Y or 31x10.50R15"
   bad_width       | "the width has to be a whole number of millimeters, from 1 to 999"
   bad_sidewall    | "the sidewall has to be a whole percentage, from 1 to 999"
   bad_inches      | "a size in inches has to be above 0 and below 100, with at most two decimals"
+  no_sidewall     | "the tire has to be taller than its rim"
+  no_height       | "this kind of size doesn't give a height, as 31x10.50R15 and 245/40R19 do"
   bad_ratings     | "after the size, expected a load index and a speed symbol, such as 98Y"
 }
 
@@ -14,8 +16,11 @@ pub const digits = ascii_set("0123456789")
 pub const letters = ascii_set_where(c => c is 'A'..='Z')
 const number_characters = ascii_set("0123456789.")
 
-// Returns the marking in capitals, with one space between its words.
-pub fn normalize(text: Str) -> Text { text.upper_ascii().words().list().join(" ") }
+// Returns the marking in capitals, with one space between its words, and x for "by". XL is a word.
+pub fn normalize(text: Str) -> Text {
+  capitals = text.upper_ascii().words().list().join(" ")
+  capitals.replace("×", "x").replace("X", "x").replace("xL", "XL")
+}
 
 // Returns the number that comes next, or none if there isn't one.
 pub fn eat_number(edit scanner: Scanner) -> Str? {
@@ -38,5 +43,6 @@ pub fn read_inches(number: Str) -> MarkedInches {
 }
 
 expect normalize(" 245/40r19\t 98y ") == "245/40R19 98Y"
+expect normalize("31{each("x", "X", "×")}10.50r15 xl") == "31x10.50R15 XL"
 expect read_inches("16.50") == 16.5
 expect read_inches(each("0", "100", "8.125", "1.2.3", ".")) fails Problem.bad_inches

@@ -1,4 +1,4 @@
-// Tire markings, such as 245/40R19 98Y, and the dimensions that they stand for.
+// Tire markings, such as 245/40R19 98Y and 31x10.50R15, and the dimensions that they stand for.
 import scan { Scanner }
 import ./marking { Problem, eat_number, eat_one_of }
 import ./units { MarkedInches, Millimeters }
@@ -30,6 +30,19 @@ fn metric_size(width: MarkedWidth, percent: SidewallPercent, rim: MarkedInches) 
   TireSize { width: Millimeters(width), height: units.millimeters(rim) + sidewall * 2, rim }
 }
 
+fn inch_size(height: MarkedInches, width: MarkedInches, rim: MarkedInches) -> TireSize {
+  claim fails == (height <= rim)
+  claim if succeeds {
+    result.height == units.millimeters(height)
+      and result.width == units.millimeters(width)
+      and result.rim == rim
+      and result.sidewall() * 2 + units.millimeters(rim) == result.height
+  }
+
+  if height <= rim { fail Problem.no_sidewall }
+  TireSize { width: units.millimeters(width), height: units.millimeters(height), rim }
+}
+
 pub fn parse(text: Str) -> Tire {
   normal = marking.normalize(text)
   var scanner = scan.new(normal)
@@ -44,11 +57,20 @@ pub fn parse(text: Str) -> Tire {
 fn read_size(edit scanner: Scanner) -> TireSize {
   _ = eat_one_of(edit scanner, ["P", "LT", "HL", "ST", "T"])
   first = eat_number(edit scanner) else fail Problem.not_a_tire
-  if not scanner.eat_token("/") { fail Problem.not_a_tire }
+  is_metric = scanner.eat_token("/")
+  if not is_metric and not scanner.eat_token("x") {
+    // In 7.50R16 and 185R14, the sidewall is left to custom, which varies by tens of millimeters.
+    has_rim = eat_construction(edit scanner) and eat_number(edit scanner) is not none
+    fail if has_rim { Problem.no_height } else { Problem.not_a_tire }
+  }
+
   second = eat_number(edit scanner) else fail Problem.not_a_tire
   if not eat_construction(edit scanner) { fail Problem.not_a_tire }
   rim = marking.read_inches(eat_number(edit scanner) else fail Problem.not_a_tire)
   _ = eat_one_of(edit scanner, ["LT", "C"])
+  if not is_metric {
+    return inch_size(marking.read_inches(first), marking.read_inches(second), rim)
+  }
 
   width = MarkedWidth.of(first.to_int() else fail Problem.bad_width) else fail Problem.bad_width
   percent = second.to_int() else fail Problem.bad_sidewall

@@ -44,3 +44,16 @@ test "a metric marking has the textbook height" (
   expect size.width == Millimeters(width) and size.rim == rim
   expect (F64(size.height) - (F64(rim) * 25.4 + 2.0 * F64(width * percent) / 100.0)).abs() < 1e-6
 }
+
+test "an inch size gives the height, the width and the rim" {
+  tire = parse(each("31x10.50R15LT 109Q", "LT31X10.5-15 109q", "31 × 10.50 R 15 109Q"))
+  expect tire.size == TireSize { width: 266.7, height: 787.4, rim: 15 }
+  expect tire.size.sidewall() == 203.2
+  expect tire.ratings == Ratings { load: "109", speed: "Q" }
+}
+
+expect parse("37x12.50R16.5").size.rim == 16.5
+expect parse(each("15x10.50R15", "10.50x31R15")) fails Problem.no_sidewall
+expect parse(each("7.50R16", "6.00-16", "185R14C")) fails Problem.no_height
+expect parse(each("31x10.50", "31xR15", "8.5Jx19 ET35")) fails Problem.not_a_tire
+expect parse(each("100x10.50R15", "31x0R15", "31x10.505R15")) fails Problem.bad_inches
