@@ -5,10 +5,11 @@ import system
 import ./marking
 import ./report
 import ./tires
+import ./wheels
 
 // Decodes tire and wheel markings. Put quotes around a marking that has a space in it.
 type Command =
-  | decode(markings: Markings)  // print the nominal dimensions of each tire
+  | decode(markings: Markings)  // print the nominal dimensions of each tire or wheel
 
 type Markings = List<Text> where it.size > 0
 
@@ -17,9 +18,15 @@ Command is cli.Cli
 fn decode(markings: [Text]) -> Text {
   markings
     .map(text => {
-      report.tire(tires.parse(text)) catch problem { fail Refusal { subject: text, problem } }
+      describe(text) catch problem { fail Refusal { subject: text, problem } }
     })
     .join("\n")
+}
+
+fn describe(text: Str) -> Text {
+  report.tire(tires.parse(text)) catch :not_a_tire {
+    report.wheel(wheels.parse(text)) catch :not_a_wheel { fail marking.Problem.unrecognized }
+  }
 }
 
 data Refusal { subject: Text, problem: marking.Problem }

@@ -38,10 +38,43 @@ test "decode prints an inch-based tire's dimensions" with scenarios {
   })
 }
 
+test "decode prints each wheel's dimensions" with scenarios {
+  with_tool(() => {
+    expect run_command("decode '8.5Jx19 ET35' '15x8 ET-19'") == printed("""
+      Wheel 8.5Jx19 ET35
+        width         215.9 mm (8.5 in)
+        rim diameter  482.6 mm (19 in)
+        offset        35.0 mm
+
+      Wheel 15x8 ET-19
+        width         203.2 mm (8 in)
+        rim diameter  381.0 mm (15 in)
+        offset        -19.0 mm
+      """)
+  })
+}
+
 test "decode prints nothing if a marking can't be read" with scenarios {
   with_tool(() => {
     expect run_command("decode 245/40R19 245/0R19")
       == refused(`"245/0R19": the sidewall has to be a whole percentage, from 1 to 999`)
+    expect run_command("decode 245/40R19 98Y")
+      == refused(`"98Y": ` + marking.Problem.unrecognized.message)
+    expect run_command("decode 8.5Jx19")
+      == refused(`"8.5Jx19": ` + marking.Problem.bad_offset.message)
     expect run_command("decode").exit_code == 2
   })
+}
+
+// Changes, inserts or cuts off at one character of a valid marking.
+test "a damaged marking is read or refused, and never panics" (
+  position: u8,
+  other: Char?,
+  replaces: Bool,
+) {
+  whole = each("LT245/75ZR16C (120/116S) XL", "31x10.50R15LT 109Q", "8.5Jx19 H2 ET-35.5")
+  at = Int(position) % whole.size
+  rest = whole[if replaces { at + 1 } else { at }..]
+  damaged = if other is some(character) { "{whole[..at]}{character}{rest}" } else { whole[..at] }
+  _ = describe(damaged) catch _ { "" }
 }

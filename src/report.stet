@@ -2,6 +2,7 @@
 import unicode
 import ./tires { Tire }
 import ./units { Millimeters }
+import ./wheels { Wheel }
 
 pub fn tire(decoded: Tire) -> Text {
   size = decoded.size
@@ -24,6 +25,15 @@ pub fn tire(decoded: Tire) -> Text {
   }
 
   section("Tire {decoded.marking}", rows)
+}
+
+pub fn wheel(decoded: Wheel) -> Text {
+  size = decoded.size
+  section("Wheel {decoded.code}", [
+    ["width", inches(size.width)],
+    ["rim diameter", inches(size.rim)],
+    ["offset", length(size.offset)],
+  ])
 }
 
 fn section(title: Str, rows: [List<Text>]) -> Text {

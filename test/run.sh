@@ -22,7 +22,7 @@ expect_exit 0 "$PROGRAM" decode '245/40R19 98Y'
 expect_text out 'overall height  678.6 mm'
 
 expect_exit 2 "$PROGRAM" decode 245/40
-expect_text err 'expected a tire marking'
+expect_text err 'expected a marking'
 
 expect_exit 0 "$PROGRAM" --help
 expect_text out usage

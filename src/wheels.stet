@@ -1,0 +1,51 @@
+// Wheel codes, such as 8.5Jx19 ET35 and 19x8.5 ET35.
+import scan { Scanner }
+import ./marking { Problem, eat_number, eat_one_of }
+import ./units { MarkedInches, Millimeters }
+
+// How far the middle of the rim is inward of the face that's bolted to the hub. Codes have room for
+// three digits.
+pub type Offset = Millimeters where -1000 < it < 1000
+
+// The width is between the flanges, where the tire's beads sit.
+pub data WheelSize { width: MarkedInches, rim: MarkedInches, offset: Offset }
+
+pub data Wheel { code: Text, size: WheelSize }
+
+// The shapes of the flange and the hump don't change a wheel's nominal size.
+const flanges: [Str; 6] = ["JJ", "JK", "J", "K", "B", "L"]
+const humps: [Str; 7] = ["EH2+", "EH2", "FH2", "FH", "CH", "H2", "H"]
+
+pub fn parse(text: Str) -> Wheel {
+  code = marking.normalize(text)
+  var scanner = scan.new(code)
+  (width, rim) = read_width_and_rim(edit scanner)
+  _ = eat_one_of(edit scanner, humps)
+  offset = read_offset(edit scanner)
+  if scanner.skip_to_token() is not none { fail Problem.bad_offset }
+  Wheel { code, size: WheelSize { width, rim, offset } }
+}
+
+// The flange's letter follows the width. If there's none, the diameter comes first, by custom.
+fn read_width_and_rim(edit scanner: Scanner) -> (MarkedInches, MarkedInches) {
+  first_number = eat_number(edit scanner) else fail Problem.not_a_wheel
+  is_width_first = eat_one_of(edit scanner, flanges)
+  if not scanner.eat_token("x") { fail Problem.not_a_wheel }
+  second = marking.read_inches(eat_number(edit scanner) else fail Problem.not_a_wheel)
+  first = marking.read_inches(first_number)
+  if is_width_first { return (first, second) }
+
+  // 8.5x19 is probably the wrong way round, but drag racers do have wheels that are 15x16.
+  if not eat_one_of(edit scanner, flanges) and second > first { fail Problem.unclear_width }
+  (second, first)
+}
+
+fn read_offset(edit scanner: Scanner) -> Offset {
+  if not scanner.eat_token("ET") { fail Problem.bad_offset }
+  is_negative = scanner.eat_token("-")
+  if not is_negative { _ = scanner.eat_token("+") }
+  number = eat_number(edit scanner) else fail Problem.bad_offset
+  distance = Millimeters.read(number) else fail Problem.bad_offset
+  offset = Offset.of(distance) else fail Problem.bad_offset
+  if is_negative { -offset } else { offset }
+}
