@@ -1,7 +1,18 @@
 // These tests run the real main on a simulated machine.
-import server/scenarios { CommandResult, run_command }
+import server/scenarios { CommandResult, run_command, write_file }
 
-fn with_tool(scene: fn()) { scenarios.run(main, autostart: false, scene) }
+const loads = "rating,kg\n95,690\n98,750\n99,775\n100,800\n"
+const speeds = "rating,kmh\nT,190\nH,210\nV,240\nY,300\n(Y),300\n"
+
+// Runs a test's commands on a machine that has a studio's files in the folder s.
+fn with_tool(scene: fn()) {
+  scenarios.run(
+    main,
+    autostart: false,
+    files: [("s/loads.csv", loads), ("s/speeds.csv", speeds)],
+    scene,
+  )
+}
 
 fn printed(text: Str, exit_code: u8 = 0) -> CommandResult {
   CommandResult { exit_code, stdout: "{text}\n" }
@@ -54,6 +65,33 @@ test "decode prints each wheel's dimensions" with scenarios {
   })
 }
 
+test "decode looks up ratings in the studio's tables" with scenarios {
+  with_tool(() => {
+    expect run_command("decode '245/40R19 100/97(Y)' --studio s").stdout.lines()[5..] == [
+      "  load index      100 (800 kg)",
+      "  load in pairs   97 (not in the table)",
+      "  speed symbol    (Y) (300 km/h)",
+    ]
+  })
+}
+
+test "a mistake in a rating table is reported with its line" with scenarios {
+  with_tool(() => {
+    command = "decode 245/40R19 --studio s"
+    write_file("s/speeds.csv", "rating,kmh\nV,240\nH,210\n")
+    expect run_command(command)
+      == refused(`speeds.csv: line 3: "H": ` + ratings.RowProblem.falling.message)
+    write_file("s/speeds.csv", "rating, kmh\nV, 240\n v,250\n")
+    expect run_command(command)
+      == refused(`speeds.csv: line 3: "v": this rating is already in the table`)
+    write_file("s/loads.csv", "rating,kg\n98,heavy\n")
+    expect run_command(command)
+      == refused("loads.csv: line 2: kg: must be a number with at most 1 decimal places")
+    expect run_command("decode 245/40R19 --studio t")
+      == refused("t/loads.csv: no such file or folder")
+  })
+}
+
 test "decode prints nothing if a marking can't be read" with scenarios {
   with_tool(() => {
     expect run_command("decode 245/40R19 245/0R19")
@@ -76,5 +114,5 @@ test "a damaged marking is read or refused, and never panics" (
   at = Int(position) % whole.size
   rest = whole[if replaces { at + 1 } else { at }..]
   damaged = if other is some(character) { "{whole[..at]}{character}{rest}" } else { whole[..at] }
-  _ = describe(damaged) catch _ { "" }
+  _ = describe(damaged, none) catch _ { "" }
 }

@@ -1,10 +1,11 @@
 // Words and lays out all that the commands print.
 import unicode
+import ./ratings { Table, Tables }
 import ./tires { Tire }
 import ./units { Millimeters }
 import ./wheels { Wheel }
 
-pub fn tire(decoded: Tire) -> Text {
+pub fn tire(decoded: Tire, tables: Tables?) -> Text {
   size = decoded.size
   var rows: List<List<Text>> = [
     ["width", length(size.width)],
@@ -16,10 +17,13 @@ pub fn tire(decoded: Tire) -> Text {
     ["overall height", length(size.height)],
   ]
 
-  if decoded.ratings is some(ratings) {
-    rows.push(["load index", ratings.load])
-    if ratings.dual_load is some(load) { rows.push(["load in pairs", load]) }
-    rows.push(["speed symbol", ratings.speed])
+  if decoded.ratings is some(marked) {
+    rows.push(["load index", rating(marked.load, tables?.loads, "kg")])
+    if marked.dual_load is some(load) {
+      rows.push(["load in pairs", rating(load, tables?.loads, "kg")])
+    }
+
+    rows.push(["speed symbol", rating(marked.speed, tables?.speeds, "km/h")])
   } else {
     rows.push(["ratings", "not marked"])
   }
@@ -34,6 +38,12 @@ pub fn wheel(decoded: Wheel) -> Text {
     ["rim diameter", inches(size.rim)],
     ["offset", length(size.offset)],
   ])
+}
+
+fn rating(marked: Str, table: read Table?, unit: Str) -> Text {
+  known = table else return marked
+  capacity = known.capacity(marked) else return "{marked} (not in the table)"
+  "{marked} ({capacity.text().without_trailing_zeros()} {unit})"
 }
 
 fn section(title: Str, rows: [List<Text>]) -> Text {

@@ -1,0 +1,11 @@
+test "a row that would muddle the order is refused" {
+  var table = Table()
+  table.add(Row { rating: "Y", capacity: 300 })
+  expect table.add(Row { rating: "", capacity: 310 }) fails :blank
+  expect table.add(Row { rating: "Y", capacity: 310 }) fails :repeated
+  expect table.add(Row { rating: "W", capacity: 270 }) fails :falling
+  expect table.add(Row { rating: "W", capacity: 0 }) fails :no_capacity
+  table.add(Row { rating: "(Y)", capacity: 300 })
+  expect table.rows.map(row => row.rating) == ["Y", "(Y)"]
+  expect table.capacity("(Y)") == 300 and table.capacity("W") is none
+}
