@@ -2,17 +2,21 @@
 import cli
 import io
 import system
+import ./fitment { Fitment }
 import ./marking
 import ./ratings { Tables }
 import ./refusal { Refusal }
 import ./report
 import ./studio
-import ./tires
-import ./wheels
+import ./tires { Tire }
+import ./units
+import ./wheels { Wheel }
 
 // Decodes tire and wheel markings. Put quotes around a marking that has a space in it.
 type Command =
   | decode(markings: Markings, Decode)  // print the nominal dimensions of each tire or wheel
+  // print how far each edge moves when a new tire and wheel replace the first two
+  | compare(tire: Text, wheel: Text, new_tire: Text, new_wheel: Text)
 
 type Markings = List<Text> where it.size > 0
 
@@ -27,7 +31,7 @@ fn decode(markings: [Text], options: Decode) -> Text {
   tables = options.studio.map(folder => studio.read_tables(folder.path()))
   markings
     .map(text => {
-      describe(text, tables) catch problem { fail Refusal("\"{text}\"", problem.message) }
+      describe(text, tables) catch problem { fail Refusal.of_value(text, problem.message) }
     })
     .join("\n")
 }
@@ -38,9 +42,28 @@ fn describe(text: Str, tables: Tables?) -> Text {
   }
 }
 
+// A tire and a wheel that the command line names.
+data Setup { tire: Tire, wheel: Wheel, fitment: Fitment }
+
+fn read_setup(tire_marking: Str, wheel_code: Str) -> Setup {
+  tire = tires.parse(tire_marking) catch e { fail Refusal.of_value(tire_marking, e.message) }
+  wheel = wheels.parse(wheel_code) catch e { fail Refusal.of_value(wheel_code, e.message) }
+  pair = fitment.mount(tire.size, wheel.size) else fail Refusal(
+    "{tire.marking} can't go on {wheel.code}",
+    "it needs a rim of {units.plain(tire.size.rim)} inches, not {units.plain(wheel.size.rim)}",
+  )
+
+  Setup { tire, wheel, fitment: pair }
+}
+
+fn compare(current: Setup, new: Setup) -> Text { report.comparison(current.fitment, new.fitment) }
+
 fn run(command: Command) -> Text {
   match command {
     :decode(markings, options) => decode(markings, options)
+    :compare(tire, wheel, new_tire, new_wheel) => {
+      compare(read_setup(tire, wheel), read_setup(new_tire, new_wheel))
+    }
   }
 }
 

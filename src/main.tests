@@ -116,3 +116,31 @@ test "a damaged marking is read or refused, and never panics" (
   damaged = if other is some(character) { "{whole[..at]}{character}{rest}" } else { whole[..at] }
   _ = describe(damaged, none) catch _ { "" }
 }
+
+const stock = "'245/40R19 98Y' '8.5Jx19 ET35'"
+
+test "compare prints how far each edge moves" with scenarios {
+  with_tool(() => {
+    expect run_command("compare {stock} '255/35R20 99Y' '9Jx20 ET42'") == printed("""
+      In millimeters, with edges measured from the center of the hub's face
+                          now           new           change
+        overall height    678.6         686.5         +7.9
+        sidewall          98.0          89.3          -8.8
+        tire width        245.0         255.0         +10.0
+        rim width         215.9         228.6         +12.7
+        tire, inner edge  157.5 inward  169.5 inward  12.0 inward
+        tire, outer edge  87.5 outward  85.5 outward  2.0 inward
+        rim, inner edge   143.0 inward  156.3 inward  13.4 inward
+        rim, outer edge   73.0 outward  72.3 outward  0.7 inward
+        tire, top edge    339.3 up      343.3 up      4.0 up
+      """)
+  })
+}
+
+test "compare refuses a tire on a wheel of another diameter" with scenarios {
+  with_tool(() => {
+    mismatch = "33x12.50R16.5 '9Jx16 ET0'"
+    expect run_command(each("compare {stock} {mismatch}", "compare {mismatch} {stock}"))
+      == refused("33x12.50R16.5 can't go on 9Jx16 ET0: it needs a rim of 16.5 inches, not 16")
+  })
+}

@@ -1,5 +1,6 @@
 // Words and lays out all that the commands print.
 import unicode
+import ./fitment { Edge, Fitment }
 import ./ratings { Table, Tables }
 import ./tires { Tire }
 import ./units { Millimeters }
@@ -38,6 +39,57 @@ pub fn wheel(decoded: Wheel) -> Text {
     ["rim diameter", inches(size.rim)],
     ["offset", length(size.offset)],
   ])
+}
+
+pub fn comparison(current: Fitment, new: Fitment) -> Text {
+  var rows: List<List<Text>> = [["", "now", "new", "change"]]
+  rows.push(size_row("overall height", current.tire.height, new.tire.height))
+  rows.push(size_row("sidewall", current.tire.sidewall(), new.tire.sidewall()))
+  rows.push(size_row("tire width", current.tire.width, new.tire.width))
+  rows.push(
+    size_row(
+      "rim width",
+      units.millimeters(current.wheel.width),
+      units.millimeters(new.wheel.width),
+    )
+  )
+  for edge in Edge.all {
+    rows.push([
+      edge.label,
+      sideways(current.position(edge)),
+      sideways(new.position(edge)),
+      sideways(fitment.movement(current, new, edge)),
+    ])
+  }
+
+  (top, new_top) = (units.half(current.tire.height), units.half(new.tire.height))
+  rows.push([
+    "tire, top edge",
+    directed(top, "up", "down"),
+    directed(new_top, "up", "down"),
+    directed(new_top - top, "up", "down"),
+  ])
+  section("In millimeters, with edges measured from the center of the hub's face", rows)
+}
+
+fn size_row(label: Str, current: Millimeters, new: Millimeters) -> List<Text> {
+  [label, units.to_tenths(current), units.to_tenths(new), signed(new - current)]
+}
+
+fn signed(change: Millimeters) -> Text {
+  if change == 0 {
+    "0"
+  } else {
+    "{if change > 0 { "+" } else { "-" }}{units.to_tenths(change.abs())}"
+  }
+}
+
+// The words are in full, since "12.0 in" would be read as inches.
+fn sideways(outward: Millimeters) -> Text { directed(outward, "outward", "inward") }
+
+fn directed(distance: Millimeters, positive: Str, negative: Str) -> Text {
+  if distance == 0 { return "0" }
+  "{units.to_tenths(distance.abs())} {if distance > 0 { positive } else { negative }}"
 }
 
 fn rating(marked: Str, table: read Table?, unit: Str) -> Text {

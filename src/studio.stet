@@ -27,7 +27,7 @@ pub fn read_tables(folder: Path) -> Tables {
 
 fn add_rating(edit table: Table, rating: Str, capacity: Capacity) {
   table.add(Row { rating: rating.upper_ascii(), capacity }) catch problem {
-    fail Refusal("\"{rating}\"", problem.message)
+    fail Refusal.of_value(rating, problem.message)
   }
 }
 

@@ -7,8 +7,9 @@ import ./units { MarkedInches, Millimeters }
 type MarkedWidth = Int where 1 <= it <= 999
 type SidewallPercent = Int where 1 <= it <= 999
 
-// The most that a marking can spell is a height of about 22.5 m.
-pub type Extent = Millimeters where 0 < it < 25_000
+// The most that a marking can spell is a height of about 22.5 m. Its last digit is even, so half of
+// it is exact.
+pub type Extent = Millimeters where 0 < it < 25_000, it.units % 2 == 0
 
 // Nominal dimensions. The height is the overall diameter.
 pub data TireSize { width: Extent, height: Extent, rim: MarkedInches }
@@ -18,9 +19,7 @@ pub data Ratings { load: Text, dual_load: Text? = none, speed: Text }
 
 pub data Tire { marking: Text, size: TireSize, ratings: Ratings? }
 
-pub fn TireSize.sidewall(self) -> Millimeters {
-  (@height - units.millimeters(@rim)).div(2, :half_up)
-}
+pub fn TireSize.sidewall(self) -> Millimeters { units.half(@height - units.millimeters(@rim)) }
 
 fn metric_size(width: MarkedWidth, percent: SidewallPercent, rim: MarkedInches) -> TireSize {
   claim result.width == Millimeters(width) and result.rim == rim

@@ -14,6 +14,13 @@ pub fn millimeters(inches: MarkedInches) -> Millimeters {
   Millimeters.units(inches.units * 254)
 }
 
+pub fn half(length: Millimeters) -> Millimeters {
+  require length.units % 2 == 0
+  claim result * 2 == length
+
+  Millimeters.units(length.units / 2)
+}
+
 // Prints to a tenth of a millimeter, as in 678.6.
 pub fn to_tenths(length: Millimeters) -> Text {
   rounded = Tenths.from_decimal(length, :half_up) else panic("fewer places always fit")

@@ -1,0 +1,19 @@
+import ./samples { mounted }
+
+test "a tire only goes on a wheel of exactly its rim diameter" {
+  tire = tires.parse("37x12.50R16.5").size
+  expect mount(tire, wheels.parse("9.75Jx16.5 ET0").size) is not none
+  expect mount(tire, wheels.parse("9.75Jx{each("16", "17", "16.49")} ET0").size) is none
+}
+
+test "edges are measured outward from the hub's face" {
+  pair = mounted("245/40R19", "8.5Jx19 ET35")
+  expect Edge.all.map(edge => pair.position(edge)) == [-157.5, 87.5, -142.95, 72.95]
+}
+
+test "ten more millimeters of offset move every edge ten inward" {
+  offset = each(-40, -10, -5, 0, 35)
+  current = mounted("245/40R19", "8.5Jx19 ET{offset}")
+  new = mounted("245/40R19", "8.5Jx19 ET{offset + 10}")
+  expect movement(current, new, each(Edge.all)) == -10
+}
