@@ -2,6 +2,7 @@
 import cli
 import io
 import system
+import ./clearance { Limit }
 import ./fitment { Fitment }
 import ./marking
 import ./ratings { Tables }
@@ -16,7 +17,7 @@ import ./wheels { Wheel }
 type Command =
   | decode(markings: Markings, Decode)  // print the nominal dimensions of each tire or wheel
   // print how far each edge moves when a new tire and wheel replace the first two
-  | compare(tire: Text, wheel: Text, new_tire: Text, new_wheel: Text)
+  | compare(tire: Text, wheel: Text, new_tire: Text, new_wheel: Text, Compare)
 
 type Markings = List<Text> where it.size > 0
 
@@ -24,8 +25,17 @@ data Decode {
   studio: cli.File?,  // the studio's folder, to look up what the ratings mean
 }
 
+data Compare {
+  studio: cli.File?,  // the studio's folder, to check the new pair against its limits
+  car: Text?,         // which row of cars.csv has the limits
+} where (studio is none) == (car is none), "--studio and --car go together"
+
 Command is cli.Cli
 Decode is cli.Cli { studio as "--studio DIR" }
+Compare is cli.Cli { studio as "--studio DIR", car as "--car NAME" }
+
+// What a command prints. If nothing fits, the program then exits with 1.
+data Answer { text: Text, fits: Bool = true }
 
 fn decode(markings: [Text], options: Decode) -> Text {
   tables = options.studio.map(folder => studio.read_tables(folder.path()))
@@ -50,28 +60,37 @@ fn read_setup(tire_marking: Str, wheel_code: Str) -> Setup {
   wheel = wheels.parse(wheel_code) catch e { fail Refusal.of_value(wheel_code, e.message) }
   pair = fitment.mount(tire.size, wheel.size) else fail Refusal(
     "{tire.marking} can't go on {wheel.code}",
-    "it needs a rim of {units.plain(tire.size.rim)} inches, not {units.plain(wheel.size.rim)}",
+    "it needs a rim of {units.exact(tire.size.rim)} inches, not {units.exact(wheel.size.rim)}",
   )
 
   Setup { tire, wheel, fitment: pair }
 }
 
-fn compare(current: Setup, new: Setup) -> Text { report.comparison(current.fitment, new.fitment) }
+fn compare(current: Setup, new: Setup, options: Compare) -> Answer {
+  comparison = report.comparison(current.fitment, new.fitment)
+  (some(folder), some(name)) = (options.studio, options.car) else return Answer { text: comparison }
+  car = studio.read_car(folder.path(), name)
+  objections = Limit.all
+    .filter(limit => not car.keeps(limit, current.fitment, new.fitment))
+    .map(limit => report.broken_limit(limit, car, current.fitment, new.fitment))
 
-fn run(command: Command) -> Text {
+  Answer { text: "{comparison}\n{report.verdict(car, objections)}", fits: objections.is_empty() }
+}
+
+fn run(command: Command) -> Answer {
   match command {
-    :decode(markings, options) => decode(markings, options)
-    :compare(tire, wheel, new_tire, new_wheel) => {
-      compare(read_setup(tire, wheel), read_setup(new_tire, new_wheel))
+    :decode(markings, options) => Answer { text: decode(markings, options) }
+    :compare(tire, wheel, new_tire, new_wheel, options) => {
+      compare(read_setup(tire, wheel), read_setup(new_tire, new_wheel), options)
     }
   }
 }
 
 fn main() -> u8 {
   command = cli.read<Command>("stance") catch e { return cli.report(e) }
-  output = run(command) catch e { return report_error(2, e.message) }
-  io.write_stdout(output) catch e { return report_error(3, "the output is incomplete: {e}") }
-  0
+  answer = run(command) catch e { return report_error(2, e.message) }
+  io.write_stdout(answer.text) catch e { return report_error(3, "the output is incomplete: {e}") }
+  if answer.fits { 0 } else { 1 }
 }
 
 // Prints the message on standard error, with any control characters escaped, and returns the code.

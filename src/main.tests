@@ -4,12 +4,17 @@ import server/scenarios { CommandResult, run_command, write_file }
 const loads = "rating,kg\n95,690\n98,750\n99,775\n100,800\n"
 const speeds = "rating,kmh\nT,190\nH,210\nV,240\nY,300\n(Y),300\n"
 
+const car_columns = "name,inner_mm,outer_mm,max_height_mm,height_change_percent,min_rim_inches,"
+  + "min_rim_width_percent,max_rim_width_percent\n"
+
+const cars = car_columns + "coupe,170,100,700,2,18,82,100\ntruck,150,175,830,3,15,65,90\n"
+
 // Runs a test's commands on a machine that has a studio's files in the folder s.
 fn with_tool(scene: fn()) {
   scenarios.run(
     main,
     autostart: false,
-    files: [("s/loads.csv", loads), ("s/speeds.csv", speeds)],
+    files: [("s/loads.csv", loads), ("s/speeds.csv", speeds), ("s/cars.csv", cars)],
     scene,
   )
 }
@@ -41,7 +46,7 @@ test "decode prints an inch-based tire's dimensions" with scenarios {
     expect run_command("decode 31X10.50R15LT") == printed("""
       Tire 31x10.50R15LT
         width           266.7 mm
-        sidewall        203.2 mm (76.2% of the width)
+        sidewall        203.2 mm (76.19% of the width)
         rim diameter    381.0 mm (15 in)
         overall height  787.4 mm
         ratings         not marked
@@ -142,5 +147,49 @@ test "compare refuses a tire on a wheel of another diameter" with scenarios {
     mismatch = "33x12.50R16.5 '9Jx16 ET0'"
     expect run_command(each("compare {stock} {mismatch}", "compare {mismatch} {stock}"))
       == refused("33x12.50R16.5 can't go on 9Jx16 ET0: it needs a rim of 16.5 inches, not 16")
+  })
+}
+
+const for_coupe = "--studio s --car coupe"
+
+// Returns the exit code, and the lines that follow the table.
+fn verdict(arguments: Str) -> (Int, List<Text>) {
+  outcome = run_command("compare {arguments}")
+  (outcome.exit_code, outcome.stdout.lines()[12..].map(line => Text(line)))
+}
+
+test "compare names each limit that's broken" with scenarios {
+  with_tool(() => {
+    expect verdict("{stock} '255/35R20 99Y' '9Jx20 ET42.5' {for_coupe}")
+      == (0, ["This is within the limits for coupe."])
+    expect verdict("{stock} '255/35R20 99Y' '9Jx20 ET42.51' {for_coupe}")
+      == (1, ["This is outside the limits for coupe", "  it reaches 0.01 mm too far inward"])
+    expect verdict("{stock} '275/55R17 99Y' '8Jx17 ET20' {for_coupe}").1[1..] == [
+      "  it reaches 17.5 mm too far outward",
+      "  it's 34.3 mm too tall for the opening",
+      "  the height changes by 55.7 mm, which is over 2%",
+      "  the rim's diameter is under 18 inches",
+      "  the rim's width is under 82% of the tire's",
+    ]
+
+    expect verdict("{stock} '245/40R19 98Y' '10Jx19 ET35' {for_coupe}").1[1..]
+      == ["  the rim's width is over 100% of the tire's"]
+  })
+}
+
+test "limits that are missing or make no sense are refused" with scenarios {
+  with_tool(() => {
+    command = "compare {stock} {stock} --studio s"
+    expect run_command(command).stderr.contains("--studio and --car go together")
+    expect run_command("{command} --car van")
+      == refused(`"van": not in cars.csv, which has: coupe, truck`)
+    for (row, message) in [
+      ("coupe,1,1,1,1,1,1,1", `"coupe": this car is already in the table`),
+      ("van,-1,1,1,1,1,1,1", "inner_mm: has to be from 0 to 25000"),
+      ("van,1,1,1,1,1,2,1", "the least rim width is above the greatest"),
+    ] {
+      write_file("s/cars.csv", "{cars}{row}\n")
+      expect run_command("{command} --car coupe") == refused("cars.csv: line 4: {message}")
+    }
   })
 }

@@ -1,9 +1,11 @@
 // Words and lays out all that the commands print.
+import printf
 import unicode
+import ./clearance { Car, Limit }
 import ./fitment { Edge, Fitment }
 import ./ratings { Table, Tables }
 import ./tires { Tire }
-import ./units { Millimeters }
+import ./units { Millimeters, exact }
 import ./wheels { Wheel }
 
 pub fn tire(decoded: Tire, tables: Tables?) -> Text {
@@ -72,6 +74,27 @@ pub fn comparison(current: Fitment, new: Fitment) -> Text {
   section("In millimeters, with edges measured from the center of the hub's face", rows)
 }
 
+pub fn verdict(car: Car, objections: [Text]) -> Text {
+  name = printf.replace_control_chars(car.name)
+  if objections.is_empty() { return "This is within the limits for {name}.\n" }
+  section("This is outside the limits for {name}", objections.map(objection => [objection]))
+}
+
+// Overruns are printed exactly, so that a small one doesn't look like none.
+pub fn broken_limit(limit: Limit, car: Car, current: Fitment, new: Fitment) -> Text {
+  height_change = (new.tire.height - current.tire.height).abs()
+  match limit {
+    :inner => "it reaches {exact(clearance.inner_reach(new) - car.inner)} mm too far inward"
+    :outer => "it reaches {exact(clearance.outer_reach(new) - car.outer)} mm too far outward"
+    :max_height => "it's {exact(new.tire.height - car.max_height)} mm too tall for the opening"
+    :height_change =>
+      "the height changes by {exact(height_change)} mm, which is over {exact(car.height_change)}%"
+    :min_rim => "the rim's diameter is under {exact(car.min_rim)} inches"
+    :min_rim_width => "the rim's width is under {exact(car.min_rim_width)}% of the tire's"
+    :max_rim_width => "the rim's width is over {exact(car.max_rim_width)}% of the tire's"
+  }
+}
+
 fn size_row(label: Str, current: Millimeters, new: Millimeters) -> List<Text> {
   [label, units.to_tenths(current), units.to_tenths(new), signed(new - current)]
 }
@@ -95,7 +118,7 @@ fn directed(distance: Millimeters, positive: Str, negative: Str) -> Text {
 fn rating(marked: Str, table: read Table?, unit: Str) -> Text {
   known = table else return marked
   capacity = known.capacity(marked) else return "{marked} (not in the table)"
-  "{marked} ({capacity.text().without_trailing_zeros()} {unit})"
+  "{marked} ({exact(capacity)} {unit})"
 }
 
 fn section(title: Str, rows: [List<Text>]) -> Text {
@@ -107,11 +130,11 @@ fn section(title: Str, rows: [List<Text>]) -> Text {
 fn length(value: Millimeters) -> Text { "{units.to_tenths(value)} mm" }
 
 fn inches(value: units.MarkedInches) -> Text {
-  "{length(units.millimeters(value))} ({units.plain(value)} in)"
+  "{length(units.millimeters(value))} ({exact(value)} in)"
 }
 
 fn percent(part: Millimeters, whole: tires.Extent) -> Text {
   share = units.Percent.from_ratio(part.units * 100, whole.units, :half_up)
     else panic("an extent is above 0")
-  share.text().without_trailing_zeros()
+  exact(share)
 }

@@ -1,6 +1,7 @@
 // Reads the CSV files in a studio's folder.
 import csv
 import io
+import ./clearance { Car }
 import ./ratings { Capacity, Row, Table, Tables }
 import ./refusal { Refusal }
 
@@ -31,13 +32,28 @@ fn add_rating(edit table: Table, rating: Str, capacity: Capacity) {
   }
 }
 
+pub fn read_car(folder: Path, name: Str) -> Car {
+  var cars = Map<Text, Car>()
+  each_record<Car>(folder, "cars.csv", car => {
+    if cars.has(car.name) {
+      fail Refusal.of_value(car.name, "this car is already in the table")
+    }
+
+    cars[car.name] = car
+  })
+
+  cars.get(name)
+    else fail Refusal.of_value(name, "not in cars.csv, which has: {cars.keys().join(", ")}")
+}
+
 // Passes on each row of a file, and adds the file's name and the line to any refusal.
 fn each_record<T: csv.Csv + Owned>(folder: Path, name: Str, handle: fn(T) fails Refusal) {
   text = io.read_text("{folder}/{name}") catch e { fail Refusal { message: e.unquoted() } }
   var reader = csv.named_reader(text, ',') catch e { fail Refusal(name, "{e}") }
   while (reader.next() catch e { fail Refusal(name, "{e}") }) {
     record = reader.decode<T>(csv.RecordOptions { trim_cells: true }) catch e {
-      fail Refusal("{name}: line {e.line}", "{e.column}: {e.message}")
+      column = if e.column.is_empty() { "" } else { "{e.column}: " }
+      fail Refusal("{name}: line {e.line}", "{column}{e.message}")
     }
 
     handle(record) catch e { fail Refusal("{name}: line {reader.line}", e.message) }

@@ -3,7 +3,9 @@
 
 pub type Millimeters = Decimal(3)
 pub type Inches = Decimal(2)
-pub type Percent = Decimal(1)
+pub type Percent = Decimal(2)
+
+pub const hundred_percent: Percent = 100
 
 // Markings have room for two digits before the point.
 pub type MarkedInches = Inches where 0 < it < 100
@@ -29,11 +31,11 @@ pub fn to_tenths(length: Millimeters) -> Text {
 
 type Tenths = Decimal(1)
 
-// Prints as a marking would, as in 19 or 8.5.
-pub fn plain(inches: Inches) -> Text { inches.text().without_trailing_zeros() }
+// Prints all the places that matter, as in 19 or 8.5.
+pub fn exact<D: Decimal>(number: D) -> Text { number.text().without_trailing_zeros() }
 
 expect millimeters(19) == 482.6
 expect to_tenths(266.75) == "266.8"
 expect to_tenths(-0.04) == "0.0"
-expect plain(20) == "20"
-expect plain(8.5) == "8.5"
+expect exact(Inches(20)) == "20"
+expect exact(Inches.units(850)) == "8.5"
