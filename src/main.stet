@@ -5,7 +5,7 @@ import system
 import ./clearance { Limit }
 import ./fitment { Fitment }
 import ./marking
-import ./ratings { Tables }
+import ./ratings { Requirement, Table, Tables }
 import ./refusal { Refusal }
 import ./report
 import ./studio
@@ -28,11 +28,18 @@ data Decode {
 data Compare {
   studio: cli.File?,  // the studio's folder, to check the new pair against its limits
   car: Text?,         // which row of cars.csv has the limits
-} where (studio is none) == (car is none), "--studio and --car go together"
+  load: Text?,        // the lowest load index that will do, if it isn't the current tire's
+  speed: Text?,       // the lowest speed symbol that will do, if it isn't the current tire's
+}
+  where (studio is none) == (car is none), "--studio and --car go together",
+    studio is not none or (load is none and speed is none), "--load and --speed need --studio"
 
 Command is cli.Cli
 Decode is cli.Cli { studio as "--studio DIR" }
-Compare is cli.Cli { studio as "--studio DIR", car as "--car NAME" }
+
+Compare is cli.Cli {
+  studio as "--studio DIR", car as "--car NAME", load as "--load INDEX", speed as "--speed SYMBOL"
+}
 
 // What a command prints. If nothing fits, the program then exits with 1.
 data Answer { text: Text, fits: Bool = true }
@@ -66,14 +73,35 @@ fn read_setup(tire_marking: Str, wheel_code: Str) -> Setup {
   Setup { tire, wheel, fitment: pair }
 }
 
+// Each rating is the current tire's, unless an option names another.
+fn read_requirement(folder: Path, current: Tire, load: Text?, speed: Text?) -> Requirement {
+  tables = studio.read_tables(folder)
+  lowest_load = needed_rating(load else current.ratings?.load, tables.loads, "--load", "loads.csv")
+  lowest_speed =
+    needed_rating(speed else current.ratings?.speed, tables.speeds, "--speed", "speeds.csv")
+  Requirement { tables, load: lowest_load, speed: lowest_speed }
+}
+
+fn needed_rating(given: Text?, table: Table, option: Str, file: Str) -> Text {
+  named = given else fail Refusal("{option} is needed", "the current tire's marking has no ratings")
+  rating = named.upper_ascii()
+  if not table.has(rating) {
+    fail Refusal.of_value(rating, "the required rating isn't in {file}")
+  }
+
+  rating
+}
+
 fn compare(current: Setup, new: Setup, options: Compare) -> Answer {
   comparison = report.comparison(current.fitment, new.fitment)
   (some(folder), some(name)) = (options.studio, options.car) else return Answer { text: comparison }
   car = studio.read_car(folder.path(), name)
-  objections = Limit.all
+  needed = read_requirement(folder.path(), current.tire, options.load, options.speed)
+  broken_limits = Limit.all
     .filter(limit => not car.keeps(limit, current.fitment, new.fitment))
     .map(limit => report.broken_limit(limit, car, current.fitment, new.fitment))
 
+  objections = broken_limits + report.shortfalls(needed, new.tire.ratings)
   Answer { text: "{comparison}\n{report.verdict(car, objections)}", fits: objections.is_empty() }
 }
 

@@ -193,3 +193,35 @@ test "limits that are missing or make no sense are refused" with scenarios {
     }
   })
 }
+
+test "compare holds the new tire to the current one's ratings, or to those that are named"
+    with scenarios {
+  with_tool(() => {
+    for (marked, options, reasons) in [
+      ("100(Y)", "", ""),
+      ("95V", "", "the load index 95 is below 98; the speed symbol V is below Y"),
+      ("95V", "--load 95 --speed h", ""),
+      ("98Y", "--load 100", "the load index 98 is below 100"),
+      ("98W", "--speed T", "the speed symbol W isn't in the table"),
+      ("", "", "the tire has no load index or speed symbol"),
+    ] {
+      (code, lines) = verdict("{stock} '245/40R19 {marked}' '8.5Jx19 ET35' {for_coupe} {options}")
+      expect lines[1..].map(line => Text(line.trim())).join("; ") == reasons
+      expect code == if reasons.is_empty() { 0 } else { 1 }
+    }
+  })
+}
+
+test "the required ratings have to be known" with scenarios {
+  with_tool(() => {
+    command = "compare 245/40ZR19 '8.5Jx19 ET35' {stock} {for_coupe}"
+    expect run_command(command)
+      == refused("--load is needed: the current tire's marking has no ratings")
+    expect run_command("{command} --load 98")
+      == refused("--speed is needed: the current tire's marking has no ratings")
+    expect run_command("{command} --load 98 --speed Z")
+      == refused(`"Z": the required rating isn't in speeds.csv`)
+    expect run_command("{command} --load 98 --speed Y").exit_code == 0
+    expect run_command("compare {stock} {stock} --load 98").stderr.contains("need --studio")
+  })
+}

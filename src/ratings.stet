@@ -1,5 +1,6 @@
 // A table of load indexes or speed symbols, lowest first. Only the order of its rows says which
 // rating is higher. The alphabet doesn't, since H comes between U and V.
+import ./tires { Ratings }
 
 // The capacity is in kilograms for a load, and in km/h for a speed.
 pub data Row { rating: Text, capacity: Capacity }
@@ -36,4 +37,56 @@ fn Table.rank(self, rating: Str) -> Size? { @rows.find_where(row => row.rating =
 
 pub fn Table.capacity(self, rating: Str) -> Capacity? { @rows[try @rank(rating)].capacity }
 
+pub fn Table.has(self, rating: Str) -> Bool { @rank(rating) is not none }
+
+// A rating that isn't in the table is never good enough.
+pub fn Table.is_at_least(self, offered: Str, needed: Str) -> Bool {
+  claim result == is_listed_from(self, offered, needed)
+
+  // What passes is nowhere listed before the needed rating, and never carries less or goes slower.
+  claim if result {
+    every i in 0..@rows.size {
+      every j in 0..@rows.size {
+        if @rows[i].rating == offered and @rows[j].rating == needed {
+          i >= j and @rows[i].capacity >= @rows[j].capacity
+        }
+      }
+    }
+  }
+
+  @rank(offered) is some(offered_rank)
+    and @rank(needed) is some(needed_rank)
+    and offered_rank >= needed_rank
+}
+
+// Both ratings are in the table, and the offered one is on the needed one's row or a later one.
+spec fn is_listed_from(table: Table, offered: Str, needed: Str) -> Bool {
+  any i in 0..table.rows.size {
+    table.rows[i].rating == offered and any j in 0..=i { table.rows[j].rating == needed }
+  }
+}
+
 pub data Tables { loads: Table, speeds: Table }
+
+// The lowest ratings that will do, and the tables to judge them by.
+pub data Requirement { tables: Tables, load: Text, speed: Text }
+
+pub fn Requirement.accepts(self, offered: Ratings?) -> Bool {
+  claim result == is_rated_for(self, offered)
+
+  offered is some(marked) and @accepts_load(marked) and @accepts_speed(marked)
+}
+
+pub fn Requirement.accepts_load(self, offered: Ratings) -> Bool {
+  @tables.loads.is_at_least(offered.load, @load)
+}
+
+pub fn Requirement.accepts_speed(self, offered: Ratings) -> Bool {
+  @tables.speeds.is_at_least(offered.speed, @speed)
+}
+
+pub spec fn is_rated_for(needed: Requirement, offered: Ratings?) -> Bool {
+  offered is some(marked)
+    and is_listed_from(needed.tables.loads, marked.load, needed.load)
+    and is_listed_from(needed.tables.speeds, marked.speed, needed.speed)
+}

@@ -1,3 +1,5 @@
+import ./samples { needing, table_of }
+
 test "a row that would muddle the order is refused" {
   var table = Table()
   table.add(Row { rating: "Y", capacity: 300 })
@@ -8,4 +10,20 @@ test "a row that would muddle the order is refused" {
   table.add(Row { rating: "(Y)", capacity: 300 })
   expect table.rows.map(row => row.rating) == ["Y", "(Y)"]
   expect table.capacity("(Y)") == 300 and table.capacity("W") is none
+}
+
+test "the table's order decides, and not the alphabet or the number" {
+  expect table_of(["U", "H", "V"]).is_at_least("H", "U")
+  expect not table_of(["U", "H", "V"]).is_at_least("U", "H")
+  expect table_of(["100", "98"]).is_at_least("98", "100")
+  expect not table_of(["100", "98"]).is_at_least("100", "98")
+  expect not table_of([]).is_at_least("98", "98")
+}
+
+test "a tire needs both ratings, and the table has to know them" {
+  accepts = ["98H", "100H", "98V", "100/95Y"]
+  marked =
+    each("98H", "100H", "98V", "100/95Y", "95Y", "100U", "95/100Y", "101Y", "98W", "98(Y)", "")
+  expect needing("98", "H").accepts(tires.parse("245/40R19 {marked}").ratings)
+    == accepts.has(marked)
 }

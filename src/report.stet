@@ -3,8 +3,8 @@ import printf
 import unicode
 import ./clearance { Car, Limit }
 import ./fitment { Edge, Fitment }
-import ./ratings { Table, Tables }
-import ./tires { Tire }
+import ./ratings { Requirement, Table, Tables }
+import ./tires { Ratings, Tire }
 import ./units { Millimeters, exact }
 import ./wheels { Wheel }
 
@@ -93,6 +93,27 @@ pub fn broken_limit(limit: Limit, car: Car, current: Fitment, new: Fitment) -> T
     :min_rim_width => "the rim's width is under {exact(car.min_rim_width)}% of the tire's"
     :max_rim_width => "the rim's width is over {exact(car.max_rim_width)}% of the tire's"
   }
+}
+
+// Gives a reason for each rating that falls short.
+pub fn shortfalls(needed: Requirement, offered: Ratings?) -> List<Text> {
+  claim result.is_empty() == ratings.is_rated_for(needed, offered)
+
+  marked = offered else return ["the tire has no load index or speed symbol"]
+  var reasons = List<Text>()
+  if not needed.accepts_load(marked) {
+    reasons.push(shortfall("load index", needed.tables.loads, marked.load, needed.load))
+  }
+
+  if not needed.accepts_speed(marked) {
+    reasons.push(shortfall("speed symbol", needed.tables.speeds, marked.speed, needed.speed))
+  }
+
+  reasons
+}
+
+fn shortfall(kind: Str, table: Table, offered: Str, needed: Str) -> Text {
+  "the {kind} {offered} {if table.has(offered) { "is below {needed}" } else { "isn't in the table" }}"
 }
 
 fn size_row(label: Str, current: Millimeters, new: Millimeters) -> List<Text> {

@@ -1,6 +1,7 @@
 // Helpers that the tests of several modules share.
 import ./clearance { Car }
 import ./fitment { Fitment }
+import ./ratings { Capacity, Requirement, Row, Table, Tables }
 import ./tires
 import ./wheels
 
@@ -19,4 +20,16 @@ pub fn coupe() -> Car {
     min_rim_width: 80,
     max_rim_width: 100,
   }
+}
+
+// The capacities are all the same, so that only the order tells the ratings apart.
+pub fn table_of(lowest_first: [Str]) -> Table {
+  var table = Table()
+  for rating in lowest_first { table.add(Row { rating, capacity: 100 }) }
+  table
+}
+
+pub fn needing(load: Str, speed: Str) -> Requirement {
+  tables = Tables { loads: table_of(["95", "98", "100"]), speeds: table_of(["U", "H", "V", "Y"]) }
+  Requirement { tables, load, speed }
 }
