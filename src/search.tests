@@ -1,0 +1,106 @@
+import ./samples { coupe, mounted, needing }
+
+fn catalog_of(markings: [Text], codes: [Text]) -> Catalog {
+  Catalog {
+    tires: markings.map(text => CatalogTire { name: "", tire: tires.parse(text) }),
+    wheels: codes.map(text => CatalogWheel { name: "", wheel: wheels.parse(text) }),
+  }
+}
+
+// Searches for the sample coupe, and returns the positions of each tire and wheel that's suggested.
+fn search(markings: [Text], codes: [Text]) -> List<(Int, Int)> {
+  brief = Brief {
+    current: mounted("245/40R19", "8.5Jx19 ET35"),
+    car: coupe(),
+    needed: needing("98", "H"),
+  }
+
+  suggest(catalog_of(markings, codes), brief).map(found => (Int(found.tire), Int(found.wheel)))
+}
+
+expect search([], []) == []
+expect search(["245/35R20 98H"], []) == []
+
+test "the current size isn't an alternative, but the same tire on another wheel is" {
+  expect search(["245/40R19 100Y"], ["19x8.5 ET35", "8.5Jx19 ET36"]) == [(0, 1)]
+}
+
+test "larger rims come first, then the closest height, and then the least movement" {
+  markings: List<Text> = ["245/45R18 98H", "245/40R19 98H", "255/35R20 98H", "245/35R20 98H"]
+  codes: List<Text> = ["8.5Jx18 ET35", "8.5Jx19 ET36", "8.5Jx20 ET40", "8.5Jx20 ET33"]
+  expect search(markings, codes) == [(3, 3), (3, 2), (2, 3), (2, 2), (1, 1), (0, 0)]
+}
+
+test "ties stay in the catalog's order" {
+  expect search(["245/35R20 100Y", "245/35R20 98H"], ["8.5Jx20 ET40", "8.5Jx20 ET30"])
+    == [(0, 0), (0, 1), (1, 0), (1, 1)]
+}
+
+// The model draws from sizes near the current one, so that many pairs fit and many only just fail.
+type Pick = Int where 0 <= it <= 3
+data DrawnTire { width: Pick, height: Pick, rim: Pick, load: Pick, speed: Pick }
+data DrawnWheel { width: Pick, rim: Pick, offset: Pick }
+type Few<T> = List<T> where it.size <= 20
+
+const widths = [245, 255, 235, 275]
+const rim_halves = [38, 40, 36, 39]  // in half inches
+const rim_width_halves = [17, 18, 16, 20]
+const offsets = [35, 42, 23, 48]
+const loads: [Str; 4] = ["98", "100", "95", "101"]
+const speeds: [Str; 4] = ["H", "V", "U", "Y"]
+
+fn percent_of(tire: DrawnTire) -> Int { [40, 35, 45, 38][tire.rim] + [0, 1, -1, -3][tire.height] }
+
+// Works in whole micrometers from the drawn numbers, and calls none of the program's code.
+fn model(drawn_tires: [DrawnTire], drawn_wheels: [DrawnWheel]) -> List<(Int, Int)> {
+  var rows = List<(Int, Int, Int, Int, Int)>()
+  for tire_at, tire in drawn_tires {
+    for wheel_at, wheel in drawn_wheels {
+      (width, rim_width) = (widths[tire.width] * 1000, rim_width_halves[wheel.width] * 12_700)
+      (rim, offset) = (rim_halves[tire.rim], offsets[wheel.offset] * 1000)
+      height = rim * 12_700 + 2 * width * percent_of(tire) / 100
+      edges = [
+        offset + width / 2,
+        width / 2 - offset,
+        offset + rim_width / 2,
+        rim_width / 2 - offset,
+      ]
+      moves = List.filled_by(4, at => (edges[at] - [157_500, 87_500, 142_950, 72_950][at]).abs())
+      furthest = moves.max() else panic("there are four")
+      height_change = (height - 678_600).abs()
+      if rim != rim_halves[wheel.rim] { continue }
+      if loads[tire.load] is "95" | "101" or speeds[tire.speed] == "U" { continue }
+      if max(edges[0], edges[2]) > 170_000 or max(edges[1], edges[3]) > 100_000 { continue }
+      if height_change > 13_572 or rim_width > width or rim_width * 5 < width * 4 { continue }
+      if rim == 38 and height_change == 0 and furthest == 0 { continue }
+      rows.push(
+        (
+          if rim > 38 { 0 } else if rim == 38 { 1 } else { 2 },
+          height_change,
+          furthest,
+          tire_at,
+          wheel_at,
+        )
+      )
+    }
+  }
+
+  rows.sorted().map(row => (row.3, row.4))
+}
+
+test "the search agrees with a plain model" (
+  drawn_tires: Few<DrawnTire>,
+  drawn_wheels: Few<DrawnWheel>,
+) {
+  markings = drawn_tires.map(tire => {
+    size = "{widths[tire.width]}/{percent_of(tire)}R{F64(rim_halves[tire.rim]) / 2.0}"
+    "{size} {loads[tire.load]}{speeds[tire.speed]}"
+  })
+
+  codes = drawn_wheels.map(wheel => {
+    (width, rim) = (F64(rim_width_halves[wheel.width]) / 2.0, F64(rim_halves[wheel.rim]) / 2.0)
+    "{width}Jx{rim} ET{offsets[wheel.offset]}"
+  })
+
+  expect search(markings, codes) == model(drawn_tires, drawn_wheels)
+}
