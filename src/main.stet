@@ -8,16 +8,20 @@ import ./marking
 import ./ratings { Requirement, Table, Tables }
 import ./refusal { Refusal }
 import ./report
+import ./search { Brief }
 import ./studio
 import ./tires { Tire }
-import ./units
+import ./units { MarkedInches }
 import ./wheels { Wheel }
 
-// Decodes tire and wheel markings. Put quotes around a marking that has a space in it.
+// Decodes tire and wheel markings, and proposes other sizes. Put quotes around a marking that has a
+// space in it.
 type Command =
   | decode(markings: Markings, Decode)  // print the nominal dimensions of each tire or wheel
   // print how far each edge moves when a new tire and wheel replace the first two
   | compare(tire: Text, wheel: Text, new_tire: Text, new_wheel: Text, Compare)
+  // list the catalog's alternatives to a tire and wheel, best first
+  | suggest(tire: Text, wheel: Text, Suggest)
 
 type Markings = List<Text> where it.size > 0
 
@@ -34,11 +38,30 @@ data Compare {
   where (studio is none) == (car is none), "--studio and --car go together",
     studio is not none or (load is none and speed is none), "--load and --speed need --studio"
 
+data Suggest {
+  studio: cli.File,    // the studio's folder
+  car: Text,           // which row of cars.csv has the limits
+  load: Text?,         // the lowest load index that will do, if it isn't the current tire's
+  speed: Text?,        // the lowest speed symbol that will do, if it isn't the current tire's
+  rim: MarkedInches?,  // list only wheels of this diameter
+  top: Top = 10,       // how many to list
+}
+
+type Top = Int where it >= 1
+
 Command is cli.Cli
 Decode is cli.Cli { studio as "--studio DIR" }
 
 Compare is cli.Cli {
   studio as "--studio DIR", car as "--car NAME", load as "--load INDEX", speed as "--speed SYMBOL"
+}
+
+Suggest is cli.Cli {
+  studio as "--studio DIR",
+  car as "--car NAME",
+  load as "--load INDEX",
+  speed as "--speed SYMBOL",
+  rim as "--rim INCHES"
 }
 
 // What a command prints. If nothing fits, the program then exits with 1.
@@ -94,9 +117,10 @@ fn needed_rating(given: Text?, table: Table, option: Str, file: Str) -> Text {
 
 fn compare(current: Setup, new: Setup, options: Compare) -> Answer {
   comparison = report.comparison(current.fitment, new.fitment)
-  (some(folder), some(name)) = (options.studio, options.car) else return Answer { text: comparison }
-  car = studio.read_car(folder.path(), name)
-  needed = read_requirement(folder.path(), current.tire, options.load, options.speed)
+  folder = options.studio?.path() else return Answer { text: comparison }
+  name = options.car else panic("--car comes with --studio")
+  car = studio.read_car(folder, name)
+  needed = read_requirement(folder, current.tire, options.load, options.speed)
   broken_limits = Limit.all
     .filter(limit => not car.keeps(limit, current.fitment, new.fitment))
     .map(limit => report.broken_limit(limit, car, current.fitment, new.fitment))
@@ -105,12 +129,32 @@ fn compare(current: Setup, new: Setup, options: Compare) -> Answer {
   Answer { text: "{comparison}\n{report.verdict(car, objections)}", fits: objections.is_empty() }
 }
 
+fn suggest(current: Setup, options: Suggest) -> Answer {
+  folder = options.studio.path()
+  brief = Brief {
+    current: current.fitment,
+    car: studio.read_car(folder, options.car),
+    needed: read_requirement(folder, current.tire, options.load, options.speed),
+  }
+
+  var catalog = studio.read_catalog(folder)
+  if options.rim is some(rim) { catalog.tires.retain(listed => listed.tire.size.rim == rim) }
+
+  found = search.suggest(catalog, brief)
+  listing = report.alternatives(catalog, brief, found, options.top)
+  Answer {
+    text: listing + report.unjudged_tires(catalog, brief.needed),
+    fits: not found.is_empty(),
+  }
+}
+
 fn run(command: Command) -> Answer {
   match command {
     :decode(markings, options) => Answer { text: decode(markings, options) }
     :compare(tire, wheel, new_tire, new_wheel, options) => {
       compare(read_setup(tire, wheel), read_setup(new_tire, new_wheel), options)
     }
+    :suggest(tire, wheel, options) => suggest(read_setup(tire, wheel), options)
   }
 }
 

@@ -9,12 +9,36 @@ const car_columns = "name,inner_mm,outer_mm,max_height_mm,height_change_percent,
 
 const cars = car_columns + "coupe,170,100,700,2,18,82,100\ntruck,150,175,830,3,15,65,90\n"
 
+const catalog_tires = """
+  name,marking
+  Stock,245/40R19 98Y
+  Light,245/35R20 95Y
+  Winter,255/35R20 100H
+  "Tourer, XL",255/35R20 100Y XL
+  Concept,255/30ZR21 (98Y)
+  """
+
+const catalog_wheels = """
+  name,code
+  Stock,8.5Jx19 ET35
+  Flush,8.5Jx19 ET25
+  Turbine,9Jx20 ET42
+  Dish,9Jx20 ET20
+  Blade,9Jx21 ET37
+  """
+
 // Runs a test's commands on a machine that has a studio's files in the folder s.
 fn with_tool(scene: fn()) {
   scenarios.run(
     main,
     autostart: false,
-    files: [("s/loads.csv", loads), ("s/speeds.csv", speeds), ("s/cars.csv", cars)],
+    files: [
+      ("s/loads.csv", loads),
+      ("s/speeds.csv", speeds),
+      ("s/cars.csv", cars),
+      ("s/tires.csv", catalog_tires),
+      ("s/wheels.csv", catalog_wheels),
+    ],
     scene,
   )
 }
@@ -223,5 +247,69 @@ test "the required ratings have to be known" with scenarios {
       == refused(`"Z": the required rating isn't in speeds.csv`)
     expect run_command("{command} --load 98 --speed Y").exit_code == 0
     expect run_command("compare {stock} {stock} --load 98").stderr.contains("need --studio")
+  })
+}
+
+test "suggest ranks the catalog's alternatives" with scenarios {
+  with_tool(() => {
+    expect run_command("suggest {stock} {for_coupe}") == printed("""
+      3 alternatives for coupe, rated at least 98Y, with changes in millimeters
+        #  tire               wheel         height  inner edge    outer edge    catalog names
+        1  255/30ZR21 (98Y)   9Jx21 ET37    +7.8    7.0 inward    3.0 outward   Concept on Blade
+        2  255/35R20 100Y XL  9Jx20 ET42    +7.9    12.0 inward   2.0 inward    Tourer, XL on Turbine
+        3  245/40R19 98Y      8.5Jx19 ET25  0       10.0 outward  10.0 outward  Stock on Flush
+      """)
+  })
+}
+
+test "suggest's options narrow or widen the list" with scenarios {
+  with_tool(() => {
+    expect run_command("suggest {stock} {for_coupe} --rim 20 --load 95 --speed h --top 2")
+      == printed("""
+        The best 2 of 3 alternatives for coupe, rated at least 95H, with changes in millimeters
+          #  tire            wheel       height  inner edge   outer edge  catalog names
+          1  245/35R20 95Y   9Jx20 ET42  +0.9    7.0 inward   7.0 inward  Light on Turbine
+          2  255/35R20 100H  9Jx20 ET42  +7.9    12.0 inward  2.0 inward  Winter on Turbine
+        """)
+
+    expect run_command("suggest {stock} {for_coupe} --top {Int.max_value()}").stdout.lines().size
+      == 5
+    expect run_command("suggest {stock} {for_coupe} --rim 20.5")
+      == printed("No alternatives for coupe, rated at least 98Y.", exit_code: 1)
+    expect run_command("suggest {stock} {for_coupe} {each("--top 0", "--rim 0")}").exit_code == 2
+  })
+}
+
+test "suggest says when it can't judge a tire's ratings" with scenarios {
+  with_tool(() => {
+    write_file("s/tires.csv", "name,marking\nA,255/35R20 100W\nB,255/35ZR20\n")
+    expect run_command("suggest {stock} {for_coupe}") == printed(
+      """
+        No alternatives for coupe, rated at least 98Y.
+
+        Left out 2 tires whose ratings aren't marked or aren't in the tables, such as 255/35R20 100W.
+        """,
+      exit_code: 1,
+    )
+  })
+}
+
+test "a mistake in the catalog is reported with its line" with scenarios {
+  with_tool(() => {
+    command = "suggest {stock} {for_coupe}"
+    write_file("s/wheels.csv", "name,code\nA,9Jx20 ET42\nB,9Jx20\n")
+    expect run_command(command)
+      == refused(`wheels.csv: line 3: "9Jx20": ` + marking.Problem.bad_offset.message)
+    write_file("s/tires.csv", "name,marking\nA,7.50R16\n")
+    expect run_command(command)
+      == refused(`tires.csv: line 2: "7.50R16": ` + marking.Problem.no_height.message)
+  })
+}
+
+test "a name in the catalog can't add lines or control the terminal" with scenarios {
+  with_tool(() => {
+    write_file("s/wheels.csv", "name,code\n\"A\n\u{1b}[2J\",9Jx20 ET42\n")
+    output = run_command("suggest {stock} {for_coupe}").stdout
+    expect output.lines().size == 3 and not output.contains("\u{1b}")
   })
 }

@@ -77,6 +77,10 @@ pub fn Requirement.accepts(self, offered: Ratings?) -> Bool {
   offered is some(marked) and @accepts_load(marked) and @accepts_speed(marked)
 }
 
+pub fn Requirement.can_judge(self, offered: Ratings?) -> Bool {
+  offered is some(marked) and @tables.loads.has(marked.load) and @tables.speeds.has(marked.speed)
+}
+
 pub fn Requirement.accepts_load(self, offered: Ratings) -> Bool {
   @tables.loads.is_at_least(offered.load, @load)
 }

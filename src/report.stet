@@ -4,6 +4,7 @@ import unicode
 import ./clearance { Car, Limit }
 import ./fitment { Edge, Fitment }
 import ./ratings { Requirement, Table, Tables }
+import ./search { Brief, Catalog, Suggestion }
 import ./tires { Ratings, Tire }
 import ./units { Millimeters, exact }
 import ./wheels { Wheel }
@@ -114,6 +115,45 @@ pub fn shortfalls(needed: Requirement, offered: Ratings?) -> List<Text> {
 
 fn shortfall(kind: Str, table: Table, offered: Str, needed: Str) -> Text {
   "the {kind} {offered} {if table.has(offered) { "is below {needed}" } else { "isn't in the table" }}"
+}
+
+// Lists the first `top` of the suggestions.
+pub fn alternatives(catalog: Catalog, brief: Brief, found: [Suggestion], top: Int) -> Text {
+  require top >= 1
+
+  name = printf.replace_control_chars(brief.car.name)
+  wanted = "for {name}, rated at least {brief.needed.load}{brief.needed.speed}"
+  if found.is_empty() { return "No alternatives {wanted}.\n" }
+
+  shown = found[..min(top, found.size)]
+  var rows: List<List<Text>> = [
+    ["#", "tire", "wheel", "height", "inner edge", "outer edge", "catalog names"],
+  ]
+  for at, suggestion in shown {
+    (listed_tire, listed_wheel) = (catalog.tires[suggestion.tire], catalog.wheels[suggestion.wheel])
+    (current, new) = (brief.current, suggestion.fitment)
+    rows.push([
+      "{at + 1}",
+      listed_tire.tire.marking,
+      listed_wheel.wheel.code,
+      signed(new.tire.height - current.tire.height),
+      sideways(clearance.inner_reach(current) - clearance.inner_reach(new)),
+      sideways(clearance.outer_reach(new) - clearance.outer_reach(current)),
+      "{listed_tire.name} on {listed_wheel.name}",
+    ])
+  }
+
+  count = found.size.with_noun("alternative", "alternatives")
+  part = if shown.size < found.size { "The best {shown.size} of " } else { "" }
+  section("{part}{count} {wanted}, with changes in millimeters", rows)
+}
+
+// Points out tires that can never be suggested, since a gap in the studio's files may be the cause.
+pub fn unjudged_tires(catalog: Catalog, needed: Requirement) -> Text {
+  unjudged = catalog.tires.filter(listed => not needed.can_judge(listed.tire.ratings))
+  first = unjudged.first() else return ""
+  count = unjudged.size.with_noun("tire", "tires")
+  "\nLeft out {count} whose ratings aren't marked or aren't in the tables, such as {first.tire.marking}.\n"
 }
 
 fn size_row(label: Str, current: Millimeters, new: Millimeters) -> List<Text> {

@@ -4,12 +4,19 @@ import io
 import ./clearance { Car }
 import ./ratings { Capacity, Row, Table, Tables }
 import ./refusal { Refusal }
+import ./search { Catalog, CatalogTire, CatalogWheel }
+import ./tires
+import ./wheels
 
 data LoadRecord { rating: Text, kg: Capacity }
 data SpeedRecord { rating: Text, kmh: Capacity }
+data TireRecord { name: Text, marking: Text }
+data WheelRecord { name: Text, code: Text }
 
 LoadRecord is csv.Csv
 SpeedRecord is csv.Csv
+TireRecord is csv.Csv
+WheelRecord is csv.Csv
 
 pub fn read_tables(folder: Path) -> Tables {
   var loads = Table(), speeds = Table()
@@ -44,6 +51,21 @@ pub fn read_car(folder: Path, name: Str) -> Car {
 
   cars.get(name)
     else fail Refusal.of_value(name, "not in cars.csv, which has: {cars.keys().join(", ")}")
+}
+
+pub fn read_catalog(folder: Path) -> Catalog {
+  var catalog = Catalog { tires: [], wheels: [] }
+  each_record<TireRecord>(folder, "tires.csv", record => {
+    tire = tires.parse(record.marking) catch e { fail Refusal.of_value(record.marking, e.message) }
+    catalog.tires.push(CatalogTire { name: record.name, tire })
+  })
+
+  each_record<WheelRecord>(folder, "wheels.csv", record => {
+    wheel = wheels.parse(record.code) catch e { fail Refusal.of_value(record.code, e.message) }
+    catalog.wheels.push(CatalogWheel { name: record.name, wheel })
+  })
+
+  catalog
 }
 
 // Passes on each row of a file, and adds the file's name and the line to any refusal.
