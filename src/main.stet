@@ -68,7 +68,8 @@ Suggest is cli.Cli {
 data Answer { text: Text, fits: Bool = true }
 
 fn decode(markings: [Text], options: Decode) -> Text {
-  tables = options.studio.map(folder => studio.read_tables(folder.path()))
+  var tables: Tables? = none
+  if options.studio?.path() is some(folder) { tables = studio.read_tables(folder) }
   markings
     .map(text => {
       describe(text, tables) catch problem { fail Refusal.of_value(text, problem.message) }
