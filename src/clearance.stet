@@ -1,7 +1,9 @@
 // The studio's limits for one wheel opening, and whether a fitment keeps to them.
 import csv
 import ./fitment { Edge, Fitment }
+import ./tires { TireSize }
 import ./units { MarkedInches, Millimeters }
+import ./wheels { WheelSize }
 
 // No tire that a marking can spell needs more.
 pub type Room = Millimeters where 0 <= it <= 25_000, "has to be from 0 to 25000"
@@ -73,22 +75,27 @@ pub fn Car.allows(self, current: Fitment, new: Fitment) -> Bool {
     every edge: Edge { -@inner <= new.position(edge) <= @outer }
   }
 
-  claim result == is_within_limits(self, current, new)
+  claim result == is_within_limits(self, current.tire, new.tire, new.wheel)
 
   Limit.all.all(limit => @keeps(limit, current, new))
 }
 
 // The limits in plain numbers, with lengths in micrometers and shares in hundredths of a percent.
-pub spec fn is_within_limits(car: Car, current: Fitment, new: Fitment) -> Bool {
-  (tire_width, rim_width) = (new.tire.width.units, new.wheel.width.units * 254)
-  (height, old_height) = (new.tire.height.units, current.tire.height.units)
-  (widest, offset) = (max(tire_width, rim_width), new.wheel.offset.units)
+pub spec fn is_within_limits(
+  car: Car,
+  current: TireSize,
+  tire: TireSize,
+  wheel: WheelSize,
+) -> Bool {
+  (tire_width, rim_width) = (tire.width.units, wheel.width.units * 254)
+  (height, old_height) = (tire.height.units, current.height.units)
+  (widest, offset) = (max(tire_width, rim_width), wheel.offset.units)
   widest + 2 * offset <= 2 * car.inner.units
     and widest - 2 * offset <= 2 * car.outer.units
     and height <= car.max_height.units
     and height * 10_000 <= old_height * 10_000 + old_height * car.height_change.units
     and height * 10_000 >= old_height * 10_000 - old_height * car.height_change.units
-    and new.tire.rim >= car.min_rim
+    and tire.rim >= car.min_rim
     and tire_width * car.min_rim_width.units <= rim_width * 10_000
     and rim_width * 10_000 <= tire_width * car.max_rim_width.units
 }

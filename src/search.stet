@@ -18,6 +18,22 @@ pub data Suggestion { tire: Size, wheel: Size, fitment: Fitment }
 
 // Returns every alternative, best first. Ties stay in the catalog's order.
 pub fn suggest(catalog: Catalog, brief: Brief) -> List<Suggestion> {
+  // Each suggestion is a pair from the catalog that meets every rule.
+  claim every suggestion in result { is_sound(catalog, brief, suggestion) }
+
+  // No such pair is overlooked.
+  claim every tire in 0..catalog.tires.size {
+    every wheel in 0..catalog.wheels.size {
+      if is_alternative(brief, catalog.tires[tire].tire, catalog.wheels[wheel].wheel) {
+        any suggestion in result { suggestion.tire == tire and suggestion.wheel == wheel }
+      }
+    }
+  }
+
+  claim every at in 1..result.size {
+    rank(brief.current, result[at - 1].fitment) <= rank(brief.current, result[at].fitment)
+  }
+
   var found = List<Suggestion>()
   for tire_at, listed_tire in catalog.tires {
     if not brief.needed.accepts(listed_tire.tire.ratings) { continue }
@@ -33,9 +49,38 @@ pub fn suggest(catalog: Catalog, brief: Brief) -> List<Suggestion> {
   found
 }
 
+spec fn is_sound(catalog: Catalog, brief: Brief, suggestion: Suggestion) -> Bool {
+  catalog.tires.get(suggestion.tire) is some(listed_tire)
+    and catalog.wheels.get(suggestion.wheel) is some(listed_wheel)
+    and suggestion.fitment.tire == listed_tire.tire.size
+    and suggestion.fitment.wheel == listed_wheel.wheel.size
+    and is_alternative(brief, listed_tire.tire, listed_wheel.wheel)
+}
+
+spec fn is_alternative(brief: Brief, tire: Tire, wheel: Wheel) -> Bool {
+  tire.size.rim == wheel.size.rim
+    and ratings.is_rated_for(brief.needed, tire.ratings)
+    and clearance.is_within_limits(brief.car, brief.current.tire, tire.size, wheel.size)
+    and (tire.size != brief.current.tire or wheel.size != brief.current.wheel)
+}
+
 // Lower is better. Larger rims come before equal ones, and those before smaller ones. Within each
 // group, the closest height wins, and then the least sideways movement of any edge.
 fn rank(current: Fitment, new: Fitment) -> (Int, Millimeters, Millimeters) {
+  claim result.0
+    == if new.wheel.rim > current.wheel.rim {
+      -1
+    } else if new.wheel.rim == current.wheel.rim {
+      0
+    } else {
+      1
+    }
+
+  claim result.1
+    == max(new.tire.height - current.tire.height, current.tire.height - new.tire.height)
+  claim every edge: Edge { fitment.movement(current, new, edge).abs() <= result.2 }
+  claim Edge.all.any(edge => fitment.movement(current, new, edge).abs() == result.2)
+
   group = (current.wheel.rim - new.wheel.rim).units.sign()
   height_change = (new.tire.height - current.tire.height).abs()
   var furthest: Millimeters = 0
