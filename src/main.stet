@@ -35,8 +35,6 @@ data Compare {
   load: Text?,        // the lowest load index that will do, if it isn't the current tire's
   speed: Text?,       // the lowest speed symbol that will do, if it isn't the current tire's
 }
-  where (studio is none) == (car is none), "--studio and --car go together",
-    studio is not none or (load is none and speed is none), "--load and --speed need --studio"
 
 data Suggest {
   studio: cli.File,    // the studio's folder
@@ -118,8 +116,15 @@ fn needed_rating(given: Text?, table: Table, option: Str, file: Str) -> Text {
 
 fn compare(current: Setup, new: Setup, options: Compare) -> Answer {
   comparison = report.comparison(current.fitment, new.fitment)
-  folder = options.studio?.path() else return Answer { text: comparison }
-  name = options.car else panic("--car comes with --studio")
+  folder = options.studio?.path() else {
+    if (options.car else options.load else options.speed) is not none {
+      fail Refusal("--studio is needed", "it has the limits for --car, --load and --speed")
+    }
+
+    return Answer { text: comparison }
+  }
+
+  name = options.car else fail Refusal("--car is needed", "it picks one of the studio's limits")
   car = studio.read_car(folder, name)
   needed = read_requirement(folder, current.tire, options.load, options.speed)
   broken_limits = Limit.all

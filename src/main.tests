@@ -204,7 +204,7 @@ test "compare names each limit that's broken" with scenarios {
 test "limits that are missing or make no sense are refused" with scenarios {
   with_tool(() => {
     command = "compare {stock} {stock} --studio s"
-    expect run_command(command).stderr.contains("--studio and --car go together")
+    expect run_command(command) == refused("--car is needed: it picks one of the studio's limits")
     expect run_command("{command} --car van")
       == refused(`"van": not in cars.csv, which has: coupe, truck`)
     for (row, message) in [
@@ -246,7 +246,8 @@ test "the required ratings have to be known" with scenarios {
     expect run_command("{command} --load 98 --speed Z")
       == refused(`"Z": the required rating isn't in speeds.csv`)
     expect run_command("{command} --load 98 --speed Y").exit_code == 0
-    expect run_command("compare {stock} {stock} --load 98").stderr.contains("need --studio")
+    expect run_command("compare {stock} {stock} {each("--car coupe", "--load 98", "--speed Y")}")
+      == refused("--studio is needed: it has the limits for --car, --load and --speed")
   })
 }
 
