@@ -20,10 +20,12 @@ pub const digits = ascii_set("0123456789")
 pub const letters = ascii_set_where(c => c is 'A'..='Z')
 const number_characters = ascii_set("0123456789.")
 
-// Returns the marking in capitals, with one space between its words, and x for "by". XL is a word.
+// Returns the marking in capitals, with one space between its words, and x between two numbers.
 pub fn normalize(text: Str) -> Text {
-  capitals = text.upper_ascii().words().list().join(" ")
-  capitals.replace("×", "x").replace("X", "x").replace("xL", "XL")
+  capitals = text.upper_ascii().words().list().join(" ").replace("×", "X")
+  (before, some(after)) = capitals.cut('X') else return capitals
+  is_number_next = after.trim_start().get(0) is some(byte) and byte.is_digit()
+  if is_number_next { "{before}x{after}" } else { capitals }
 }
 
 // Returns the number that comes next, or none if there isn't one.

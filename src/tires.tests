@@ -57,3 +57,6 @@ expect parse(each("15x10.50R15", "10.50x31R15")) fails Problem.no_sidewall
 expect parse(each("7.50R16", "6.00-16", "185R14C")) fails Problem.no_height
 expect parse(each("31x10.50", "31xR15", "8.5Jx19 ET35")) fails Problem.not_a_tire
 expect parse(each("100x10.50R15", "31x0R15", "31x10.505R15")) fails Problem.bad_inches
+
+// No standard has it, but a studio's table may.
+expect parse("245/40R19 98X").ratings == Ratings { load: "98", speed: "X" }
