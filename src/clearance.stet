@@ -1,7 +1,7 @@
 // The studio's limits for one wheel opening, and whether a fitment keeps to them.
 import csv
 import ./fitment { Edge, Fitment }
-import ./tires { TireSize }
+import ./tires { Extent, TireSize }
 import ./units { MarkedInches, Millimeters }
 import ./wheels { WheelSize }
 
@@ -65,7 +65,7 @@ pub fn Car.keeps(self, limit: Limit, current: Fitment, new: Fitment) -> Bool {
 
 // This is above 0 if `part` is more than that share of `whole`, and below 0 if it's less. It
 // multiplies out, since dividing would round.
-fn excess(part: Millimeters, share: Share, whole: Millimeters) -> Int {
+fn excess(part: Room, share: Share, whole: Extent) -> Int {
   part.units * units.hundred_percent.units - whole.units * share.units
 }
 

@@ -41,6 +41,8 @@ pub fn Fitment.position(self, edge: Edge) -> Millimeters {
 
 // Returns how far an edge moves outward when `new` replaces `current`. Inward is negative.
 pub fn movement(current: Fitment, new: Fitment, edge: Edge) -> Millimeters {
+  claim current.position(edge) + result == new.position(edge)
+
   new.position(edge) - current.position(edge)
 }
 

@@ -1,4 +1,6 @@
 // The command line. The other modules do the work.
+must only panic explicitly
+
 import cli
 import io
 import system

@@ -120,6 +120,7 @@ fn shortfall(kind: Str, table: Table, offered: Str, needed: Str) -> Text {
 // Lists the first `top` of the suggestions.
 pub fn alternatives(catalog: Catalog, brief: Brief, found: [Suggestion], top: Int) -> Text {
   require top >= 1
+  require found.all(each => each.tire < catalog.tires.size and each.wheel < catalog.wheels.size)
 
   name = printf.replace_control_chars(brief.car.name)
   wanted = "for {name}, rated at least {brief.needed.load}{brief.needed.speed}"
@@ -156,11 +157,14 @@ pub fn unjudged_tires(catalog: Catalog, needed: Requirement) -> Text {
   "\nLeft out {count} whose ratings aren't marked or aren't in the tables, such as {first.tire.marking}.\n"
 }
 
-fn size_row(label: Str, current: Millimeters, new: Millimeters) -> List<Text> {
+// The difference between two sizes or two edges.
+type Change = Millimeters where -50_000 < it < 50_000
+
+fn size_row(label: Str, current: clearance.Room, new: clearance.Room) -> List<Text> {
   [label, units.to_tenths(current), units.to_tenths(new), signed(new - current)]
 }
 
-fn signed(change: Millimeters) -> Text {
+fn signed(change: Change) -> Text {
   if change == 0 {
     "0"
   } else {
@@ -169,9 +173,9 @@ fn signed(change: Millimeters) -> Text {
 }
 
 // The words are in full, since "12.0 in" would be read as inches.
-fn sideways(outward: Millimeters) -> Text { directed(outward, "outward", "inward") }
+fn sideways(outward: Change) -> Text { directed(outward, "outward", "inward") }
 
-fn directed(distance: Millimeters, positive: Str, negative: Str) -> Text {
+fn directed(distance: Change, positive: Str, negative: Str) -> Text {
   if distance == 0 { return "0" }
   "{units.to_tenths(distance.abs())} {if distance > 0 { positive } else { negative }}"
 }
@@ -194,7 +198,7 @@ fn inches(value: units.MarkedInches) -> Text {
   "{length(units.millimeters(value))} ({exact(value)} in)"
 }
 
-fn percent(part: Millimeters, whole: tires.Extent) -> Text {
+fn percent(part: clearance.Room, whole: tires.Extent) -> Text {
   share = units.Percent.from_ratio(part.units * 100, whole.units, :half_up)
     else panic("an extent is above 0")
   exact(share)

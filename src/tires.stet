@@ -13,6 +13,7 @@ pub type Extent = Millimeters where 0 < it < 25_000, it.units % 2 == 0
 
 // Nominal dimensions. The height is the overall diameter.
 pub data TireSize { width: Extent, height: Extent, rim: MarkedInches }
+  where height > units.millimeters(rim)
 
 // `dual_load` is the second index in 120/116S, for tires that are mounted in pairs.
 pub data Ratings { load: Text, dual_load: Text? = none, speed: Text }
