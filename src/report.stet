@@ -120,7 +120,9 @@ fn shortfall(kind: Str, table: Table, offered: Str, needed: Str) -> Text {
 // Lists the first `top` of the suggestions.
 pub fn alternatives(catalog: Catalog, brief: Brief, found: [Suggestion], top: Int) -> Text {
   require top >= 1
-  require found.all(each => each.tire < catalog.tires.size and each.wheel < catalog.wheels.size)
+  proved require found.all(
+    each => each.tire < catalog.tires.size and each.wheel < catalog.wheels.size
+  )
 
   name = printf.replace_control_chars(brief.car.name)
   wanted = "for {name}, rated at least {brief.needed.load}{brief.needed.speed}"
