@@ -19,3 +19,22 @@
    than my limit, even by less than the printed figures show.
 5. No catalog pair that meets my limits is overlooked, and the best comes first.
 6. The dimensions are what the marking says. One that can't be read is refused, not guessed at.
+
+## Other rules
+- A size that gives no height, such as 7.50R16 or 185R14, is refused. So is a rim diameter in
+  millimeters, as in 220/55R390.
+- A wheel code needs its offset, written with ET. With no flange letter the diameter comes first, and
+  a code such as 8.5x19, which would then be wider than it's tall, is refused as unclear.
+- The Z in ZR isn't a speed rating. (Y) is a rating of its own, and needs its own row in speeds.csv.
+- Of a double load index such as 120/116, only the first is judged, since wheels are mounted singly.
+- A required rating that isn't in its table stops the command. A catalog tire whose ratings are
+  missing or unknown is left out, and `suggest` says how many were.
+- A row that can't be read stops the command, and so does a repeated rating or car. The message gives
+  the file and the line.
+- A limit may be reached exactly. The current tire and wheel needn't be within the limits themselves.
+- `compare` treats a tire and a wheel of different diameters as input that it can't use.
+- The current size of tire on the current size of wheel isn't an alternative, whatever its ratings.
+- `suggest` lists ten unless `--top` says otherwise. Ties are in the order of tires.csv, and then of
+  wheels.csv. Its inner and outer edges are those of the tire or the rim, whichever is wider.
+- Lengths print to a tenth of a millimeter, with halves rounded away from zero, so a change may
+  differ by 0.1 from the two figures beside it. An overrun of a limit is printed exactly.

@@ -1,6 +1,70 @@
 # stance
 
-Decodes tire and wheel size markings into real dimensions.
+Decodes tire and wheel markings into nominal dimensions, and proposes other sizes that keep a car's
+stance within its wheel opening. `stet build` writes the program to tmp/main.
 
-    stet build
-    tmp/main decode '245/40R19 98Y'
+    tmp/main decode '245/40R19 98Y' 31x10.50R15 '8.5Jx19 ET35' --studio example
+    tmp/main compare '245/40R19 98Y' '8.5Jx19 ET35' '255/35R20 100Y' '9Jx20 ET42' --studio example --car coupe
+    tmp/main suggest '245/40R19 98Y' '8.5Jx19 ET35' --studio example --car coupe --top 3
+
+`decode` prints dimensions. `compare` prints how far each edge moves, and with a studio and a car,
+each limit that the new pair breaks. `suggest` ranks the catalog's alternatives:
+
+    The best 3 of 6 alternatives for coupe, rated at least 98Y, with changes in millimeters
+      #  tire                 wheel         height  inner edge  outer edge   catalog names
+      1  HL245/35R20 98Y XL   8.5Jx20 ET35  +0.9    0           0            Sport 20 reinforced on Turbine 20
+      2  HL245/35R20 98Y XL   9Jx20 ET42    +0.9    7.0 inward  7.0 inward   Sport 20 reinforced on Turbine 20 wide
+      3  255/30ZR21 (98Y) XL  9Jx21 ET37    +7.8    7.0 inward  3.0 outward  Concept 21 on Blade 21
+
+Larger rims come first, then the same diameter, then smaller ones. Within each group the closest
+height wins, and then the least sideways movement of any edge. `--rim 20` lists just one diameter.
+The required ratings are the current tire's, unless you give `--load` or `--speed`.
+
+It exits with 1 if the new pair breaks a limit or there's no alternative, with 2 for input that it
+can't use, and with 3 if it can't write its output.
+
+## Markings
+| Kind | Examples |
+|-|-|
+| Metric tire | `245/40R19 98Y`, `245/40ZR19 (98Y) XL`, `LT245/75R16 120/116S`, `225/70R19.5` |
+| Inch-based tire | `31x10.50R15LT 109Q`, `37x12.50-16.5` |
+| Wheel | `8.5Jx19 ET35`, `8.5J x 19 H2 ET35`, `19x8.5 ET-12` |
+
+## The studio's folder
+It holds five CSV files, each with a header. example/ has a set, with made-up cars and products.
+
+| File | Columns |
+|-|-|
+| loads.csv | `rating`, `kg`, with the lowest rating first |
+| speeds.csv | `rating`, `kmh`, with the lowest rating first |
+| tires.csv | `name`, `marking` |
+| wheels.csv | `name`, `code` |
+| cars.csv | `name` and the limits below. Give each axle a row if they differ |
+
+| Limit | Meaning |
+|-|-|
+| `inner_mm`, `outer_mm` | How far the tire and rim may reach inward and outward of the hub's face |
+| `max_height_mm` | The largest overall diameter that the opening takes |
+| `height_change_percent` | How much taller or shorter than the current tire a new one may be |
+| `min_rim_inches` | The smallest rim diameter that clears the brakes |
+| `min_rim_width_percent`, `max_rim_width_percent` | The rim's width, as a share of the tire's |
+
+Sizes are nominal, so leave room in the limits for rim flanges, bulge, steering and suspension
+travel. Bolt patterns and center bores aren't in these markings, and aren't checked.
+
+## What's proved, and what's tested
+Once the markings and files have been read into numbers and tables, these are proved:
+- A tire is only paired with a wheel of exactly its rim diameter.
+- Each suggestion has both ratings in the tables, on the required rating's row or a later one.
+- More offset moves each edge of a tire and wheel inward, by just the amount added.
+- Each suggestion keeps to all the car's limits, with no rounding. Every catalog pair that meets
+  these rules is found, apart from the current size, and they're sorted as described above.
+- The width, sidewall, height and edges follow exactly from a marking's numbers.
+- The program's own code never overflows or indexes out of range.
+
+These are only tested: reading markings, options and CSV files; choosing the required ratings;
+`--rim` and `--top`; the order of ties; `compare`'s verdict; and all that's printed, including its
+rounding and the words "inward" and "outward". The search is also tested against a plain model.
+
+On one machine, 10,000 tires and 10,000 wheels took about 0.1 s. 100,000 of each, with ten million
+alternatives, took 14 s and 1.3 GB.
