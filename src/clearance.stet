@@ -42,11 +42,30 @@ pub type Limit =
 
 // Returns how far the tire or the rim, whichever is wider, reaches inward of the hub's face.
 pub fn inner_reach(pair: Fitment) -> Millimeters {
+  claim result.units * 2 == overall_width(pair) + 2 * pair.wheel.offset.units
+
   -min(pair.position(:tire_inner), pair.position(:rim_inner))
 }
 
 pub fn outer_reach(pair: Fitment) -> Millimeters {
+  claim result.units * 2 == overall_width(pair) - 2 * pair.wheel.offset.units
+
   max(pair.position(:tire_outer), pair.position(:rim_outer))
+}
+
+// Returns how far the innermost and the outermost edge move outward. Either may be the tire's
+// before and the rim's after.
+pub fn overall_movement(current: Fitment, new: Fitment) -> (Millimeters, Millimeters) {
+  // They spread by the added width, and their middle moves inward by the added offset.
+  claim (result.1 - result.0).units == overall_width(new) - overall_width(current)
+  claim result.0 + result.1 == (current.wheel.offset - new.wheel.offset) * 2
+
+  (inner_reach(current) - inner_reach(new), outer_reach(new) - outer_reach(current))
+}
+
+// The width of the tire or the rim, whichever is wider, in micrometers.
+spec fn overall_width(pair: Fitment) -> Int {
+  max(pair.tire.width.units, pair.wheel.width.units * 254)
 }
 
 pub fn Car.keeps(self, limit: Limit, current: Fitment, new: Fitment) -> Bool {

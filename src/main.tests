@@ -281,6 +281,35 @@ test "suggest's options narrow or widen the list" with scenarios {
   })
 }
 
+test "suggest prints the rim's edges where the rim is wider than its tire" with scenarios {
+  with_tool(() => {
+    write_file("s/cars.csv", car_columns + "stretched,180,110,700,2,18,82,120\n")
+    write_file("s/tires.csv", "name,marking\nStock,245/40R19 98Y\n")
+    write_file(
+      "s/wheels.csv",
+      "name,code\nNarrow,9Jx19 ET35\nWide,10Jx19 ET38\nWidest,11Jx19 ET32\n",
+    )
+    options = "--studio s --car stretched"
+
+    // The tire is 245 mm wide, and the rims are 228.6, 254 and 279.4 mm.
+    expect run_command("suggest {stock} {options}") == printed("""
+      3 alternatives for stretched, rated at least 98Y, with changes in millimeters
+        #  tire           wheel        height  inner edge   outer edge    catalog names
+        1  245/40R19 98Y  9Jx19 ET35   0       0            0             Stock on Narrow
+        2  245/40R19 98Y  10Jx19 ET38  0       7.5 inward   1.5 outward   Stock on Wide
+        3  245/40R19 98Y  11Jx19 ET32  0       14.2 inward  20.2 outward  Stock on Widest
+      """)
+
+    // Here the current rim is wider than its tire too.
+    expect run_command("suggest '245/40R19 98Y' '10Jx19 ET38' {options}") == printed("""
+      2 alternatives for stretched, rated at least 98Y, with changes in millimeters
+        #  tire           wheel        height  inner edge   outer edge    catalog names
+        1  245/40R19 98Y  9Jx19 ET35   0       7.5 outward  1.5 inward    Stock on Narrow
+        2  245/40R19 98Y  11Jx19 ET32  0       6.7 inward   18.7 outward  Stock on Widest
+      """)
+  })
+}
+
 test "suggest says when it can't judge a tire's ratings" with scenarios {
   with_tool(() => {
     write_file("s/tires.csv", "name,marking\nA,255/35R20 100W\nB,255/35ZR20\n")

@@ -135,13 +135,14 @@ pub fn alternatives(catalog: Catalog, brief: Brief, found: [Suggestion], top: In
   for at, suggestion in shown {
     (listed_tire, listed_wheel) = (catalog.tires[suggestion.tire], catalog.wheels[suggestion.wheel])
     (current, new) = (brief.current, suggestion.fitment)
+    (inner, outer) = clearance.overall_movement(current, new)
     rows.push([
       "{at + 1}",
       listed_tire.tire.marking,
       listed_wheel.wheel.code,
       signed(new.tire.height - current.tire.height),
-      sideways(clearance.inner_reach(current) - clearance.inner_reach(new)),
-      sideways(clearance.outer_reach(new) - clearance.outer_reach(current)),
+      sideways(inner),
+      sideways(outer),
       "{listed_tire.name} on {listed_wheel.name}",
     ])
   }
@@ -175,7 +176,12 @@ fn signed(change: Change) -> Text {
 }
 
 // The words are in full, since "12.0 in" would be read as inches.
-fn sideways(outward: Change) -> Text { directed(outward, "outward", "inward") }
+fn sideways(outward: Change) -> Text {
+  claim result.ends_with("inward") == (outward < 0)
+  claim result.ends_with("outward") == (outward > 0)
+
+  directed(outward, "outward", "inward")
+}
 
 fn directed(distance: Change, positive: Str, negative: Str) -> Text {
   if distance == 0 { return "0" }
