@@ -21,23 +21,37 @@ pub fn suggest(catalog: Catalog, brief: Brief) -> List<Suggestion> {
   // Each suggestion is a pair from the catalog that meets every rule.
   claim every suggestion in result { is_sound(catalog, brief, suggestion) }
 
-  // No such pair is overlooked.
-  claim every tire in 0..catalog.tires.size {
-    every wheel in 0..catalog.wheels.size {
-      if is_alternative(brief, catalog.tires[tire].tire, catalog.wheels[wheel].wheel) {
-        any suggestion in result { suggestion.tire == tire and suggestion.wheel == wheel }
-      }
-    }
+  // No such pair is overlooked, and none is listed twice.
+  claim is_complete(catalog, brief, result)
+  claim result.all_distinct(suggestion => (suggestion.tire, suggestion.wheel))
+
+  // There's only one order that they can be in.
+  claim every j in 0..result.size {
+    every i in 0..j { comes_before(brief.current, result[i], result[j]) }
   }
 
-  claim every at in 1..result.size {
-    rank(brief.current, result[at - 1].fitment) <= rank(brief.current, result[at].fitment)
-  }
+  var found = find_alternatives(catalog, brief)
+  found.sort_by(suggestion => rank(brief.current, suggestion.fitment))
+  found
+}
+
+fn find_alternatives(catalog: Catalog, brief: Brief) -> List<Suggestion> {
+  claim every suggestion in result { is_sound(catalog, brief, suggestion) }
+  claim is_complete(catalog, brief, result)
+  claim is_in_catalog_order(result)
 
   var found = List<Suggestion>()
   for tire_at, listed_tire in catalog.tires {
+    invariant is_in_catalog_order(found)
+    invariant every earlier in found { earlier.tire < tire_at }
+
     if not brief.needed.accepts(listed_tire.tire.ratings) { continue }
     for wheel_at, listed_wheel in catalog.wheels {
+      invariant is_in_catalog_order(found)
+      invariant every earlier in found {
+        earlier.tire < tire_at or (earlier.tire == tire_at and earlier.wheel < wheel_at)
+      }
+
       pair = fitment.mount(listed_tire.tire.size, listed_wheel.wheel.size) else continue
       if pair != brief.current and brief.car.allows(brief.current, pair) {
         found.push(Suggestion { tire: tire_at, wheel: wheel_at, fitment: pair })
@@ -45,8 +59,17 @@ pub fn suggest(catalog: Catalog, brief: Brief) -> List<Suggestion> {
     }
   }
 
-  found.sort_by(suggestion => rank(brief.current, suggestion.fitment))
   found
+}
+
+spec fn is_complete(catalog: Catalog, brief: Brief, found: [Suggestion]) -> Bool {
+  every tire in 0..catalog.tires.size {
+    every wheel in 0..catalog.wheels.size {
+      if is_alternative(brief, catalog.tires[tire].tire, catalog.wheels[wheel].wheel) {
+        any suggestion in found { suggestion.tire == tire and suggestion.wheel == wheel }
+      }
+    }
+  }
 }
 
 spec fn is_sound(catalog: Catalog, brief: Brief, suggestion: Suggestion) -> Bool {
@@ -62,6 +85,22 @@ spec fn is_alternative(brief: Brief, tire: Tire, wheel: Wheel) -> Bool {
     and ratings.is_rated_for(brief.needed, tire.ratings)
     and clearance.is_within_limits(brief.car, brief.current.tire, tire.size, wheel.size)
     and (tire.size != brief.current.tire or wheel.size != brief.current.wheel)
+}
+
+// The better rank comes first. Ties are in the order of the tires, and then of the wheels.
+spec fn comes_before(current: Fitment, a: Suggestion, b: Suggestion) -> Bool {
+  (rank_a, rank_b) = (rank(current, a.fitment), rank(current, b.fitment))
+  rank_a < rank_b or (rank_a == rank_b and is_earlier_in_catalog(a, b))
+}
+
+spec fn is_in_catalog_order(found: [Suggestion]) -> Bool {
+  every j in 0..found.size {
+    every i in 0..j { is_earlier_in_catalog(found[i], found[j]) }
+  }
+}
+
+spec fn is_earlier_in_catalog(a: Suggestion, b: Suggestion) -> Bool {
+  a.tire < b.tire or (a.tire == b.tire and a.wheel < b.wheel)
 }
 
 // Lower is better. Larger rims come before equal ones, and those before smaller ones. Within each
