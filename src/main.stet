@@ -10,7 +10,7 @@ import ./marking
 import ./ratings { Requirement, Table, Tables }
 import ./refusal { Refusal }
 import ./report
-import ./search { Brief }
+import ./search { Brief, Top }
 import ./studio
 import ./tires { Tire }
 import ./units { MarkedInches }
@@ -46,8 +46,6 @@ data Suggest {
   rim: MarkedInches?,  // list only wheels of this diameter
   top: Top = 10,       // how many to list
 }
-
-type Top = Int where it >= 1
 
 Command is cli.Cli
 Decode is cli.Cli { studio as "--studio DIR" }
@@ -143,16 +141,14 @@ fn suggest(current: Setup, options: Suggest) -> Answer {
     current: current.fitment,
     car: studio.read_car(folder, options.car),
     needed: read_requirement(folder, current.tire, options.load, options.speed),
+    rim: options.rim,
   }
 
-  var catalog = studio.read_catalog(folder)
-  if options.rim is some(rim) { catalog.tires.retain(listed => listed.tire.size.rim == rim) }
-
-  found = search.suggest(catalog, brief)
-  listing = report.alternatives(catalog, brief, found, options.top)
+  catalog = studio.read_catalog(folder)
+  found = search.shortlist(catalog, brief, options.top)
   Answer {
-    text: listing + report.unjudged_tires(catalog, brief.needed),
-    fits: not found.is_empty(),
+    text: report.alternatives(catalog, brief, found) + report.unjudged_tires(catalog, brief),
+    fits: not found.best.is_empty(),
   }
 }
 

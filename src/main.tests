@@ -324,6 +324,33 @@ test "suggest says when it can't judge a tire's ratings" with scenarios {
   })
 }
 
+test "with --rim, suggest only counts the tires of that diameter as left out" with scenarios {
+  with_tool(() => {
+    write_file("s/tires.csv", "name,marking\nA,255/35R20 100W\nB,255/30ZR21\n")
+    expect run_command("suggest {stock} {for_coupe} --rim 21").stdout.lines()[2..] == [
+      "Left out 1 tire whose ratings aren't marked or aren't in the tables, such as 255/30ZR21.",
+    ]
+    expect run_command("suggest {stock} {for_coupe} --rim 19")
+      == printed("No alternatives for coupe, rated at least 98Y.", exit_code: 1)
+  })
+}
+
+test "suggest lists ten unless --top says otherwise" with scenarios {
+  with_tool(() => {
+    codes = List.filled_by(11, at => "W,8.5Jx19 ET{36 + at}")
+    write_file("s/wheels.csv", "name,code\n{codes.join("\n")}")
+    for (option, title, rows) in [
+      ("", "The best 10 of 11 alternatives", 10),
+      ("--top 1", "The best 1 of 11 alternatives", 1),
+      ("--top 11", "11 alternatives", 11),
+      ("--top 12", "11 alternatives", 11),
+    ] {
+      output = run_command("suggest {stock} {for_coupe} {option}").stdout
+      expect output.starts_with("{title} for") and output.lines().size == rows + 2
+    }
+  })
+}
+
 test "a mistake in the catalog is reported with its line" with scenarios {
   with_tool(() => {
     command = "suggest {stock} {for_coupe}"

@@ -4,7 +4,7 @@ import unicode
 import ./clearance { Car, Limit }
 import ./fitment { Edge, Fitment }
 import ./ratings { Requirement, Table, Tables }
-import ./search { Brief, Catalog, Suggestion }
+import ./search { Brief, Catalog, Shortlist, Suggestion }
 import ./tires { Ratings, Tire }
 import ./units { Millimeters, exact }
 import ./wheels { Wheel }
@@ -117,22 +117,29 @@ fn shortfall(kind: Str, table: Table, offered: Str, needed: Str) -> Text {
   "the {kind} {offered} {if table.has(offered) { "is below {needed}" } else { "isn't in the table" }}"
 }
 
-// Lists the first `top` of the suggestions.
-pub fn alternatives(catalog: Catalog, brief: Brief, found: [Suggestion], top: Int) -> Text {
-  require top >= 1
-  proved require found.all(
+pub fn alternatives(catalog: Catalog, brief: Brief, found: Shortlist) -> Text {
+  proved require found.best.all(
     each => each.tire < catalog.tires.size and each.wheel < catalog.wheels.size
   )
 
+  // Below its header, the table has just the shortlist's pairs, in their order.
+  claim found.best.is_empty() or any section(_, rows) returned text {
+    result == text and rows.size == found.best.size + 1 and every at in 0..found.best.size {
+      shows(rows[at + 1], catalog, brief.current, found.best[at])
+    }
+  }
+
   name = printf.replace_control_chars(brief.car.name)
   wanted = "for {name}, rated at least {brief.needed.load}{brief.needed.speed}"
-  if found.is_empty() { return "No alternatives {wanted}.\n" }
+  if found.best.is_empty() { return "No alternatives {wanted}.\n" }
 
-  shown = found[..min(top, found.size)]
   var rows: List<List<Text>> = [
     ["#", "tire", "wheel", "height", "inner edge", "outer edge", "catalog names"],
   ]
-  for at, suggestion in shown {
+  for at, suggestion in found.best {
+    invariant rows.size == at + 1
+    invariant every i in 0..at { shows(rows[i + 1], catalog, brief.current, found.best[i]) }
+
     (listed_tire, listed_wheel) = (catalog.tires[suggestion.tire], catalog.wheels[suggestion.wheel])
     (current, new) = (brief.current, suggestion.fitment)
     (inner, outer) = clearance.overall_movement(current, new)
@@ -147,14 +154,27 @@ pub fn alternatives(catalog: Catalog, brief: Brief, found: [Suggestion], top: In
     ])
   }
 
-  count = found.size.with_noun("alternative", "alternatives")
-  part = if shown.size < found.size { "The best {shown.size} of " } else { "" }
+  count = found.total.with_noun("alternative", "alternatives")
+  part = if found.best.size < found.total { "The best {found.best.size} of " } else { "" }
   section("{part}{count} {wanted}, with changes in millimeters", rows)
 }
 
+// The row has the pair's markings, and the way that its inner and outer edges move.
+spec fn shows(row: [Text], catalog: Catalog, current: Fitment, suggestion: Suggestion) -> Bool {
+  (inner, outer) = clearance.overall_movement(current, suggestion.fitment)
+  row.size == 7
+    and catalog.tires.get(suggestion.tire)?.tire.marking == row[1]
+    and catalog.wheels.get(suggestion.wheel)?.wheel.code == row[2]
+    and names_direction(row[4], inner)
+    and names_direction(row[5], outer)
+}
+
 // Points out tires that can never be suggested, since a gap in the studio's files may be the cause.
-pub fn unjudged_tires(catalog: Catalog, needed: Requirement) -> Text {
-  unjudged = catalog.tires.filter(listed => not needed.can_judge(listed.tire.ratings))
+pub fn unjudged_tires(catalog: Catalog, brief: Brief) -> Text {
+  unjudged = catalog.tires.filter(listed => {
+    brief.wants_rim(listed.tire.size.rim) and not brief.needed.can_judge(listed.tire.ratings)
+  })
+
   first = unjudged.first() else return ""
   count = unjudged.size.with_noun("tire", "tires")
   "\nLeft out {count} whose ratings aren't marked or aren't in the tables, such as {first.tire.marking}.\n"
@@ -177,10 +197,13 @@ fn signed(change: Change) -> Text {
 
 // The words are in full, since "12.0 in" would be read as inches.
 fn sideways(outward: Change) -> Text {
-  claim result.ends_with("inward") == (outward < 0)
-  claim result.ends_with("outward") == (outward > 0)
+  claim names_direction(result, outward)
 
   directed(outward, "outward", "inward")
+}
+
+spec fn names_direction(text: Str, outward: Millimeters) -> Bool {
+  text.ends_with("inward") == (outward < 0) and text.ends_with("outward") == (outward > 0)
 }
 
 fn directed(distance: Change, positive: Str, negative: Str) -> Text {

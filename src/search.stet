@@ -3,7 +3,7 @@ import ./clearance { Car }
 import ./fitment { Edge, Fitment }
 import ./ratings { Requirement }
 import ./tires { Tire }
-import ./units { Millimeters }
+import ./units { MarkedInches, Millimeters }
 import ./wheels { Wheel }
 
 pub data CatalogTire { name: Text, tire: Tire }
@@ -11,13 +11,44 @@ pub data CatalogWheel { name: Text, wheel: Wheel }
 pub data Catalog { tires: List<CatalogTire>, wheels: List<CatalogWheel> }
 
 // What an alternative is judged against.
-pub data Brief { current: Fitment, car: Car, needed: Requirement }
+pub data Brief {
+  current: Fitment,
+  car: Car,
+  needed: Requirement,
+  rim: MarkedInches? = none,  // the one diameter that's wanted, if any other won't do
+}
+
+pub fn Brief.wants_rim(self, rim: MarkedInches) -> Bool { (@rim else rim) == rim }
 
 // The tire and the wheel are positions in the catalog.
 pub data Suggestion { tire: Size, wheel: Size, fitment: Fitment }
 
+// The best few alternatives, and how many there are in all.
+pub data Shortlist { best: List<Suggestion>, total: Size }
+pub type Top = Int where it >= 1
+
+pub fn shortlist(catalog: Catalog, brief: Brief, top: Top) -> Shortlist {
+  claim result.total == suggest(catalog, brief).size
+  claim result.best == suggest(catalog, brief)[..min(top, result.total)]
+  claim every suggestion in result.best { is_sound(catalog, brief, suggestion) }
+
+  // An alternative is only left off if the list is full of better ones.
+  claim every other in suggest(catalog, brief) {
+    result.best.has(other)
+      or (result.best.size == top
+        and result.best.all(listed => comes_before(brief.current, listed, other)))
+  }
+
+  claim result.best.is_empty() == not has_alternative(catalog, brief)
+
+  var best = suggest(catalog, brief)
+  total = best.size
+  best.truncate(top)
+  Shortlist { best, total }
+}
+
 // Returns every alternative, best first. Ties stay in the catalog's order.
-pub fn suggest(catalog: Catalog, brief: Brief) -> List<Suggestion> {
+fn suggest(catalog: Catalog, brief: Brief) -> List<Suggestion> {
   // Each suggestion is a pair from the catalog that meets every rule.
   claim every suggestion in result { is_sound(catalog, brief, suggestion) }
 
@@ -45,6 +76,7 @@ fn find_alternatives(catalog: Catalog, brief: Brief) -> List<Suggestion> {
     invariant is_in_catalog_order(found)
     invariant every earlier in found { earlier.tire < tire_at }
 
+    if not brief.wants_rim(listed_tire.tire.size.rim) { continue }
     if not brief.needed.accepts(listed_tire.tire.ratings) { continue }
     for wheel_at, listed_wheel in catalog.wheels {
       invariant is_in_catalog_order(found)
@@ -60,6 +92,14 @@ fn find_alternatives(catalog: Catalog, brief: Brief) -> List<Suggestion> {
   }
 
   found
+}
+
+pub spec fn has_alternative(catalog: Catalog, brief: Brief) -> Bool {
+  any listed_tire in catalog.tires {
+    any listed_wheel in catalog.wheels {
+      is_alternative(brief, listed_tire.tire, listed_wheel.wheel)
+    }
+  }
 }
 
 spec fn is_complete(catalog: Catalog, brief: Brief, found: [Suggestion]) -> Bool {
@@ -85,6 +125,7 @@ spec fn is_alternative(brief: Brief, tire: Tire, wheel: Wheel) -> Bool {
     and ratings.is_rated_for(brief.needed, tire.ratings)
     and clearance.is_within_limits(brief.car, brief.current.tire, tire.size, wheel.size)
     and (tire.size != brief.current.tire or wheel.size != brief.current.wheel)
+    and (brief.rim is none or brief.rim == wheel.size.rim)
 }
 
 // The better rank comes first. Ties are in the order of the tires, and then of the wheels.
