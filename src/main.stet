@@ -95,13 +95,65 @@ fn read_setup(tire_marking: Str, wheel_code: Str) -> Setup {
   Setup { tire, wheel, fitment: pair }
 }
 
+fn read_brief(folder: Path, current: Setup, car_name: Str, load: Text?, speed: Text?) -> Brief {
+  claim if succeeds { is_brief_for(result, folder, current, car_name, load, speed) }
+
+  car = studio.read_car(folder, car_name)
+  needed = requirement(studio.read_tables(folder), current.tire, load, speed)
+  Brief { current: current.fitment, car, needed }
+}
+
+// The brief has the current pair, the named car's limits, the folder's tables and the right
+// ratings.
+spec fn is_brief_for(
+  brief: Brief,
+  folder: Path,
+  current: Setup,
+  car_name: Str,
+  load: Text?,
+  speed: Text?,
+) -> Bool {
+  brief.current == current.fitment
+    and brief.car.name == car_name
+    and any studio.read_car(from, _) returned car { from == folder and car == brief.car }
+    and any studio.read_tables(from) returned tables {
+      from == folder and tables == brief.needed.tables
+    }
+    and has_chosen_ratings(brief.needed, current.tire, load, speed)
+}
+
 // Each rating is the current tire's, unless an option names another.
-fn read_requirement(folder: Path, current: Tire, load: Text?, speed: Text?) -> Requirement {
-  tables = studio.read_tables(folder)
+fn requirement(take tables: Tables, current: Tire, load: Text?, speed: Text?) -> Requirement {
+  claim if succeeds {
+    result.tables == old tables and has_chosen_ratings(result, current, load, speed)
+  }
+
+  // It's refused just when a rating isn't given either way, or isn't in its table.
+  claim succeeds
+    == (is_listed(load else current.ratings?.load, (old tables).loads)
+      and is_listed(speed else current.ratings?.speed, (old tables).speeds))
+
   lowest_load = needed_rating(load else current.ratings?.load, tables.loads, "--load", "loads.csv")
   lowest_speed =
     needed_rating(speed else current.ratings?.speed, tables.speeds, "--speed", "speeds.csv")
   Requirement { tables, load: lowest_load, speed: lowest_speed }
+}
+
+spec fn has_chosen_ratings(needed: Requirement, current: Tire, load: Text?, speed: Text?) -> Bool {
+  is_chosen(needed.load, load, current.ratings?.load)
+    and is_chosen(needed.speed, speed, current.ratings?.speed)
+}
+
+spec fn is_chosen(needed: Str, option: Text?, marked: Text?) -> Bool {
+  match (option, marked) {
+    (some(named), _) => needed == named.upper_ascii()
+    (none, some(current)) => needed == current.upper_ascii()
+    (none, none) => false
+  }
+}
+
+spec fn is_listed(rating: Text?, table: Table) -> Bool {
+  rating is some(named) and any row in table.rows { row.rating == named.upper_ascii() }
 }
 
 fn needed_rating(given: Text?, table: Table, option: Str, file: Str) -> Text {
@@ -125,8 +177,7 @@ fn compare(current: Setup, new: Setup, options: Compare) -> Answer {
   }
 
   name = options.car else fail Refusal("--car is needed", "it picks one of the studio's limits")
-  car = studio.read_car(folder, name)
-  needed = read_requirement(folder, current.tire, options.load, options.speed)
+  Brief { car, needed, .. } = read_brief(folder, current, name, options.load, options.speed)
   broken_limits = Limit.all
     .filter(limit => not car.keeps(limit, current.fitment, new.fitment))
     .map(limit => report.broken_limit(limit, car, current.fitment, new.fitment))
@@ -136,14 +187,27 @@ fn compare(current: Setup, new: Setup, options: Compare) -> Answer {
 }
 
 fn suggest(current: Setup, options: Suggest) -> Answer {
-  folder = options.studio.path()
-  brief = Brief {
-    current: current.fitment,
-    car: studio.read_car(folder, options.car),
-    needed: read_requirement(folder, current.tire, options.load, options.speed),
-    rim: options.rim,
+  // It searches the studio's whole catalog, for just what the options ask.
+  claim before search.shortlist(catalog, brief, top) {
+    is_brief_for(brief, options.studio.path(), current, options.car, options.load, options.speed)
+      and brief.rim == options.rim
+      and top == options.top
+      and any studio.read_catalog(from) returned read {
+        from == options.studio.path() and read == catalog
+      }
   }
 
+  // The answer begins with the listing of what was found, and fits just if there's an alternative.
+  claim if succeeds {
+    any search.shortlist(catalog, brief, _) returned found {
+      result.text.starts_with(report.alternatives(catalog, brief, found))
+        and result.fits == search.has_alternative(catalog, brief)
+    }
+  }
+
+  folder = options.studio.path()
+  var brief = read_brief(folder, current, options.car, options.load, options.speed)
+  brief.rim = options.rim
   catalog = studio.read_catalog(folder)
   found = search.shortlist(catalog, brief, options.top)
   Answer {

@@ -281,6 +281,38 @@ test "suggest's options narrow or widen the list" with scenarios {
   })
 }
 
+test "suggest needs the current tire's ratings, and each option replaces only its own"
+    with scenarios {
+  with_tool(() => {
+    for (marked, options, needed, names) in [
+      ("95H", "", "95H", "Light; Winter; Tourer, XL"),
+      ("95V", "", "95V", "Light; Tourer, XL"),
+      ("98/95H", "", "98H", "Winter; Tourer, XL"),
+      ("95H", "--load 100", "100H", "Winter; Tourer, XL"),
+      ("95H", "--speed v", "95V", "Light; Tourer, XL"),
+      ("100Y", "--load 95", "95Y", "Light; Tourer, XL"),
+      ("101W", "--load 98 --speed T", "98T", "Winter; Tourer, XL"),
+      ("", "--load 98 --speed Y", "98Y", "Tourer, XL"),
+    ] {
+      command = "suggest '245/40R19 {marked}' '8.5Jx19 ET35' {for_coupe} --rim 20 {options}"
+      output = run_command(command).stdout
+      expect output.contains("rated at least {needed},")
+      listed = output.lines()[2..].map(line => Text(cells(line)[6].trim_suffix(" on Turbine")))
+      expect listed.join("; ") == names
+    }
+
+    expect run_command("suggest '245/40R19 101Y' '8.5Jx19 ET35' {for_coupe}")
+      == refused(`"101": the required rating isn't in loads.csv`)
+    expect run_command("suggest 245/40R19 '8.5Jx19 ET35' {for_coupe} --speed Y")
+      == refused("--load is needed: the current tire's marking has no ratings")
+  })
+}
+
+// Splits a printed row, whose cells are at least two spaces apart.
+fn cells(line: Str) -> List<Text> {
+  line.split_text("  ").filter(cell => not cell.is_blank()).map(cell => Text(cell.trim()))
+}
+
 test "suggest prints the rim's edges where the rim is wider than its tire" with scenarios {
   with_tool(() => {
     write_file("s/cars.csv", car_columns + "stretched,180,110,700,2,18,82,120\n")

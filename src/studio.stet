@@ -40,6 +40,8 @@ fn add_rating(edit table: Table, rating: Str, capacity: Capacity) {
 }
 
 pub fn read_car(folder: Path, name: Str) -> Car {
+  claim if succeeds { result.name == name }
+
   var cars = Map<Text, Car>()
   each_record<Car>(folder, "cars.csv", car => {
     if cars.has(car.name) {
