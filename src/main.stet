@@ -82,7 +82,8 @@ fn describe(text: Str, tables: Tables?) -> Text {
 }
 
 // A tire and a wheel that the command line names.
-data Setup { tire: Tire, wheel: Wheel, fitment: Fitment }
+type Setup { tire: Tire, wheel: Wheel, fitment: Fitment }
+  claim @fitment.tire == @tire.size and @fitment.wheel == @wheel.size
 
 fn read_setup(tire_marking: Str, wheel_code: Str) -> Setup {
   tire = tires.parse(tire_marking) catch e { fail Refusal.of_value(tire_marking, e.message) }
@@ -167,6 +168,8 @@ fn needed_rating(given: Text?, table: Table, option: Str, file: Str) -> Text {
 }
 
 fn compare(current: Setup, new: Setup, options: Compare) -> Answer {
+  claim if succeeds { answers_compare(result, current, new, options) }
+
   comparison = report.comparison(current.fitment, new.fitment)
   folder = options.studio?.path() else {
     if (options.car else options.load else options.speed) is not none {
@@ -184,6 +187,22 @@ fn compare(current: Setup, new: Setup, options: Compare) -> Answer {
 
   objections = broken_limits + report.shortfalls(needed, new.tire.ratings)
   Answer { text: "{comparison}\n{report.verdict(car, objections)}", fits: objections.is_empty() }
+}
+
+// The new pair fits just if it meets the rules that suggestions do, and the verdict says so. With
+// no studio there's nothing to judge, but an option that asks for a verdict is never ignored.
+spec fn answers_compare(answer: Answer, current: Setup, new: Setup, options: Compare) -> Bool {
+  if options.studio?.path() is some(folder) {
+    options.car is some(name) and any read_brief returned brief {
+      is_brief_for(brief, folder, current, name, options.load, options.speed)
+        and answer.fits == search.meets_rules(brief, new.tire, new.wheel)
+        and any report.verdict returned verdict {
+          answer.text.ends_with(verdict) and report.gives_verdict(verdict, answer.fits)
+        }
+    }
+  } else {
+    answer.fits and options.car is none and options.load is none and options.speed is none
+  }
 }
 
 fn suggest(current: Setup, options: Suggest) -> Answer {

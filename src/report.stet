@@ -76,9 +76,15 @@ pub fn comparison(current: Fitment, new: Fitment) -> Text {
 }
 
 pub fn verdict(car: Car, objections: [Text]) -> Text {
+  claim gives_verdict(result, objections.is_empty())
+
   name = printf.replace_control_chars(car.name)
   if objections.is_empty() { return "This is within the limits for {name}.\n" }
   section("This is outside the limits for {name}", objections.map(objection => [objection]))
+}
+
+pub spec fn gives_verdict(text: Str, fits: Bool) -> Bool {
+  text.starts_with(if fits { "This is within" } else { "This is outside" })
 }
 
 // Overruns are printed exactly, so that a small one doesn't look like none.
@@ -218,6 +224,8 @@ fn rating(marked: Str, table: read Table?, unit: Str) -> Text {
 }
 
 fn section(title: Str, rows: [List<Text>]) -> Text {
+  claim result.starts_with(title)
+
   var text = "{title}\n"
   for line in unicode.format_table(rows, []).lines() { text.add("  {line}\n") }
   text

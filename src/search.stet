@@ -121,11 +121,16 @@ spec fn is_sound(catalog: Catalog, brief: Brief, suggestion: Suggestion) -> Bool
 }
 
 spec fn is_alternative(brief: Brief, tire: Tire, wheel: Wheel) -> Bool {
+  meets_rules(brief, tire, wheel)
+    and (tire.size != brief.current.tire or wheel.size != brief.current.wheel)
+    and (brief.rim is none or brief.rim == wheel.size.rim)
+}
+
+// The rules that every suggestion keeps. compare's verdict is proved against these too.
+pub spec fn meets_rules(brief: Brief, tire: Tire, wheel: Wheel) -> Bool {
   tire.size.rim == wheel.size.rim
     and ratings.is_rated_for(brief.needed, tire.ratings)
     and clearance.is_within_limits(brief.car, brief.current.tire, tire.size, wheel.size)
-    and (tire.size != brief.current.tire or wheel.size != brief.current.wheel)
-    and (brief.rim is none or brief.rim == wheel.size.rim)
 }
 
 // The better rank comes first. Ties are in the order of the tires, and then of the wheels.
