@@ -86,6 +86,8 @@ type Setup { tire: Tire, wheel: Wheel, fitment: Fitment }
   claim @fitment.tire == @tire.size and @fitment.wheel == @wheel.size
 
 fn read_setup(tire_marking: Str, wheel_code: Str) -> Setup {
+  claim if succeeds { is_read_from(result, tire_marking, wheel_code) }
+
   tire = tires.parse(tire_marking) catch e { fail Refusal.of_value(tire_marking, e.message) }
   wheel = wheels.parse(wheel_code) catch e { fail Refusal.of_value(wheel_code, e.message) }
   pair = fitment.mount(tire.size, wheel.size) else fail Refusal(
@@ -94,6 +96,13 @@ fn read_setup(tire_marking: Str, wheel_code: Str) -> Setup {
   )
 
   Setup { tire, wheel, fitment: pair }
+}
+
+spec fn is_read_from(setup: Setup, tire_marking: Str, wheel_code: Str) -> Bool {
+  tires.parse(tire_marking) returns tire
+    and tire == setup.tire
+    and wheels.parse(wheel_code) returns wheel
+    and wheel == setup.wheel
 }
 
 fn read_brief(folder: Path, current: Setup, car_name: Str, load: Text?, speed: Text?) -> Brief {
@@ -236,6 +245,24 @@ fn suggest(current: Setup, options: Suggest) -> Answer {
 }
 
 fn run(command: Command) -> Answer {
+  // The answer is the named command's, for the tires and wheels in the order that they were given.
+  claim if succeeds {
+    match command {
+      :decode(_, _) => result.fits
+      :compare(tire, wheel, new_tire, new_wheel, options) => {
+        any compare(current, new, passed) returned answer {
+          is_read_from(current, tire, wheel)
+            and is_read_from(new, new_tire, new_wheel)
+            and passed == options
+            and result == answer
+        }
+      }
+      :suggest(tire, wheel, options) => any suggest(current, passed) returned answer {
+        is_read_from(current, tire, wheel) and passed == options and result == answer
+      }
+    }
+  }
+
   match command {
     :decode(markings, options) => Answer { text: decode(markings, options) }
     :compare(tire, wheel, new_tire, new_wheel, options) => {
@@ -246,6 +273,21 @@ fn run(command: Command) -> Answer {
 }
 
 fn main() -> u8 {
+  claim before run(command) {
+    any cli.read<Command> returned given { given == command }
+  }
+
+  claim if run failed _ { result == 2 and io.write_stdout never called }
+
+  // Unless the output is lost, it's the whole answer, and the exit code says whether that fits.
+  claim every run returned answer {
+    if io.write_stdout failed _ {
+      result == 3
+    } else {
+      io.printed() == answer.text.bytes and result == if answer.fits { 0 } else { 1 }
+    }
+  }
+
   command = cli.read<Command>("stance") catch e { return cli.report(e) }
   answer = run(command) catch e { return report_error(2, e.message) }
   io.write_stdout(answer.text) catch e { return report_error(3, "the output is incomplete: {e}") }

@@ -26,3 +26,20 @@ expect_text err 'expected a marking'
 
 expect_exit 0 "$PROGRAM" --help
 expect_text out usage
+
+# A pair that doesn't fit exits with 1, but lost output comes first.
+mkdir studio
+cp "$(dirname "$0")"/../example/*.csv studio
+too_tall() {
+  "$PROGRAM" compare '245/40R19 98Y' '8.5Jx19 ET35' '245/45R19 98Y' '8.5Jx19 ET35' \
+    --studio studio --car coupe
+}
+
+expect_exit 1 too_tall
+expect_text out 'This is outside the limits for coupe'
+
+if [ -w /dev/full ]; then
+  on_full_disk() { too_tall > /dev/full; }
+  expect_exit 3 on_full_disk
+  expect_text err 'the output is incomplete'
+fi
