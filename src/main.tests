@@ -1,5 +1,6 @@
 // These tests run the real main on a simulated machine.
 import server/scenarios { CommandResult, run_command, write_file }
+import ./model { DrawnTire, DrawnWheel, Job }
 
 const loads = "rating,kg\n95,690\n98,750\n99,775\n100,800\n"
 const speeds = "rating,kmh\nT,190\nH,210\nV,240\nY,300\n(Y),300\n"
@@ -400,5 +401,43 @@ test "a name in the catalog can't add lines or control the terminal" with scenar
     write_file("s/wheels.csv", "name,code\n\"A\n\u{1b}[2J\",9Jx20 ET42\n")
     output = run_command("suggest {stock} {for_coupe}").stdout
     expect output.lines().size == 3 and not output.contains("\u{1b}")
+  })
+}
+
+fn write_studio(job: Job) {
+  for (name, text) in job.files() { write_file("s/{name}", text) }
+  write_file("s/cars.csv", "{car_columns}first,0,0,0,0,1,0,0\n{job.car_row()}last,0,0,0,0,1,0,0\n")
+}
+
+test "suggest prints what a plain model does" (job: Job) with scenarios {
+  with_tool(() => {
+    write_studio(job)
+    options = "{for_coupe}{job.rating_options()}{job.listing_options()}"
+    outcome = run_command("suggest {job.operands()} {options}")
+    (lines, expected) = (outcome.stdout.lines(), job.listing())
+    if expected.is_empty() {
+      expect outcome.exit_code == 1 and lines.size == 1 and lines[0].starts_with("No alternatives")
+    } else {
+      expect outcome.exit_code == 0 and lines[0].words().has("{expected.size}")
+      expect lines[2..].map(line => cells(line)) == expected.first_items(job.rows_wanted())
+    }
+  })
+}
+
+test "compare judges a pair as a plain model does" (job: Job, tire: DrawnTire, drawn: DrawnWheel)
+    with scenarios {
+  with_tool(() => {
+    write_studio(job)
+    wheel = DrawnWheel { ..drawn, rim: tire.rim }
+    operands = "{job.operands()} '{tire.marking()}' '{wheel.code()}'"
+    outcome = run_command("compare {operands} {for_coupe}{job.rating_options()}")
+    lines = outcome.stdout.lines()
+    expect lines[6..10].map(line => Text(cells(line)[3])) == job.printed_moves(tire, wheel)
+    if job.fits(tire, wheel) {
+      expect outcome.exit_code == 0 and lines[12..] == ["This is within the limits for coupe."]
+    } else {
+      expect outcome.exit_code == 1 and lines[12] == "This is outside the limits for coupe"
+      expect lines.size > 13
+    }
   })
 }

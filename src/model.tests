@@ -1,0 +1,171 @@
+// A plain model of compare and suggest, for main.tests. It follows README.md and NOTES.md, works in
+// whole micrometers, and calls none of the program's code.
+
+// The choices are close together, so that many pairs fit, tie or only just fail.
+type Pick = Int where 0 <= it <= 2
+type Few<T> = List<T> where it.size <= 8
+
+pub data DrawnTire { width: Pick, sidewall: Pick, rim: Pick, load: Pick, speed: Pick }
+pub data DrawnWheel { width: Pick, rim: Pick, offset: Pick }
+pub data DrawnCar { inner: Pick, outer: Pick, height: Pick, change: Pick, rim: Pick, shares: Pick }
+
+// The studio's files and a command line. The current wheel takes its diameter from the current
+// tire.
+pub data Job {
+  car: DrawnCar,
+  tires: Few<DrawnTire>,
+  wheels: Few<DrawnWheel>,
+  tire: DrawnTire,
+  wheel_width: Pick,
+  wheel_offset: Pick,
+  load: Pick?,
+  speed: Pick?,
+  rim: Pick?,
+  top: Pick?,
+}
+
+// Lowest first, which is neither the alphabet's order nor the numbers'.
+const loads: [Str; 3] = ["99", "100", "98"]
+const speeds: [Str; 3] = ["U", "H", "V"]
+const rims: [Str; 3] = ["19", "19.5", "20"]
+
+pub fn DrawnTire.marking(self) -> Text {
+  "{@millimeters()}/{@percent()}R{rims[@rim]} {loads[@load]}{speeds[@speed]}"
+}
+
+fn DrawnTire.millimeters(self) -> Int { [245, 254, 235][@width] }
+fn DrawnTire.percent(self) -> Int { [40, 37, 35][@rim] + [0, 1, -2][@sidewall] }
+
+fn DrawnTire.height(self) -> Int { (38 + @rim) * 12_700 + 2 * @millimeters() * 10 * @percent() }
+
+pub fn DrawnWheel.code(self) -> Text { "{@inches()}Jx{rims[@rim]} ET{@offset_mm()}" }
+
+// The second is just as wide as one of the tires, and wider than the others.
+fn DrawnWheel.inches(self) -> Int { [9, 10, 8][@width] }
+fn DrawnWheel.offset_mm(self) -> Int { [35, 43, 27][@offset] }
+
+// In the order of cars.csv's columns.
+fn DrawnCar.limits(self) -> [Int; 7] {
+  (least, greatest) = [(80, 110), (90, 100), (80, 100)][@shares]
+  [
+    [170, 165, 180][@inner],
+    [100, 95, 110][@outer],
+    [720, 700, 685][@height],
+    [5, 3, 1][@change],
+    [18, 19, 20][@rim],
+    least,
+    greatest,
+  ]
+}
+
+pub fn Job.files(self) -> List<(Text, Text)> {
+  tire_rows = List.filled_by(@tires.size, at => "t{at},{@tires[at].marking()}\n")
+  wheel_rows = List.filled_by(@wheels.size, at => "w{at},{@wheels[at].code()}\n")
+  [
+    ("loads.csv", "rating,kg\n{loads.map(load => "{load},700\n").join("")}"),
+    ("speeds.csv", "rating,kmh\n{speeds.map(speed => "{speed},200\n").join("")}"),
+    ("tires.csv", "name,marking\n{tire_rows.join("")}"),
+    ("wheels.csv", "name,code\n{wheel_rows.join("")}"),
+  ]
+}
+
+pub fn Job.car_row(self) -> Text { "coupe,{@car.limits().map(limit => "{limit}").join(",")}\n" }
+
+fn Job.wheel(self) -> DrawnWheel {
+  DrawnWheel { width: @wheel_width, rim: @tire.rim, offset: @wheel_offset }
+}
+
+pub fn Job.operands(self) -> Text { "'{@tire.marking()}' '{@wheel().code()}'" }
+
+pub fn Job.rating_options(self) -> Text {
+  var options = ""
+  if @load is some(load) { options.add(" --load {loads[load]}") }
+  if @speed is some(speed) { options.add(" --speed {speeds[speed]}") }
+  options
+}
+
+pub fn Job.listing_options(self) -> Text {
+  var options = ""
+  if @rim is some(rim) { options.add(" --rim {rims[rim]}") }
+  if @top is some(top) { options.add(" --top {top + 1}") }
+  options
+}
+
+pub fn Job.rows_wanted(self) -> Int {
+  if @top is some(top) { top + 1 } else { 10 }
+}
+
+// How far outward of the hub's face the tire's inner and outer edges are, and then the rim's.
+fn edges(tire: DrawnTire, wheel: DrawnWheel) -> [Int; 4] {
+  middle = -1000 * wheel.offset_mm()
+  (half_tire, half_rim) = (tire.millimeters() * 500, wheel.inches() * 12_700)
+  [middle - half_tire, middle + half_tire, middle - half_rim, middle + half_rim]
+}
+
+fn extremes(tire: DrawnTire, wheel: DrawnWheel) -> (Int, Int) {
+  sorted = edges(tire, wheel).sorted()
+  (sorted[0], sorted[3])
+}
+
+pub fn Job.fits(self, tire: DrawnTire, wheel: DrawnWheel) -> Bool {
+  [inner, outer, height, change, rim, least, greatest] = @car.limits()
+  (tire_width, rim_width) = (tire.millimeters() * 1000, wheel.inches() * 25_400)
+  tire.rim == wheel.rim
+    and tire.load >= (@load else @tire.load)
+    and tire.speed >= (@speed else @tire.speed)
+    and edges(tire, wheel).all(edge => -inner * 1000 <= edge <= outer * 1000)
+    and tire.height() <= height * 1000
+    and (tire.height() - @tire.height()).abs() * 100 <= @tire.height() * change
+    and 38 + tire.rim >= rim * 2
+    and tire_width * least <= rim_width * 100 <= tire_width * greatest
+}
+
+fn Job.moves(self, tire: DrawnTire, wheel: DrawnWheel) -> List<Int> {
+  List.filled_by(4, at => edges(tire, wheel)[at] - edges(@tire, @wheel())[at])
+}
+
+// The last column of compare's rows for the four edges.
+pub fn Job.printed_moves(self, tire: DrawnTire, wheel: DrawnWheel) -> List<Text> {
+  @moves(tire, wheel).map(move => sideways(move))
+}
+
+// The cells of suggest's row for every alternative, best first.
+pub fn Job.listing(self) -> List<List<Text>> {
+  var ranked = List<(Int, Int, Int, Int, Int)>()
+  for tire_at, tire in @tires {
+    for wheel_at, wheel in @wheels {
+      if not @fits(tire, wheel) or (@rim is some(rim) and rim != wheel.rim) { continue }
+      furthest = @moves(tire, wheel).map(move => move.abs()).max() else panic("there are four")
+      rank = ((@tire.rim - tire.rim).sign(), (tire.height() - @tire.height()).abs(), furthest)
+      if rank != (0, 0, 0) { ranked.push((rank.0, rank.1, rank.2, tire_at, wheel_at)) }
+    }
+  }
+
+  ranked.sort()
+  List.filled_by(ranked.size, at => @row(at + 1, ranked[at].3, ranked[at].4))
+}
+
+fn Job.row(self, place: Int, tire_at: Int, wheel_at: Int) -> List<Text> {
+  (tire, wheel) = (@tires[tire_at], @wheels[wheel_at])
+  (before, after) = (extremes(@tire, @wheel()), extremes(tire, wheel))
+  taller = tire.height() - @tire.height()
+  [
+    "{place}",
+    tire.marking(),
+    wheel.code(),
+    if taller == 0 { "0" } else { "{if taller > 0 { "+" } else { "-" }}{tenths(taller)}" },
+    sideways(after.0 - before.0),
+    sideways(after.1 - before.1),
+    "t{tire_at} on w{wheel_at}",
+  ]
+}
+
+fn sideways(outward: Int) -> Text {
+  if outward == 0 { return "0" }
+  "{tenths(outward)} {if outward > 0 { "outward" } else { "inward" }}"
+}
+
+fn tenths(micrometers: Int) -> Text {
+  rounded = (micrometers.abs() + 50) / 100
+  "{rounded / 10}.{rounded % 10}"
+}
