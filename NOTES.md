@@ -30,7 +30,7 @@
 - A required rating that isn't in its table stops the command. A catalog tire whose ratings are
   missing or unknown is left out, and `suggest` says how many were.
 - A row that can't be read stops the command, and so does a repeated rating or car. The message gives
-  the file and the line.
+  the file and the line. A file that's empty, or whose header lacks a column, stops it too.
 - A limit may be reached exactly. The current tire and wheel needn't be within the limits themselves.
 - `compare` treats a tire and a wheel of different diameters as input that it can't use.
 - The current size of tire on the current size of wheel isn't an alternative, whatever its ratings.

@@ -396,6 +396,19 @@ test "a mistake in the catalog is reported with its line" with scenarios {
   })
 }
 
+test "a file without its header is refused, and isn't taken for an empty one" with scenarios {
+  with_tool(() => {
+    command = "suggest {stock} {for_coupe}"
+    write_file("s/wheels.csv", "name,code\n")
+    expect run_command(command)
+      == printed("No alternatives for coupe, rated at least 98Y.", exit_code: 1)
+    write_file("s/wheels.csv", each("", "Turbine,9Jx20 ET42\n", "A,9Jx20 ET42\nB,9Jx20 ET40\n"))
+    expect run_command(command) == refused(`wheels.csv: the header has no column "name"`)
+    write_file("s/tires.csv", "name,size\n")
+    expect run_command(command) == refused(`tires.csv: the header has no column "marking"`)
+  })
+}
+
 test "a name in the catalog can't add lines or control the terminal" with scenarios {
   with_tool(() => {
     write_file("s/wheels.csv", "name,code\n\"A\n\u{1b}[2J\",9Jx20 ET42\n")

@@ -44,6 +44,8 @@ pub fn read_car(folder: Path, name: Str) -> Car {
 
   var cars = Map<Text, Car>()
   each_record<Car>(folder, "cars.csv", car => {
+    invariant every key, listed in cars { listed.name == key }
+
     if cars.has(car.name) {
       fail Refusal.of_value(car.name, "this car is already in the table")
     }
@@ -74,6 +76,14 @@ pub fn read_catalog(folder: Path) -> Catalog {
 fn each_record<T: csv.Csv + Owned>(folder: Path, name: Str, handle: fn(T) fails Refusal) {
   text = io.read_text("{folder}/{name}") catch e { fail Refusal { message: e.unquoted() } }
   var reader = csv.named_reader(text, ',') catch e { fail Refusal(name, "{e}") }
+
+  // Without this, a file of one row and no header would pass for an empty table.
+  for column in csv.column_names<T>() {
+    if not reader.names.any(heading => heading.trim() == column) {
+      fail Refusal(name, "the header has no column \"{column}\"")
+    }
+  }
+
   while (reader.next() catch e { fail Refusal(name, "{e}") }) {
     record = reader.decode<T>(csv.RecordOptions { trim_cells: true }) catch e {
       column = if e.column.is_empty() { "" } else { "{e.column}: " }
