@@ -409,6 +409,45 @@ test "a file without its header is refused, and isn't taken for an empty one" wi
   })
 }
 
+test "a file that isn't valid CSV is refused, and never read in part" with scenarios {
+  with_tool(() => {
+    for (text, message) in [
+      ("name,code,code\nA,9Jx20 ET42,9Jx20 ET40\n", "two columns have the same name, on line 1"),
+      ("name,code\nA,9Jx20 ET42\n\"B,9Jx20 ET40\n", "a quote isn't closed, on line 3"),
+      (
+        "name,code\nA,9Jx20 ET42,5\n",
+        "a row has a different number of cells than the header, on line 2",
+      ),
+    ] {
+      write_file("s/wheels.csv", text)
+      expect run_command("suggest {stock} {for_coupe}") == refused("wheels.csv: {message}")
+    }
+  })
+}
+
+test "a spreadsheet's way of saving a file doesn't change the answer" with scenarios {
+  with_tool(() => {
+    command = "suggest {stock} {for_coupe}"
+    before = run_command(command)
+    expect before.exit_code == 0
+    write_file("s/speeds.csv", "kmh, note, rating\n190,,t\n210,,h\n\n240,,v\n300,,y\n300,over,(y)")
+    write_file("s/tires.csv", "\u{feff}{catalog_tires.replace("\n", "\r\n")}\r\n\r\n")
+    expect run_command(command) == before
+  })
+}
+
+test "compare and suggest name the marking that they can't read" with scenarios {
+  with_tool(() => {
+    command = each("suggest", "compare {stock}")
+    expect run_command("{command} 185R14 '6Jx14 ET35' {for_coupe}")
+      == refused(`"185R14": ` + marking.Problem.no_height.message)
+    expect run_command("{command} 245/40R19 '8.5x19 ET35' {for_coupe}")
+      == refused(`"8.5x19 ET35": ` + marking.Problem.unclear_width.message)
+    expect run_command("{command} '8.5Jx19 ET35' 245/40R19 {for_coupe}")
+      == refused(`"8.5Jx19 ET35": ` + marking.Problem.not_a_tire.message)
+  })
+}
+
 test "a name in the catalog can't add lines or control the terminal" with scenarios {
   with_tool(() => {
     write_file("s/wheels.csv", "name,code\n\"A\n\u{1b}[2J\",9Jx20 ET42\n")

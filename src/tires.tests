@@ -60,3 +60,26 @@ expect parse(each("100x10.50R15", "31x0R15", "31x10.505R15")) fails Problem.bad_
 
 // No standard has it, but a studio's table may.
 expect parse("245/40R19 98X").ratings == Ratings { load: "98", speed: "X" }
+
+test "any inch size reads back from its marking" (
+  height: MarkedInches,
+  width: MarkedInches,
+  rim: MarkedInches,
+) {
+  text = "{height}x{width}R{rim}"
+  if height <= rim {
+    expect parse(text) fails Problem.no_sidewall
+  } else {
+    size = parse(text).size
+    expect size.height.units == height.units * 254 and size.width.units == width.units * 254
+    expect size.rim == rim
+  }
+}
+
+test "any load index and speed letter read back from a marking" (load: u8, dual_load: u8?) {
+  speed = "{Char(u8(each(65..=90)))}"
+  second = dual_load.map(index => "{index}")
+  loads = if second is some(index) { "{load}/{index}" } else { "{load}" }
+  tire = parse("{each("245/40R19", "31x10.50R15LT")} {loads}{speed}{each("", " XL", " M+S")}")
+  expect tire.ratings == Ratings { load: "{load}", dual_load: second, speed }
+}

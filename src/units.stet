@@ -36,6 +36,8 @@ pub fn exact<D: Decimal>(number: D) -> Text { number.text().without_trailing_zer
 
 expect millimeters(19) == 482.6
 expect to_tenths(266.75) == "266.8"
+expect to_tenths(266.65) == "266.7"
+expect to_tenths(-22.65) == "-22.7"
 expect to_tenths(-0.04) == "0.0"
 expect exact(Inches(20)) == "20"
 expect exact(Inches.units(850)) == "8.5"
