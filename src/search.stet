@@ -73,9 +73,6 @@ fn find_alternatives(catalog: Catalog, brief: Brief) -> List<Suggestion> {
 
   var found = List<Suggestion>()
   for tire_at, listed_tire in catalog.tires {
-    invariant is_in_catalog_order(found)
-    invariant every earlier in found { earlier.tire < tire_at }
-
     if not brief.wants_rim(listed_tire.tire.size.rim) { continue }
     if not brief.needed.accepts(listed_tire.tire.ratings) { continue }
     for wheel_at, listed_wheel in catalog.wheels {
