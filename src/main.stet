@@ -277,6 +277,7 @@ fn main() -> u8 {
     any cli.read<Command> returned given { given == command }
   }
 
+  claim after cli.read<Command> returned _ { run called }
   claim if run failed _ { result == 2 and io.write_stdout never called }
 
   // Unless the output is lost, it's the whole answer, and the exit code says whether that fits.
