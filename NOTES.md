@@ -9,6 +9,10 @@
 - **What if a rating table's order contradicts its own figures?** The order decides which rating is
   higher, as the spec says. But a table that's upside down would then pass the weakest tires, so one
   whose kilograms or km/h fall from a row to the next is refused.
+- **Should a marking that's probably in another notation be refused?** It's read by the usual one, at
+  its word. So the racing size 245/640R18 has a sidewall of 640%, 33/12R15 is 33 mm wide, and
+  8.5x19J ET35 is 19 inches wide. In a catalog, such a product would go unsuggested with no warning.
+  Refusing them needs limits on what's plausible, which the spec doesn't give.
 
 ## Rules that must always hold
 1. A tire is only ever paired with a wheel of exactly its rim diameter. 16.5 inches isn't 16.
@@ -17,8 +21,10 @@
 3. More offset always moves the wheel inward.
 4. Nothing that I'm offered sticks out of the wheel opening, or changes the tire's height by more
    than my limit, even by less than the printed figures show.
-5. No catalog pair that meets my limits is overlooked, and the best comes first.
+5. No catalog pair that meets my limits is overlooked or listed twice, and the best comes first.
 6. The dimensions are what the marking says. One that can't be read is refused, not guessed at.
+7. `compare` holds a pair to the same limits and ratings as `suggest`, and its exit code agrees with
+   its verdict.
 
 ## Other rules
 - A size that gives no height, such as 7.50R16 or 185R14, is refused. So is a rim diameter in
@@ -28,7 +34,8 @@
 - The Z in ZR isn't a speed rating. (Y) is a rating of its own, and needs its own row in speeds.csv.
 - Of a double load index such as 120/116, only the first is judged, since wheels are mounted singly.
 - A required rating that isn't in its table stops the command. A catalog tire whose ratings are
-  missing or unknown is left out, and `suggest` says how many were.
+  missing or unknown is left out, and `suggest` says how many were. With `--rim`, it counts only
+  those of that diameter.
 - A row that can't be read stops the command, and so does a repeated rating or car. The message gives
   the file and the line. A file that's empty, or whose header lacks a column, stops it too.
 - A limit may be reached exactly. The current tire and wheel needn't be within the limits themselves.

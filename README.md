@@ -53,18 +53,35 @@ Sizes are nominal, so leave room in the limits for rim flanges, bulge, steering 
 travel. Bolt patterns and center bores aren't in these markings, and aren't checked.
 
 ## What's proved, and what's tested
-Once the markings and files have been read into numbers and tables, these are proved:
+Once the options, markings and files have been read into numbers and tables, these are proved:
 - A tire is only paired with a wheel of exactly its rim diameter.
-- Each suggestion has both ratings in the tables, on the required rating's row or a later one.
+- The required ratings are those of `--load` and `--speed`, and the current tire's for whichever
+  isn't given. Each suggestion has both ratings in the tables, on the required rating's row or a
+  later one.
 - More offset moves each edge of a tire and wheel inward, by just the amount added.
-- Each suggestion keeps to all the car's limits, with no rounding. Every catalog pair that meets
-  these rules is found, apart from the current size, and they're sorted as described above.
+- Each suggestion keeps to all the limits of the car that `--car` names, with no rounding.
+- Every catalog pair that meets these rules is found exactly once, apart from the current size and
+  any diameter that `--rim` rules out. They're sorted as described above, with ties in the order of
+  the tires and then of the wheels.
+- The list has the first `--top` of them, or all if there are fewer. Each row has that pair's
+  markings, and says "inward" or "outward" for the way that the inner and outer edges move. Those
+  are the tire's or the rim's, whichever is wider.
+- Given a studio, `compare` says that a pair is within the limits just when it meets those same
+  rules on ratings and limits.
+- A command that gives an answer prints it and exits with 0, or with 1 just when the new pair breaks
+  a rule or there's no alternative. It exits with 2 if it refuses its input, and with 3 if it can't
+  write its output.
 - The width, sidewall, height and edges follow exactly from a marking's numbers.
 - The program's own code never overflows or indexes out of range.
 
-These are only tested: reading markings, options and CSV files; choosing the required ratings;
-`--rim` and `--top`; the order of ties; `compare`'s verdict; and all that's printed, including its
-rounding and the words "inward" and "outward". The search is also tested against a plain model.
+The proofs stop at reading and at layout, so these are only tested:
+- Reading options, markings and CSV files. That includes keeping every row of a file, in its order,
+  and accepting valid input and refusing the rest.
+- The printed figures and their rounding, the layout of the tables, and all other wording, such as
+  `compare`'s table and its reasons, and the count of tires that were left out.
+
+The tests run `compare` and `suggest` against a plain model, on generated studios and options, and
+test/readme.sh runs this page's examples.
 
 On one machine, 10,000 tires and 10,000 wheels took about 0.1 s. 100,000 of each, with ten million
 alternatives, took 14 s and 1.3 GB.

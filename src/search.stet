@@ -15,7 +15,7 @@ pub data Brief {
   current: Fitment,
   car: Car,
   needed: Requirement,
-  rim: MarkedInches? = none,  // the one diameter that's wanted, if any other won't do
+  rim: MarkedInches? = none,  // the only diameter that's wanted, or none for any
 }
 
 pub fn Brief.wants_rim(self, rim: MarkedInches) -> Bool { (@rim else rim) == rim }
