@@ -76,10 +76,16 @@ test "any inch size reads back from its marking" (
   }
 }
 
-test "any load index and speed letter read back from a marking" (load: u8, dual_load: u8?) {
-  speed = "{Char(u8(each(65..=90)))}"
+test "any load index and speed letter read back from a marking" (
+  load: u8,
+  dual_load: u8?,
+  letter: Letter,
+) {
+  speed = "{Char(letter)}"
   second = dual_load.map(index => "{index}")
   loads = if second is some(index) { "{load}/{index}" } else { "{load}" }
   tire = parse("{each("245/40R19", "31x10.50R15LT")} {loads}{speed}{each("", " XL", " M+S")}")
   expect tire.ratings == Ratings { load: "{load}", dual_load: second, speed }
 }
+
+type Letter = u8 where 'A' <= it <= 'Z'
