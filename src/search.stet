@@ -76,6 +76,7 @@ fn find_alternatives(catalog: Catalog, brief: Brief) -> List<Suggestion> {
     if not brief.wants_rim(listed_tire.tire.size.rim) { continue }
     if not brief.needed.accepts(listed_tire.tire.ratings) { continue }
     for wheel_at, listed_wheel in catalog.wheels {
+      // The list stays in order, since all that's in it comes before this pair.
       invariant is_in_catalog_order(found)
       invariant every earlier in found {
         earlier.tire < tire_at or (earlier.tire == tire_at and earlier.wheel < wheel_at)
