@@ -396,6 +396,17 @@ test "a mistake in the catalog is reported with its line" with scenarios {
   })
 }
 
+test "a wheel code with its numbers the wrong way round is refused, and not passed over"
+    with scenarios {
+  with_tool(() => {
+    unclear = marking.Problem.unclear_width.message
+    write_file("s/wheels.csv", "name,code\nTurbine,9x20J ET42\n")
+    expect run_command("suggest {stock} {for_coupe}")
+      == refused(`wheels.csv: line 2: "9x20J ET42": ` + unclear)
+    expect run_command("decode '8.5x19J ET35'") == refused(`"8.5x19J ET35": ` + unclear)
+  })
+}
+
 test "a file without its header is refused, and isn't taken for an empty one" with scenarios {
   with_tool(() => {
     command = "suggest {stock} {for_coupe}"
