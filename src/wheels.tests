@@ -18,3 +18,19 @@ test "any size reads back from its code" (size: WheelSize) {
   expect parse("{size.width}Jx{size.rim} ET{size.offset}").size == size
   expect parse("{size.rim}x{size.width}J ET{size.offset}").size == size
 }
+
+// Only a letter on the first number marks that one as the width. A letter at the end is written
+// with the numbers in either order.
+test "an ordinary wheel is read as itself or refused, whichever number comes first" (
+  one: MarkedInches,
+  other: MarkedInches,
+) {
+  (width, rim) = (min(one, other), max(one, other))
+  numbers = each("{rim}x{width}", "{width}x{rim}")
+  wheel = parse("{numbers}{each("", "J", " JJ", "B", "J H2")} ET35") catch problem {
+    expect problem is :unclear_width and numbers != "{rim}x{width}"
+    return
+  }
+
+  expect wheel.size == WheelSize { width, rim, offset: 35 }
+}
