@@ -11,7 +11,7 @@
   whose kilograms or km/h fall from a row to the next is refused.
 - **Should a marking that's probably in another notation be refused?** It's read by the usual one, at
   its word. So the racing size 245/640R18 has a sidewall of 640%, 33/12R15 is 33 mm wide, and
-  8.5x19J ET35 is 19 inches wide. In a catalog, such a product would go unsuggested with no warning.
+  19Jx8.5 ET35 is 19 inches wide. In a catalog, such a product would go unsuggested with no warning.
   Refusing them needs limits on what's plausible, which the spec doesn't give.
 
 ## Rules that must always hold
@@ -29,8 +29,9 @@
 ## Other rules
 - A size that gives no height, such as 7.50R16 or 185R14, is refused. So is a rim diameter in
   millimeters, as in 220/55R390.
-- A wheel code needs its offset, written with ET. With no flange letter the diameter comes first, and
-  a code such as 8.5x19, which would then be wider than it's tall, is refused as unclear.
+- A wheel code needs its offset, written with ET. The diameter comes first, unless the first number
+  has a flange letter. A code such as 8.5x19 or 8.5x19J, which would then be wider than it's tall, is
+  refused as unclear. A wheel that really is has to be written with its width first, as in 16Jx15.
 - The Z in ZR isn't a speed rating. (Y) is a rating of its own, and needs its own row in speeds.csv.
 - Of a double load index such as 120/116, only the first is judged, since wheels are mounted singly.
 - A required rating that isn't in its table stops the command. A catalog tire whose ratings are

@@ -26,7 +26,7 @@ pub fn parse(text: Str) -> Wheel {
   Wheel { code, size: WheelSize { width, rim, offset } }
 }
 
-// The flange's letter follows the width. If there's none, the diameter comes first, by custom.
+// The first number is the width if the flange's letter follows it, and otherwise the diameter.
 fn read_width_and_rim(edit scanner: Scanner) -> (MarkedInches, MarkedInches) {
   first_number = eat_number(edit scanner) else fail Problem.not_a_wheel
   is_width_first = eat_one_of(edit scanner, flanges)
@@ -35,8 +35,10 @@ fn read_width_and_rim(edit scanner: Scanner) -> (MarkedInches, MarkedInches) {
   first = marking.read_inches(first_number)
   if is_width_first { return (first, second) }
 
-  // 8.5x19 is probably the wrong way round, but drag racers do have wheels that are 15x16.
-  if not eat_one_of(edit scanner, flanges) and second > first { fail Problem.unclear_width }
+  // 8.5x19 and 8.5x19J are probably the wrong way round, but drag racers do have wheels that are
+  // wider than they're tall. They can write 16Jx15.
+  if second > first { fail Problem.unclear_width }
+  _ = eat_one_of(edit scanner, flanges)
   (second, first)
 }
 

@@ -3,11 +3,11 @@ test "a wheel code may have its width first or second" {
   expect parse(code).size == WheelSize { width: 8.5, rim: 19, offset: 35 }
 }
 
-expect parse("15x16J ET-22.5").size == WheelSize { width: 16, rim: 15, offset: -22.5 }
+expect parse("16Jx15 ET-22.5").size == WheelSize { width: 16, rim: 15, offset: -22.5 }
 expect parse("9.75Jx16.5 ET0").size == WheelSize { width: 9.75, rim: 16.5, offset: 0 }
 
 expect parse(each("", "8.5J", "8.5Jx", "Jx19 ET35", "245/40R19")) fails Problem.not_a_wheel
-expect parse(each("8.5x19 ET35", "15x16 ET0")) fails Problem.unclear_width
+expect parse(each("8.5x19 ET35", "15x16 ET0", "15x16J ET-22.5")) fails Problem.unclear_width
 expect parse(each("0Jx19 ET35", "8.5Jx190 ET35")) fails Problem.bad_inches
 
 expect parse(
@@ -16,7 +16,12 @@ expect parse(
 
 test "any size reads back from its code" (size: WheelSize) {
   expect parse("{size.width}Jx{size.rim} ET{size.offset}").size == size
-  expect parse("{size.rim}x{size.width}J ET{size.offset}").size == size
+  diameter_first = "{size.rim}x{size.width}J ET{size.offset}"
+  if size.width <= size.rim {
+    expect parse(diameter_first).size == size
+  } else {
+    expect parse(diameter_first) fails Problem.unclear_width
+  }
 }
 
 // Only a letter on the first number marks that one as the width. A letter at the end is written
