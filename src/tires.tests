@@ -89,3 +89,18 @@ test "any load index and speed letter read back from a marking" (
 }
 
 type Letter = u8 where 'A' <= it <= 'Z'
+
+// A racing size looks metric, but its second number is the overall height in millimeters.
+test "no racing size is read with a height other than the one that's marked" (
+  width: MarkedWidth,
+  rim: RacingRim,
+  sidewall: RacingSidewall,
+) {
+  height = (rim * 254).ceil_div(10) + 2 * sidewall
+  tire = parse("{width}/{height}{each("R", "ZR", "-")}{rim}") catch _ { return }
+  expect tire.size.height == Millimeters(height)
+}
+
+// In inches and millimeters. Together they reach the 999 mm that three digits can spell.
+type RacingRim = Int where 1 <= it <= 24
+type RacingSidewall = Int where 1 <= it <= 200
