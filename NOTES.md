@@ -10,9 +10,9 @@
   higher, as the spec says. But a table that's upside down would then pass the weakest tires, so one
   whose kilograms or km/h fall from a row to the next is refused.
 - **Should a marking that's probably in another notation be refused?** It's read by the usual one, at
-  its word. So the racing size 245/640R18 has a sidewall of 640%, 33/12R15 is 33 mm wide, and
-  19Jx8.5 ET35 is 19 inches wide. In a catalog, such a product would go unsuggested with no warning.
-  Refusing them needs limits on what's plausible, which the spec doesn't give.
+  its word. So 33/12R15 is 33 mm wide, and 19Jx8.5 ET35 is 19 inches wide. In a catalog, such a
+  product would go unsuggested with no warning. Refusing them needs limits on what's plausible, which
+  the spec doesn't give.
 
 ## Rules that must always hold
 1. A tire is only ever paired with a wheel of exactly its rim diameter. 16.5 inches isn't 16.
@@ -29,6 +29,8 @@
 ## Other rules
 - A size that gives no height, such as 7.50R16 or 185R14, is refused. So is a rim diameter in
   millimeters, as in 220/55R390.
+- A racing size such as 245/640R18 is refused. That's any metric size whose second number could be
+  its height, since it's more than the rim's diameter in millimeters.
 - A wheel code needs its offset, written with ET. The diameter comes first, unless the first number
   has a flange letter. A code such as 8.5x19 or 8.5x19J, which would then be wider than it's tall, is
   refused as unclear. A wheel that really is has to be written with its width first, as in 16Jx15.

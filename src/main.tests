@@ -409,8 +409,7 @@ test "a wheel code with its numbers the wrong way round is refused, and not pass
 
 test "a racing size is refused, and not taken for a tire that's meters tall" with scenarios {
   with_tool(() => {
-    reason =
-      "the second number may be a height in millimeters, but has to be the sidewall's percentage"
+    reason = marking.Problem.unclear_sidewall.message
     write_file("s/tires.csv", "name,marking\nSlick,245/680R20 98Y\n")
     expect run_command("suggest {stock} {for_coupe}")
       == refused(`tires.csv: line 2: "245/680R20 98Y": ` + reason)

@@ -73,8 +73,12 @@ fn read_size(edit scanner: Scanner) -> TireSize {
   }
 
   width = MarkedWidth.of(first.to_int() else fail Problem.bad_width) else fail Problem.bad_width
-  percent = second.to_int() else fail Problem.bad_sidewall
-  metric_size(width, SidewallPercent.of(percent) else fail Problem.bad_sidewall, rim)
+  percent = SidewallPercent.of(second.to_int() else fail Problem.bad_sidewall)
+    else fail Problem.bad_sidewall
+
+  // In a racing size such as 245/640R18, that number is the overall height.
+  if Millimeters(percent) > units.millimeters(rim) { fail Problem.unclear_sidewall }
+  metric_size(width, percent, rim)
 }
 
 fn eat_construction(edit scanner: Scanner) -> Bool {

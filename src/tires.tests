@@ -29,18 +29,27 @@ expect parse(
 ) fails Problem.bad_width
 
 expect parse(each("245/0R19", "245/40.5R19", "245/1000R19")) fails Problem.bad_sidewall
+expect parse(each("245/640R18", "305/680-18", "245/509R20")) fails Problem.unclear_sidewall
+expect parse("245/508R20").size.sidewall() == 1244.6
+expect parse("165/100R14").size.sidewall() == 165
 expect parse(each("245/40R0", "220/55R390", "245/40R1998Y")) fails Problem.bad_inches
 
 expect parse(
   "245/40R19 {each("98", "Y", "98YY", "(98Y", "98Y)", "98/Y", "()", "98 XL", "98Y 91V")}"
 ) fails Problem.bad_ratings
 
-test "a metric marking has the textbook height" (
+test "a metric marking has the textbook height, unless it could be a racing size" (
   width: MarkedWidth,
   percent: SidewallPercent,
   rim: MarkedInches,
 ) {
-  size = parse("{width}/{percent}R{rim}").size
+  text = "{width}/{percent}R{rim}"
+  if percent * 1000 > rim.units * 254 {
+    expect parse(text) fails Problem.unclear_sidewall
+    return
+  }
+
+  size = parse(text).size
   expect size.width == Millimeters(width) and size.rim == rim
   expect (F64(size.height) - (F64(rim) * 25.4 + 2.0 * F64(width * percent) / 100.0)).abs() < 1e-6
 }
@@ -91,14 +100,18 @@ test "any load index and speed letter read back from a marking" (
 type Letter = u8 where 'A' <= it <= 'Z'
 
 // A racing size looks metric, but its second number is the overall height in millimeters.
-test "no racing size is read with a height other than the one that's marked" (
+test "no racing size is taken for a metric one" (
   width: MarkedWidth,
   rim: RacingRim,
   sidewall: RacingSidewall,
 ) {
   height = (rim * 254).ceil_div(10) + 2 * sidewall
-  tire = parse("{width}/{height}{each("R", "ZR", "-")}{rim}") catch _ { return }
-  expect tire.size.height == Millimeters(height)
+  text = "{width}/{height}{each("R", "ZR", "-")}{rim}"
+  if height <= 999 {
+    expect parse(text) fails Problem.unclear_sidewall
+  } else {
+    expect parse(text) fails Problem.bad_sidewall
+  }
 }
 
 // In inches and millimeters. Together they reach the 999 mm that three digits can spell.
