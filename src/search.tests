@@ -1,3 +1,4 @@
+import tasks
 import ./samples { coupe, mounted, needing }
 
 fn catalog_of(markings: [Text], codes: [Text]) -> Catalog {
@@ -9,13 +10,15 @@ fn catalog_of(markings: [Text], codes: [Text]) -> Catalog {
 
 // Searches for the sample coupe, and returns the positions of each tire and wheel that's suggested.
 fn search(markings: [Text], codes: [Text]) -> List<(Int, Int)> {
-  brief = Brief {
-    current: mounted("245/40R19", "8.5Jx19 ET35"),
-    car: coupe(),
-    needed: needing("98", "H"),
-  }
+  positions(shortlist(catalog_of(markings, codes), for_coupe(), Int.max_value()))
+}
 
-  suggest(catalog_of(markings, codes), brief).map(found => (Int(found.tire), Int(found.wheel)))
+fn for_coupe() -> Brief {
+  Brief { current: mounted("245/40R19", "8.5Jx19 ET35"), car: coupe(), needed: needing("98", "H") }
+}
+
+fn positions(found: Shortlist) -> List<(Int, Int)> {
+  found.best.map(suggestion => (Int(suggestion.tire), Int(suggestion.wheel)))
 }
 
 expect search([], []) == []
@@ -34,6 +37,17 @@ test "larger rims come first, then the closest height, and then the least moveme
 test "ties stay in the catalog's order" {
   expect search(["245/35R20 100Y", "245/35R20 98H"], ["8.5Jx20 ET40", "8.5Jx20 ET30"])
     == [(0, 0), (0, 1), (1, 0), (1, 1)]
+}
+
+fn shortlist_within(bytes: Int, catalog: Catalog, top: Top) -> Shortlist {
+  brief = for_coupe()
+  tasks.isolated(limits: tasks.Limits { memory: bytes }, () => shortlist(catalog, brief, top))
+}
+
+test "the best two of 250,000 alternatives are found in a megabyte" {
+  catalog = catalog_of(List.filled(500, "245/35R20 98H"), List.filled(500, "8.5Jx20 ET35"))
+  found = shortlist_within(1 << 20, catalog, 2)
+  expect found.total == 250_000 and positions(found) == [(0, 0), (0, 1)]
 }
 
 // The model draws from sizes near the current one, so that many pairs fit and many only just fail.
