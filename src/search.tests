@@ -50,6 +50,23 @@ test "the best two of 250,000 alternatives are found in a megabyte" {
   expect found.total == 250_000 and positions(found) == [(0, 0), (0, 1)]
 }
 
+type Products = Int where 0 <= it <= 200
+type Rows = Int where 1 <= it <= 30
+
+// Every pair fits. Down the catalog, they get worse, stay tied or get better.
+test "memory grows with the catalog and the list, and not with the number of alternatives" (
+  tire_count: Products,
+  wheel_count: Products,
+  top: Rows,
+) {
+  trend = each(1, 0, -1)
+  markings = List.filled_by(tire_count, at => "{250 + trend * at / 40}/35R20 98H")
+  codes = List.filled_by(wheel_count, at => "8.5Jx20 ET{38 + trend * at / 60}")
+  bytes = 65_536 + 512 * (tire_count + wheel_count + top)
+  found = shortlist_within(bytes, catalog_of(markings, codes), top)
+  expect found.total == tire_count * wheel_count and found.best.size == min(top, found.total)
+}
+
 // The model draws from sizes near the current one, so that many pairs fit and many only just fail.
 type Pick = Int where 0 <= it <= 3
 data DrawnTire { width: Pick, height: Pick, rim: Pick, load: Pick, speed: Pick }
@@ -105,6 +122,7 @@ fn model(drawn_tires: [DrawnTire], drawn_wheels: [DrawnWheel]) -> List<(Int, Int
 test "the search agrees with a plain model" (
   drawn_tires: Few<DrawnTire>,
   drawn_wheels: Few<DrawnWheel>,
+  top: Rows,
 ) {
   markings = drawn_tires.map(tire => {
     size = "{widths[tire.width]}/{percent_of(tire)}R{F64(rim_halves[tire.rim]) / 2.0}"
@@ -116,5 +134,9 @@ test "the search agrees with a plain model" (
     "{width}Jx{rim} ET{offsets[wheel.offset]}"
   })
 
-  expect search(markings, codes) == model(drawn_tires, drawn_wheels)
+  expected = model(drawn_tires, drawn_wheels)
+  expect search(markings, codes) == expected
+
+  found = shortlist(catalog_of(markings, codes), for_coupe(), top)
+  expect found.total == expected.size and positions(found) == expected.first_items(top)
 }
