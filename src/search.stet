@@ -27,85 +27,154 @@ pub data Suggestion { tire: Size, wheel: Size, fitment: Fitment }
 pub data Shortlist { best: List<Suggestion>, total: Size }
 pub type Top = Int where it >= 1
 
+// There may be as many alternatives as tires times wheels, so it drops the worse ones as it goes.
 pub fn shortlist(catalog: Catalog, brief: Brief, top: Top) -> Shortlist {
-  claim result.total == suggest(catalog, brief).size
-  claim result.best == suggest(catalog, brief)[..min(top, result.total)]
+  // Each suggestion is a pair from the catalog that meets every rule, and none is listed twice.
   claim every suggestion in result.best { is_sound(catalog, brief, suggestion) }
+  claim is_each_pair_once(result.best)
+
+  // There's only one order that they can be in.
+  claim is_best_first(brief.current, result.best)
 
   // An alternative is only left off if the list is full of better ones.
-  claim every other in suggest(catalog, brief) {
-    result.best.has(other)
-      or (result.best.size == top
-        and result.best.all(listed => comes_before(brief.current, listed, other)))
+  claim every other: Suggestion {
+    if is_sound(catalog, brief, other) {
+      result.best.has(other)
+        or (result.best.size == top
+          and result.best.all(listed => comes_before(brief.current, listed, other)))
+    }
   }
 
+  claim result.total == catalog.tires.sum(listed => wheels_that_suit(catalog, brief, listed.tire))
+  claim result.best.size == min(top, result.total)
   claim result.best.is_empty() == not has_alternative(catalog, brief)
 
-  var best = suggest(catalog, brief)
-  total = best.size
-  best.truncate(top)
+  var best = List<Suggestion>(), total: Size = 0
+  for tire_at in 0..catalog.tires.size {
+    invariant every kept in best { kept.tire < tire_at and is_sound(catalog, brief, kept) }
+    invariant is_each_pair_once(best)
+    invariant min(top, total) <= best.size <= total
+    invariant total
+      == catalog.tires[..tire_at].sum(listed => wheels_that_suit(catalog, brief, listed.tire))
+    invariant every other: Suggestion {
+      if other.tire < tire_at and is_sound(catalog, brief, other) {
+        best.has(other) or count_better(brief.current, best, other) >= top
+      }
+    }
+
+    found = alternatives_with(catalog, brief, tire_at)
+    total = Size.of(total + found.size) else panic("finding 2^56 pairs would take years")
+    best.append(found)
+
+    // Waiting until half can go keeps a long list from being sorted again for each tire.
+    if best.size / 2 >= top { keep_best(edit best, brief.current, top) }
+  }
+
+  keep_best(edit best, brief.current, top)
   Shortlist { best, total }
 }
 
-// Returns every alternative, best first. Ties stay in the catalog's order.
-fn suggest(catalog: Catalog, brief: Brief) -> List<Suggestion> {
-  // Each suggestion is a pair from the catalog that meets every rule.
-  claim every suggestion in result { is_sound(catalog, brief, suggestion) }
+// Returns the alternatives that have this tire.
+fn alternatives_with(catalog: Catalog, brief: Brief, tire_at: Size) -> List<Suggestion> {
+  proved require tire_at < catalog.tires.size
 
-  // No such pair is overlooked, and none is listed twice.
-  claim is_complete(catalog, brief, result)
-  claim result.all_distinct(suggestion => (suggestion.tire, suggestion.wheel))
-
-  // There's only one order that they can be in.
-  claim every j in 0..result.size {
-    every i in 0..j { comes_before(brief.current, result[i], result[j]) }
+  claim every each in result { each.tire == tire_at and is_sound(catalog, brief, each) }
+  claim every other: Suggestion {
+    if other.tire == tire_at and is_sound(catalog, brief, other) { result.has(other) }
   }
 
-  var found = find_alternatives(catalog, brief)
-  found.sort_by(suggestion => rank(brief.current, suggestion.fitment))
-  found
-}
+  claim is_each_pair_once(result)
+  claim result.size == wheels_that_suit(catalog, brief, catalog.tires[tire_at].tire)
 
-fn find_alternatives(catalog: Catalog, brief: Brief) -> List<Suggestion> {
-  claim every suggestion in result { is_sound(catalog, brief, suggestion) }
-  claim is_complete(catalog, brief, result)
-  claim is_in_catalog_order(result)
+  tire = catalog.tires[tire_at].tire
+  if not brief.wants_rim(tire.size.rim) or not brief.needed.accepts(tire.ratings) { return [] }
 
   var found = List<Suggestion>()
-  for tire_at, listed_tire in catalog.tires {
-    if not brief.wants_rim(listed_tire.tire.size.rim) { continue }
-    if not brief.needed.accepts(listed_tire.tire.ratings) { continue }
-    for wheel_at, listed_wheel in catalog.wheels {
-      // The list stays in order, since all that's in it comes before this pair.
-      invariant is_in_catalog_order(found)
-      invariant every earlier in found {
-        earlier.tire < tire_at or (earlier.tire == tire_at and earlier.wheel < wheel_at)
-      }
+  for wheel_at, listed in catalog.wheels {
+    invariant every each in found { each.wheel < wheel_at }
+    invariant found.size
+      == catalog.wheels[..wheel_at].count(each => is_alternative(brief, tire, each.wheel))
 
-      pair = fitment.mount(listed_tire.tire.size, listed_wheel.wheel.size) else continue
-      if pair != brief.current and brief.car.allows(brief.current, pair) {
-        found.push(Suggestion { tire: tire_at, wheel: wheel_at, fitment: pair })
-      }
+    pair = fitment.mount(tire.size, listed.wheel.size) else continue
+    if pair != brief.current and brief.car.allows(brief.current, pair) {
+      found.push(Suggestion { tire: tire_at, wheel: wheel_at, fitment: pair })
     }
   }
 
   found
+}
+
+// Sorts them, best first, and drops all but the first `top`.
+fn keep_best(edit found: List<Suggestion>, current: Fitment, top: Top) {
+  proved require is_each_pair_once(found)
+
+  claim found.size == min(top, old found.size)
+  claim is_each_pair_once(found) and every kept in found { (old found).has(kept) }
+  claim is_best_first(current, found)
+
+  // What's dropped, now or earlier, is worse than all of a full list.
+  claim every other: Suggestion {
+    if (old found).has(other) or count_better(current, old found, other) >= top {
+      found.has(other) or count_better(current, found, other) == top
+    }
+  }
+
+  found.sort_by(each => (rank(current, each.fitment), each.tire, each.wheel))
+  prove is_best_first(current, found)
+  prove every other: Suggestion {
+    if found.has(other) or count_better(current, found, other) >= top {
+      found.first_items(top).has(other)
+        or count_better(current, found.first_items(top), other) == top
+    }
+  } by {
+    better_ones_lead(current, found, top, other)
+  }
+
+  found.truncate(top)
+}
+
+proof fn better_ones_lead(current: Fitment, sorted: [Suggestion], top: Top, other: Suggestion) {
+  require is_best_first(current, sorted)
+
+  claim if sorted.size >= top
+      and (sorted[top..].has(other) or count_better(current, sorted, other) >= top) {
+    count_better(current, sorted[..top], other) == top
+  }
+
+  if sorted.size >= top {
+    if comes_before(current, sorted[top - 1], other) {
+      prove every each in sorted[..top] { comes_before(current, each, other) }
+    } else {
+      prove every each in sorted[top - 1..] { not comes_before(current, each, other) }
+      prove count_better(current, sorted[top - 1..], other) == 0
+      prove sorted == sorted[..top - 1] + sorted[top - 1..]
+      prove count_better(current, sorted, other) < top
+    }
+  }
+}
+
+spec fn count_better(current: Fitment, found: [Suggestion], other: Suggestion) -> Int {
+  found.count(each => comes_before(current, each, other))
+}
+
+spec fn is_best_first(current: Fitment, found: [Suggestion]) -> Bool {
+  every j in 0..found.size {
+    every i in 0..j { comes_before(current, found[i], found[j]) }
+  }
+}
+
+spec fn wheels_that_suit(catalog: Catalog, brief: Brief, tire: Tire) -> Int {
+  catalog.wheels.count(listed => is_alternative(brief, tire, listed.wheel))
+}
+
+spec fn is_each_pair_once(found: [Suggestion]) -> Bool {
+  found.all_distinct(suggestion => (suggestion.tire, suggestion.wheel))
 }
 
 pub spec fn has_alternative(catalog: Catalog, brief: Brief) -> Bool {
   any listed_tire in catalog.tires {
     any listed_wheel in catalog.wheels {
       is_alternative(brief, listed_tire.tire, listed_wheel.wheel)
-    }
-  }
-}
-
-spec fn is_complete(catalog: Catalog, brief: Brief, found: [Suggestion]) -> Bool {
-  every tire in 0..catalog.tires.size {
-    every wheel in 0..catalog.wheels.size {
-      if is_alternative(brief, catalog.tires[tire].tire, catalog.wheels[wheel].wheel) {
-        any suggestion in found { suggestion.tire == tire and suggestion.wheel == wheel }
-      }
     }
   }
 }
@@ -135,12 +204,6 @@ pub spec fn meets_rules(brief: Brief, tire: Tire, wheel: Wheel) -> Bool {
 spec fn comes_before(current: Fitment, a: Suggestion, b: Suggestion) -> Bool {
   (rank_a, rank_b) = (rank(current, a.fitment), rank(current, b.fitment))
   rank_a < rank_b or (rank_a == rank_b and is_earlier_in_catalog(a, b))
-}
-
-spec fn is_in_catalog_order(found: [Suggestion]) -> Bool {
-  every j in 0..found.size {
-    every i in 0..j { is_earlier_in_catalog(found[i], found[j]) }
-  }
 }
 
 spec fn is_earlier_in_catalog(a: Suggestion, b: Suggestion) -> Bool {
