@@ -52,10 +52,9 @@ pub fn shortlist(catalog: Catalog, brief: Brief, top: Top) -> Shortlist {
   var best = List<Suggestion>(), total: Size = 0
   for tire_at in 0..catalog.tires.size {
     invariant every kept in best { kept.tire < tire_at and is_sound(catalog, brief, kept) }
-    invariant is_each_pair_once(best)
     invariant min(top, total) <= best.size <= total
-    invariant total
-      == catalog.tires[..tire_at].sum(listed => wheels_that_suit(catalog, brief, listed.tire))
+
+    // Each alternative so far is still here, or else enough better ones are to fill the list.
     invariant every other: Suggestion {
       if other.tire < tire_at and is_sound(catalog, brief, other) {
         best.has(other) or count_better(brief.current, best, other) >= top
@@ -133,6 +132,7 @@ fn keep_best(edit found: List<Suggestion>, current: Fitment, top: Top) {
   found.truncate(top)
 }
 
+// In a sorted list, those that are better than `other` are at the front.
 proof fn better_ones_lead(current: Fitment, sorted: [Suggestion], top: Top, other: Suggestion) {
   require is_best_first(current, sorted)
 
@@ -141,15 +141,9 @@ proof fn better_ones_lead(current: Fitment, sorted: [Suggestion], top: Top, othe
     count_better(current, sorted[..top], other) == top
   }
 
-  if sorted.size >= top {
-    if comes_before(current, sorted[top - 1], other) {
-      prove every each in sorted[..top] { comes_before(current, each, other) }
-    } else {
-      prove every each in sorted[top - 1..] { not comes_before(current, each, other) }
-      prove count_better(current, sorted[top - 1..], other) == 0
-      prove sorted == sorted[..top - 1] + sorted[top - 1..]
-      prove count_better(current, sorted, other) < top
-    }
+  // If the last one that's kept isn't better than `other`, no later one is either.
+  if sorted.size >= top and not comes_before(current, sorted[top - 1], other) {
+    prove every each in sorted[top - 1..] { not comes_before(current, each, other) }
   }
 }
 
