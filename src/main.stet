@@ -273,6 +273,11 @@ fn run(command: Command) -> Answer {
 }
 
 fn main() -> u8 {
+  // The command line is always read. If it isn't a command, that's reported, with cli's exit code.
+  claim cli.read<Command> called
+  claim after cli.read<Command> failed _ { cli.report called }
+  claim every cli.report returned code { result == code }
+
   claim before run(command) {
     any cli.read<Command> returned given { given == command }
   }
