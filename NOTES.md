@@ -10,9 +10,20 @@
   higher, as the spec says. But a table that's upside down would then pass the weakest tires, so one
   whose kilograms or km/h fall from a row to the next is refused.
 - **Should a marking that's probably in another notation be refused?** It's read by the usual one, at
-  its word. So 33/12R15 is 33 mm wide, and 19Jx8.5 ET35 is 19 inches wide. In a catalog, such a
-  product would go unsuggested with no warning. Refusing them needs limits on what's plausible, which
-  the spec doesn't give.
+  its word. So 31/10R15 is 31 mm wide, the racing size 24/64-18 is 24 mm wide, and 19Jx8.5 ET35 is 19
+  inches wide. In a catalog, such a product goes unsuggested with no warning. `decode` also takes the
+  wheel 17x9 -12, which has no ET, for a tire. Refusing them needs limits on what's plausible, which
+  the spec doesn't give. Refusing metric widths under 100 mm, and wheels that are wider than they're
+  tall, would catch the first three, but would also refuse 95/80R16 and a drag racer's 16Jx15.
+- **Does any car have twin wheels?** They're taken to be mounted singly, so of a double load index
+  only the first is judged. A 123/112R tire is offered in place of a 121/118R, though it carries less
+  in a pair. The alternative is to hold the second index to the current tire's too.
+- **Is a stronger tire of the same size an alternative?** The spec asks for other sizes, so it isn't.
+  With a 245/40R19 98Y on the car and `--load 100`, `suggest` may say "No alternatives", though the
+  catalog has a 245/40R19 100Y for the same wheel, and `compare` accepts it. It could be listed
+  whenever the current tire falls short of the required ratings.
+- **Do "inch-based sizes" include 7.50R16?** It gives no height, so it's refused, and one such row in
+  tires.csv stops `suggest`. Accepting it needs a sidewall ratio or a table of heights.
 
 ## Rules that must always hold
 1. A tire is only ever paired with a wheel of exactly its rim diameter. 16.5 inches isn't 16.
@@ -27,15 +38,14 @@
    its verdict.
 
 ## Other rules
-- A size that gives no height, such as 7.50R16 or 185R14, is refused. So is a rim diameter in
-  millimeters, as in 220/55R390.
+- A size that gives no height, such as 185R14, is refused. So is a rim diameter in millimeters, as in
+  220/55R390.
 - A racing size such as 245/640R18 is refused. That's any metric size whose second number could be
   its height, since it's more than the rim's diameter in millimeters.
 - A wheel code needs its offset, written with ET. The diameter comes first, unless the first number
   has a flange letter. A code such as 8.5x19 or 8.5x19J, which would then be wider than it's tall, is
   refused as unclear. A wheel that really is has to be written with its width first, as in 16Jx15.
 - The Z in ZR isn't a speed rating. (Y) is a rating of its own, and needs its own row in speeds.csv.
-- Of a double load index such as 120/116, only the first is judged, since wheels are mounted singly.
 - A required rating that isn't in its table stops the command. A catalog tire whose ratings are
   missing or unknown is left out, and `suggest` says how many were. With `--rim`, it counts only
   those of that diameter.
@@ -44,6 +54,7 @@
 - A limit may be reached exactly. The current tire and wheel needn't be within the limits themselves.
 - `compare` treats a tire and a wheel of different diameters as input that it can't use.
 - The current size of tire on the current size of wheel isn't an alternative, whatever its ratings.
+- Each row of a catalog is a product of its own, so a row that's repeated is suggested twice.
 - `suggest` lists ten unless `--top` says otherwise. Ties are in the order of tires.csv, and then of
   wheels.csv. Its inner and outer edges are those of the tire or the rim, whichever is wider.
 - Lengths print to a tenth of a millimeter, with halves rounded away from zero, so a change may

@@ -17,8 +17,9 @@ each limit that the new pair breaks. `suggest` ranks the catalog's alternatives:
       3  255/30ZR21 (98Y) XL  9Jx21 ET37    +7.8    7.0 inward  3.0 outward  Concept 21 on Blade 21
 
 Larger rims come first, then the same diameter, then smaller ones. Within each group the closest
-height wins, and then the least sideways movement of any edge. `--rim 20` lists just one diameter.
-The required ratings are the current tire's, unless you give `--load` or `--speed`.
+height wins, and then the pair whose edges stay closest. That goes by whichever of the tire's and the
+rim's four edges moves furthest, so it may be one that the list doesn't show. `--rim 20` lists just
+one diameter. The required ratings are the current tire's, unless you give `--load` or `--speed`.
 
 It exits with 1 if the new pair breaks a limit or there's no alternative, with 2 for input that it
 can't use, and with 3 if it can't write its output.
@@ -57,10 +58,10 @@ Once the options, markings and files have been read into numbers and tables, the
 - A tire is only paired with a wheel of exactly its rim diameter.
 - The required ratings are those of `--load` and `--speed`, and the current tire's for whichever
   isn't given. Each suggestion has both ratings in the tables, on the required rating's row or a
-  later one.
+  later one. Of a double load index such as 120/116, that's only the first.
 - More offset moves each edge of a tire and wheel inward, by just the amount added.
 - Each suggestion keeps to all the limits of the car that `--car` names, with no rounding.
-- Every catalog pair that meets these rules is found exactly once, apart from the current size and
+- Every catalog pair that meets these rules is counted exactly once, apart from the current size and
   any diameter that `--rim` rules out. They're sorted as described above, with ties in the order of
   the tires and then of the wheels.
 - The list has the first `--top` of them, or all if there are fewer. Each row has that pair's
@@ -78,10 +79,11 @@ The proofs stop at reading and at layout, so these are only tested:
 - Reading options, markings and CSV files. That includes keeping every row of a file, in its order,
   and accepting valid input and refusing the rest.
 - The printed figures and their rounding, the layout of the tables, and all other wording, such as
-  `compare`'s table and its reasons, and the count of tires that were left out.
+  `compare`'s table and its reasons, the catalog names, and the count of tires that were left out.
+- That memory grows with the catalog and `--top`, and not with the number of alternatives.
 
 The tests run `compare` and `suggest` against a plain model, on generated studios and options, and
 test/readme.sh runs this page's examples.
 
-On one machine, 10,000 tires and 10,000 wheels took about 0.1 s. 100,000 of each, with ten million
-alternatives, took 14 s and 1.3 GB.
+The time grows with the number of tires times the number of wheels. On one machine, 10,000 of each
+took 0.1 s, or 3 s when they made 16 million alternatives. 100,000 of each took 12 s and 35 MB.
