@@ -309,6 +309,73 @@ test "suggest needs the current tire's ratings, and each option replaces only it
   })
 }
 
+// The catalog has the coupe's own tire and wheel, and a stronger tire of the same size.
+fn write_heavy_catalog() {
+  write_file("s/loads.csv", "rating,kg\n95,690\n98,750\n100,800\n101,825\n")
+  write_file("s/speeds.csv", "rating,kmh\nV,240\nW,270\nY,300\n")
+  write_file(
+    "s/tires.csv",
+    """
+      name,marking
+      Sport 19,245/40R19 98Y
+      Heavy 19,HL245/40R19 101Y
+      Heavy 20,HL245/35R20 101Y
+      """,
+  )
+
+  write_file(
+    "s/wheels.csv",
+    """
+      name,code
+      Deep 19,8.5Jx19 ET30
+      Mesh 19,8.5Jx19 ET35
+      Turbine 20,8.5Jx20 ET35
+      """,
+  )
+}
+
+test "a stronger tire of the current size is offered when the current one is too weak"
+    with scenarios {
+  with_tool(() => {
+    write_heavy_catalog()
+    expect run_command("suggest {stock} {for_coupe} --load 101") == printed("""
+      3 alternatives for coupe, rated at least 101Y, with changes in millimeters
+        #  tire              wheel         height  inner edge   outer edge   catalog names
+        1  HL245/35R20 101Y  8.5Jx20 ET35  +0.9    0            0            Heavy 20 on Turbine 20
+        2  HL245/40R19 101Y  8.5Jx19 ET35  0       0            0            Heavy 19 on Mesh 19
+        3  HL245/40R19 101Y  8.5Jx19 ET30  0       5.0 outward  5.0 outward  Heavy 19 on Deep 19
+      """)
+  })
+}
+
+test "the current size is left out when the current tire is good enough" with scenarios {
+  with_tool(() => {
+    write_heavy_catalog()
+    expect run_command("suggest {stock} {for_coupe} --load 95") == printed("""
+      3 alternatives for coupe, rated at least 95Y, with changes in millimeters
+        #  tire              wheel         height  inner edge   outer edge   catalog names
+        1  HL245/35R20 101Y  8.5Jx20 ET35  +0.9    0            0            Heavy 20 on Turbine 20
+        2  245/40R19 98Y     8.5Jx19 ET30  0       5.0 outward  5.0 outward  Sport 19 on Deep 19
+        3  HL245/40R19 101Y  8.5Jx19 ET30  0       5.0 outward  5.0 outward  Heavy 19 on Deep 19
+      """)
+  })
+}
+
+test "the current size is counted and obeys --rim and --top, when the current tire has no ratings"
+    with scenarios {
+  with_tool(() => {
+    write_heavy_catalog()
+    options = "{for_coupe} --load 98 --speed W --rim 19 --top 3"
+    expect run_command("suggest 245/40R19 '8.5Jx19 ET35' {options}") == printed("""
+      The best 3 of 4 alternatives for coupe, rated at least 98W, with changes in millimeters
+        #  tire              wheel         height  inner edge   outer edge   catalog names
+        1  245/40R19 98Y     8.5Jx19 ET35  0       0            0            Sport 19 on Mesh 19
+        2  HL245/40R19 101Y  8.5Jx19 ET35  0       0            0            Heavy 19 on Mesh 19
+        3  245/40R19 98Y     8.5Jx19 ET30  0       5.0 outward  5.0 outward  Sport 19 on Deep 19
+      """)
+  })
+}
+
 // Splits a printed row, whose cells are at least two spaces apart.
 fn cells(line: Str) -> List<Text> {
   line.split_text("  ").filter(cell => not cell.is_blank()).map(cell => Text(cell.trim()))
