@@ -110,11 +110,11 @@ fn read_brief(folder: Path, current: Setup, car_name: Str, load: Text?, speed: T
 
   car = studio.read_car(folder, car_name)
   needed = requirement(studio.read_tables(folder), current.tire, load, speed)
-  Brief { current: current.fitment, car, needed }
+  Brief { current: current.fitment, current_ratings: current.tire.ratings, car, needed }
 }
 
-// The brief has the current pair, the named car's limits, the folder's tables and the right
-// ratings.
+// The brief has the current pair and its ratings, the named car's limits, the folder's tables and
+// the right required ratings.
 spec fn is_brief_for(
   brief: Brief,
   folder: Path,
@@ -124,6 +124,7 @@ spec fn is_brief_for(
   speed: Text?,
 ) -> Bool {
   brief.current == current.fitment
+    and brief.current_ratings == current.tire.ratings
     and brief.car.name == car_name
     and any studio.read_car(from, _) returned car { from == folder and car == brief.car }
     and any studio.read_tables(from) returned tables {

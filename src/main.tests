@@ -549,7 +549,8 @@ fn write_studio(job: Job) {
   write_file("s/cars.csv", "{car_columns}first,0,0,0,0,1,0,0\n{job.car_row()}last,0,0,0,0,1,0,0\n")
 }
 
-test "suggest prints what a plain model does" (job: Job) with scenarios {
+test "suggest prints what a plain model does" (drawn: Job) with scenarios {
+  job = each(drawn, drawn.stocked_with_current_size())
   with_tool(() => {
     write_studio(job)
     options = "{for_coupe}{job.rating_options()}{job.listing_options()}"

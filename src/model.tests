@@ -75,6 +75,18 @@ fn Job.wheel(self) -> DrawnWheel {
   DrawnWheel { width: @wheel_width, rim: @tire.rim, offset: @wheel_offset }
 }
 
+// A drawn catalog seldom has the current size. This one has the current wheel first, and every
+// other tire in the current size, with the ratings that were drawn.
+pub fn Job.stocked_with_current_size(self) -> Job {
+  tires = List.filled_by(@tires.size, at => {
+    tire = @tires[at]
+    if at % 2 == 0 { DrawnTire { ..@tire, load: tire.load, speed: tire.speed } } else { tire }
+  })
+
+  wheels = List.filled_by(@wheels.size, at => if at == 0 { @wheel() } else { @wheels[at] })
+  Job { ..self, tires, wheels }
+}
+
 pub fn Job.operands(self) -> Text { "'{@tire.marking()}' '{@wheel().code()}'" }
 
 pub fn Job.rating_options(self) -> Text {
@@ -131,13 +143,16 @@ pub fn Job.printed_moves(self, tire: DrawnTire, wheel: DrawnWheel) -> List<Text>
 
 // The cells of suggest's row for every alternative, best first.
 pub fn Job.listing(self) -> List<List<Text>> {
+  falls_short = @tire.load < (@load else @tire.load) or @tire.speed < (@speed else @tire.speed)
   var ranked = List<(Int, Int, Int, Int, Int)>()
   for tire_at, tire in @tires {
     for wheel_at, wheel in @wheels {
       if not @fits(tire, wheel) or (@rim is some(rim) and rim != wheel.rim) { continue }
       furthest = @moves(tire, wheel).map(move => move.abs()).max() else panic("there are four")
       rank = ((@tire.rim - tire.rim).sign(), (tire.height() - @tire.height()).abs(), furthest)
-      if rank != (0, 0, 0) { ranked.push((rank.0, rank.1, rank.2, tire_at, wheel_at)) }
+      if rank != (0, 0, 0) or falls_short {
+        ranked.push((rank.0, rank.1, rank.2, tire_at, wheel_at))
+      }
     }
   }
 

@@ -2,7 +2,7 @@
 import ./clearance { Car }
 import ./fitment { Edge, Fitment }
 import ./ratings { Requirement }
-import ./tires { Tire }
+import ./tires { Ratings, Tire }
 import ./units { MarkedInches, Millimeters }
 import ./wheels { Wheel }
 
@@ -13,6 +13,7 @@ pub data Catalog { tires: List<CatalogTire>, wheels: List<CatalogWheel> }
 // What an alternative is judged against.
 pub data Brief {
   current: Fitment,
+  current_ratings: Ratings?,
   car: Car,
   needed: Requirement,
   rim: MarkedInches? = none,  // the only diameter that's wanted, or none for any
@@ -48,6 +49,13 @@ pub fn shortlist(catalog: Catalog, brief: Brief, top: Top) -> Shortlist {
   claim result.total == catalog.tires.sum(listed => wheels_that_suit(catalog, brief, listed.tire))
   claim result.best.size == min(top, result.total)
   claim result.best.is_empty() == not has_alternative(catalog, brief)
+
+  // Someone whose tire is too weak is never told that there's nothing, if compare accepts a pair.
+  claim if result.best.is_empty() and brief.rim is none {
+    ratings.is_rated_for(brief.needed, brief.current_ratings) or every tire in catalog.tires {
+      every wheel in catalog.wheels { not meets_rules(brief, tire.tire, wheel.wheel) }
+    }
+  }
 
   var best = List<Suggestion>(), total: Size = 0
   for tire_at in 0..catalog.tires.size {
@@ -181,9 +189,11 @@ spec fn is_sound(catalog: Catalog, brief: Brief, suggestion: Suggestion) -> Bool
     and is_alternative(brief, listed_tire.tire, listed_wheel.wheel)
 }
 
+// The current size is only left out if the current tire is already good enough.
 spec fn is_alternative(brief: Brief, tire: Tire, wheel: Wheel) -> Bool {
+  is_current_size = tire.size == brief.current.tire and wheel.size == brief.current.wheel
   meets_rules(brief, tire, wheel)
-    and (tire.size != brief.current.tire or wheel.size != brief.current.wheel)
+    and not (is_current_size and ratings.is_rated_for(brief.needed, brief.current_ratings))
     and (brief.rim is none or brief.rim == wheel.size.rim)
 }
 

@@ -14,7 +14,12 @@ fn search(markings: [Text], codes: [Text]) -> List<(Int, Int)> {
 }
 
 fn for_coupe() -> Brief {
-  Brief { current: mounted("245/40R19", "8.5Jx19 ET35"), car: coupe(), needed: needing("98", "H") }
+  Brief {
+    current: mounted("245/40R19", "8.5Jx19 ET35"),
+    current_ratings: Ratings { load: "98", speed: "H" },
+    car: coupe(),
+    needed: needing("98", "H"),
+  }
 }
 
 fn positions(found: Shortlist) -> List<(Int, Int)> {
@@ -24,8 +29,21 @@ fn positions(found: Shortlist) -> List<(Int, Int)> {
 expect search([], []) == []
 expect search(["245/35R20 98H"], []) == []
 
-test "the current size isn't an alternative, but the same tire on another wheel is" {
+test "with a tire that's good enough, its size is only an alternative on another wheel" {
   expect search(["245/40R19 100Y"], ["19x8.5 ET35", "8.5Jx19 ET36"]) == [(0, 1)]
+}
+
+test "the current size is an alternative if either rating is too low, unknown or unmarked" {
+  marked = each("95H", "98U", "100U", "95Y", "95/100H", "101H", "98W", "")
+  brief = Brief { ..for_coupe(), current_ratings: tires.parse("245/40R19 {marked}").ratings }
+  markings: List<Text> = ["245/40R19 {marked}", "245/40R19 98H", "245/35R20 98H"]
+  catalog = catalog_of(markings, ["8.5Jx19 ET36", "19x8.5 ET35", "8.5Jx20 ET35"])
+  expect positions(shortlist(catalog, brief, 10)) == [(2, 2), (1, 1), (1, 0)]
+
+  // It's held to the limits and to --rim, like any other pair.
+  cramped = clearance.Car { ..coupe(), inner: 157 }
+  expect shortlist(catalog, Brief { ..brief, car: cramped }, 10).total == 0
+  expect positions(shortlist(catalog, Brief { ..brief, rim: 20 }, 10)) == [(2, 2)]
 }
 
 test "larger rims come first, then the closest height, and then the least movement" {
