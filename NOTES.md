@@ -18,10 +18,6 @@
 - **Does any car have twin wheels?** They're taken to be mounted singly, so of a double load index
   only the first is judged. A 123/112R tire is offered in place of a 121/118R, though it carries less
   in a pair. The alternative is to hold the second index to the current tire's too.
-- **Is a stronger tire of the same size an alternative?** The spec asks for other sizes, so it isn't.
-  With a 245/40R19 98Y on the car and `--load 100`, `suggest` may say "No alternatives", though the
-  catalog has a 245/40R19 100Y for the same wheel, and `compare` accepts it. It could be listed
-  whenever the current tire falls short of the required ratings.
 - **Do "inch-based sizes" include 7.50R16?** It gives no height, so it's refused, and one such row in
   tires.csv stops `suggest`. Accepting it needs a sidewall ratio or a table of heights.
 
@@ -32,7 +28,8 @@
 3. More offset always moves the wheel inward.
 4. Nothing that I'm offered sticks out of the wheel opening, or changes the tire's height by more
    than my limit, even by less than the printed figures show.
-5. No catalog pair that meets my limits is overlooked or listed twice, and the best comes first.
+5. No catalog pair that meets my limits and ratings is overlooked or listed twice, and the best comes
+   first. The size that I have is left out only when my tire is already good enough.
 6. The dimensions are what the marking says. One that can't be read is refused, not guessed at.
 7. `compare` holds a pair to the same limits and ratings as `suggest`, and its exit code agrees with
    its verdict.
@@ -53,7 +50,6 @@
   the file and the line. A file that's empty, or whose header lacks a column, stops it too.
 - A limit may be reached exactly. The current tire and wheel needn't be within the limits themselves.
 - `compare` treats a tire and a wheel of different diameters as input that it can't use.
-- The current size of tire on the current size of wheel isn't an alternative, whatever its ratings.
 - Each row of a catalog is a product of its own, so a row that's repeated is suggested twice.
 - `suggest` lists ten unless `--top` says otherwise. Ties are in the order of tires.csv, and then of
   wheels.csv. Its inner and outer edges are those of the tire or the rim, whichever is wider.

@@ -21,6 +21,10 @@ height wins, and then the pair whose edges stay closest. That goes by whichever 
 rim's four edges moves furthest, so it may be one that the list doesn't show. `--rim 20` lists just
 one diameter. The required ratings are the current tire's, unless you give `--load` or `--speed`.
 
+The current size of tire on the current size of wheel is left out if the current tire meets the
+required ratings. If its load or speed rating is lower, isn't marked or isn't in its table, that
+size is an alternative like any other.
+
 It exits with 1 if the new pair breaks a limit or there's no alternative, with 2 for input that it
 can't use, and with 3 if it can't write its output.
 
@@ -61,9 +65,9 @@ Once the options, markings and files have been read into numbers and tables, the
   later one. Of a double load index such as 120/116, that's only the first.
 - More offset moves each edge of a tire and wheel inward, by just the amount added.
 - Each suggestion keeps to all the limits of the car that `--car` names, with no rounding.
-- Every catalog pair that meets these rules is counted exactly once, apart from the current size and
-  any diameter that `--rim` rules out. They're sorted as described above, with ties in the order of
-  the tires and then of the wheels.
+- Every catalog pair that meets these rules is counted exactly once, apart from any diameter that
+  `--rim` rules out, and the current size when the current tire meets the required ratings. They're
+  sorted as described above, with ties in the order of the tires and then of the wheels.
 - The list has the first `--top` of them, or all if there are fewer. Each row has that pair's
   markings, and says "inward" or "outward" for the way that the inner and outer edges move. Those
   are the tire's or the rim's, whichever is wider.

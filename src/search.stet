@@ -96,6 +96,7 @@ fn alternatives_with(catalog: Catalog, brief: Brief, tire_at: Size) -> List<Sugg
   tire = catalog.tires[tire_at].tire
   if not brief.wants_rim(tire.size.rim) or not brief.needed.accepts(tire.ratings) { return [] }
 
+  needs_stronger_tire = not brief.needed.accepts(brief.current_ratings)
   var found = List<Suggestion>()
   for wheel_at, listed in catalog.wheels {
     invariant every each in found { each.wheel < wheel_at }
@@ -103,7 +104,7 @@ fn alternatives_with(catalog: Catalog, brief: Brief, tire_at: Size) -> List<Sugg
       == catalog.wheels[..wheel_at].count(each => is_alternative(brief, tire, each.wheel))
 
     pair = fitment.mount(tire.size, listed.wheel.size) else continue
-    if pair != brief.current and brief.car.allows(brief.current, pair) {
+    if (pair != brief.current or needs_stronger_tire) and brief.car.allows(brief.current, pair) {
       found.push(Suggestion { tire: tire_at, wheel: wheel_at, fitment: pair })
     }
   }
