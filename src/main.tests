@@ -484,6 +484,13 @@ test "a racing size is refused, and not taken for a tire that's meters tall" wit
   })
 }
 
+test "a wheel whose offset has no ET is refused, and not taken for a tire" with scenarios {
+  with_tool(() => {
+    outcome = run_command("decode '17x9 -12'")
+    expect outcome.exit_code == 2 and outcome.stdout == "" and outcome.stderr.contains("ET")
+  })
+}
+
 test "a file without its header is refused, and isn't taken for an empty one" with scenarios {
   with_tool(() => {
     command = "suggest {stock} {for_coupe}"
