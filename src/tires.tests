@@ -117,3 +117,18 @@ test "no racing size is taken for a metric one" (
 // In inches and millimeters. Together they reach the 999 mm that three digits can spell.
 type RacingRim = Int where 1 <= it <= 24
 type RacingSidewall = Int where 1 <= it <= 200
+
+test "no wheel is taken for a tire, however its offset is written" (
+  rim: MarkedInches,
+  width: MarkedInches,
+  offset: i8,
+) {
+  signed = if offset < 0 { "{offset}" } else { "{each("", "+")}{offset}" }
+  text = "{rim}{each("x", " X ")}{width}{each(" ", "\t", " ET", "J ")}{signed}"
+  expect parse(text) fails _
+}
+
+test "any other spacing of a dash leaves a tire as it is, and a metric size may have any" {
+  expect parse("31x10.50{each("-", " - ", "- ")}15 109Q").size == parse("31x10.50R15").size
+  expect parse("245/40{each("-", " - ", "- ", " -")}19").size == parse("245/40R19").size
+}
