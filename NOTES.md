@@ -11,10 +11,10 @@
   whose kilograms or km/h fall from a row to the next is refused.
 - **Should a marking that's probably in another notation be refused?** It's read by the usual one, at
   its word. So 31/10R15 is 31 mm wide, the racing size 24/64-18 is 24 mm wide, and 19Jx8.5 ET35 is 19
-  inches wide. In a catalog, such a product goes unsuggested with no warning. `decode` also takes the
-  wheel 17x9 -12, which has no ET, for a tire. Refusing them needs limits on what's plausible, which
+  inches wide. In a catalog, such a product goes unsuggested with no warning.
+  Refusing them needs limits on what's plausible, which
   the spec doesn't give. Refusing metric widths under 100 mm, and wheels that are wider than they're
-  tall, would catch the first three, but would also refuse 95/80R16 and a drag racer's 16Jx15.
+  tall, would catch them, but would also refuse 95/80R16 and a drag racer's 16Jx15.
 - **Does any car have twin wheels?** They're taken to be mounted singly, so of a double load index
   only the first is judged. A 123/112R tire is offered in place of a 121/118R, though it carries less
   in a pair. The alternative is to hold the second index to the current tire's too.

@@ -35,6 +35,10 @@ can't use, and with 3 if it can't write its output.
 | Inch-based tire | `31x10.50R15LT 109Q`, `37x12.50-16.5` |
 | Wheel | `8.5Jx19 ET35`, `8.5J x 19 H2 ET35`, `19x8.5 ET-12` |
 
+A marking that's probably in another notation is refused:
+- An inch-based size whose dash has a space before it and none after it. `17x9 -12` may be a wheel,
+  which has to be written `17x9 ET-12`. `18x9.50-8` and `31x10.50 - 15` are tires.
+
 ## The studio's folder
 It holds five CSV files, each with a header. example/ has a set, with made-up cars and products.
 

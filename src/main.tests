@@ -486,8 +486,12 @@ test "a racing size is refused, and not taken for a tire that's meters tall" wit
 
 test "a wheel whose offset has no ET is refused, and not taken for a tire" with scenarios {
   with_tool(() => {
-    outcome = run_command("decode '17x9 -12'")
-    expect outcome.exit_code == 2 and outcome.stdout == "" and outcome.stderr.contains("ET")
+    reason = marking.Problem.unclear_dash.message
+    expect reason.contains("offset with ET")
+    expect run_command("decode '17x9 -12'") == refused(`"17x9 -12": ` + reason)
+    write_file("s/tires.csv", "name,marking\nMisfiled,17x9 -12\n")
+    expect run_command("suggest {stock} {for_coupe}")
+      == refused(`tires.csv: line 2: "17x9 -12": ` + reason)
   })
 }
 

@@ -11,6 +11,7 @@ pub table Problem  | message: Str {
   bad_width        | "the width has to be a whole number of millimeters, from 1 to 999"
   bad_sidewall     | "the sidewall has to be a whole percentage, from 1 to 999"
   unclear_sidewall | "the second number may be a height in millimeters, but has to be the sidewall's percentage"
+  unclear_dash     | "it's unclear whether this is a tire or a wheel, so write a wheel's offset with ET, as in 17x9 ET-12"
   bad_inches       | "a size in inches has to be above 0 and below 100, with at most two decimals"
   no_sidewall      | "the tire has to be taller than its rim"
   no_height        | "this kind of size doesn't give a height, as 31x10.50R15 and 245/40R19 do"

@@ -65,6 +65,7 @@ fn read_size(edit scanner: Scanner) -> TireSize {
   }
 
   second = eat_number(edit scanner) else fail Problem.not_a_tire
+  if not is_metric and is_minus_sign_next(scanner) { fail Problem.unclear_dash }
   if not eat_construction(edit scanner) { fail Problem.not_a_tire }
   rim = marking.read_inches(eat_number(edit scanner) else fail Problem.not_a_tire)
   _ = eat_one_of(edit scanner, ["LT", "C"])
@@ -79,6 +80,11 @@ fn read_size(edit scanner: Scanner) -> TireSize {
   // In a racing size such as 245/640R18, that number is the overall height.
   if Millimeters(percent) > units.millimeters(rim) { fail Problem.unclear_sidewall }
   metric_size(width, percent, rim)
+}
+
+// A dash with a space before it and none after it may begin a wheel's offset, as in 17x9 -12.
+fn is_minus_sign_next(scanner: Scanner) -> Bool {
+  scanner.rest.starts_with(" -") and not scanner.rest.starts_with(" - ")
 }
 
 fn eat_construction(edit scanner: Scanner) -> Bool {

@@ -128,6 +128,11 @@ test "no wheel is taken for a tire, however its offset is written" (
   expect parse(text) fails _
 }
 
+// The advice is the same where the offset couldn't be a rim's diameter.
+expect parse(
+  each("17x9 -12", "17 × 9  -12", "17x9 -20", "17x9 -0", "17x9 -12mm", "LT31x10.50 -15 109Q")
+) fails Problem.unclear_dash
+
 test "any other spacing of a dash leaves a tire as it is, and a metric size may have any" {
   expect parse("31x10.50{each("-", " - ", "- ")}15 109Q").size == parse("31x10.50R15").size
   expect parse("245/40{each("-", " - ", "- ", " -")}19").size == parse("245/40R19").size

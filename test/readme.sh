@@ -52,7 +52,7 @@ $(cat listing)
 END
 
 # Each marking in README.md's table is read as the kind that its row names.
-sed -n '/^## Markings/,/^## The studio/p' README.md | grep '`' > rows
+sed -n '/^## Markings/,/^## The studio/p' README.md | grep '^|.*`' > rows
 while IFS='|' read -r _ kind examples _; do
   echo "$examples" | grep -o '`[^`]*`' | tr -d '`' > markings
   while read -r marking; do
