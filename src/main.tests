@@ -484,6 +484,16 @@ test "a racing size is refused, and not taken for a tire that's meters tall" wit
   })
 }
 
+test "a size in inches or centimeters is refused, and not read as millimeters" with scenarios {
+  with_tool(() => {
+    reason = marking.Problem.bad_width.message
+    expect run_command("decode 31/10R15") == refused(`"31/10R15": ` + reason)
+    write_file("s/tires.csv", "{catalog_tires}\nSlick,24/64-18 98Y\n")
+    expect run_command("suggest {stock} {for_coupe}")
+      == refused(`tires.csv: line 7: "24/64-18 98Y": ` + reason)
+  })
+}
+
 test "a wheel whose offset has no ET is refused, and not taken for a tire" with scenarios {
   with_tool(() => {
     reason = marking.Problem.unclear_dash.message
