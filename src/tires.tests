@@ -118,6 +118,21 @@ test "no racing size is taken for a metric one" (
 type RacingRim = Int where 1 <= it <= 24
 type RacingSidewall = Int where 1 <= it <= 200
 
+// One tire is written as its height and width in inches, and as its width and height in
+// centimeters. Either looks like a width in millimeters and a percentage.
+test "no size in inches or centimeters is taken for a metric one" (
+  rim: RacingRim,
+  width: RoadInches,
+  sidewall: RoadInches,
+) {
+  height = rim + 2 * sidewall
+  numbers = each("{height}/{width}", "{width * 254 / 100}/{height * 254 / 100}")
+  expect parse("{each("", "LT")}{numbers}{each("R", "ZR", "-")}{rim}") fails _
+}
+
+// With the rim, that reaches a tire 58 inches tall.
+type RoadInches = Int where 1 <= it <= 17
+
 test "no wheel is taken for a tire, however its offset is written" (
   rim: MarkedInches,
   width: MarkedInches,
