@@ -9,12 +9,9 @@
 - **What if a rating table's order contradicts its own figures?** The order decides which rating is
   higher, as the spec says. But a table that's upside down would then pass the weakest tires, so one
   whose kilograms or km/h fall from a row to the next is refused.
-- **Should a marking that's probably in another notation be refused?** It's read by the usual one, at
-  its word. So 31/10R15 is 31 mm wide, the racing size 24/64-18 is 24 mm wide, and 19Jx8.5 ET35 is 19
-  inches wide. In a catalog, such a product goes unsuggested with no warning.
-  Refusing them needs limits on what's plausible, which
-  the spec doesn't give. Refusing metric widths under 100 mm, and wheels that are wider than they're
-  tall, would catch them, but would also refuse 95/80R16 and a drag racer's 16Jx15.
+- **Should a wheel that's wider than it's tall be refused?** With its letter first it's taken at its
+  word, so 19Jx8.5 ET35 is 19 inches wide, and goes unsuggested with no warning. Refusing it would
+  also refuse a drag racer's 16Jx15.
 - **Does any car have twin wheels?** They're taken to be mounted singly, so of a double load index
   only the first is judged. A 123/112R tire is offered in place of a 121/118R, though it carries less
   in a pair. The alternative is to hold the second index to the current tire's too.

@@ -8,7 +8,7 @@ pub table Problem  | message: Str {
   unrecognized     | "expected a marking in quotes, such as '245/40R19 98Y', '31x10.50R15' or '8.5Jx19 ET35'"
   unclear_width    | "put the width first, with the flange's letter after it, as in 8.5Jx19"
   bad_offset       | "a wheel code has to end with an offset below 1000 mm, such as ET35 or ET-12"
-  bad_width        | "the width has to be a whole number of millimeters, from 1 to 999"
+  bad_width        | "the width has to be a whole number of millimeters, from 60 to 999, and not inches or centimeters"
   bad_sidewall     | "the sidewall has to be a whole percentage, from 1 to 999"
   unclear_sidewall | "the second number may be a height in millimeters, but has to be the sidewall's percentage"
   unclear_dash     | "it's unclear whether this is a tire or a wheel, so write a wheel's offset with ET, as in 17x9 ET-12"

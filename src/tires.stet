@@ -3,8 +3,9 @@ import scan { Scanner }
 import ./marking { Problem, eat_number, eat_one_of }
 import ./units { MarkedInches, Millimeters }
 
-// Markings have room for three digits of each.
-type MarkedWidth = Int where 1 <= it <= 999
+// Markings have room for three digits of each. A width under 60 is probably a number of inches or
+// centimeters, as in 31/10R15 or 24/64-18.
+type MarkedWidth = Int where 60 <= it <= 999
 type SidewallPercent = Int where 1 <= it <= 999
 
 // The most that a marking can spell is a height of about 22.5 m. Its last digit is even, so half of

@@ -28,6 +28,10 @@ expect parse(
   each("0/40R19", "24.5/40R19", "1000/40R19", "99999999999999999999/40R19")
 ) fails Problem.bad_width
 
+expect parse(each("59/100-14", "31/10R15", "31/10.50R15", "24/64-18")) fails Problem.bad_width
+expect parse("60/100-14").size == TireSize { width: 60, height: 475.6, rim: 14 }
+expect parse("95/80R16").size == TireSize { width: 95, height: 558.4, rim: 16 }
+
 expect parse(each("245/0R19", "245/40.5R19", "245/1000R19")) fails Problem.bad_sidewall
 expect parse(each("245/640R18", "305/680-18", "245/509R20")) fails Problem.unclear_sidewall
 expect parse("245/508R20").size.sidewall() == 1244.6
@@ -38,12 +42,19 @@ expect parse(
   "245/40R19 {each("98", "Y", "98YY", "(98Y", "98Y)", "98/Y", "()", "98 XL", "98Y 91V")}"
 ) fails Problem.bad_ratings
 
-test "a metric marking has the textbook height, unless it could be a racing size" (
-  width: MarkedWidth,
+type ThreeDigits = Int where 1 <= it <= 999
+
+test "a metric marking has the textbook height, unless it's too narrow or could be a racing size" (
+  width: ThreeDigits,
   percent: SidewallPercent,
   rim: MarkedInches,
 ) {
   text = "{width}/{percent}R{rim}"
+  if width < 60 {
+    expect parse(text) fails Problem.bad_width
+    return
+  }
+
   if percent * 1000 > rim.units * 254 {
     expect parse(text) fails Problem.unclear_sidewall
     return
@@ -101,13 +112,15 @@ type Letter = u8 where 'A' <= it <= 'Z'
 
 // A racing size looks metric, but its second number is the overall height in millimeters.
 test "no racing size is taken for a metric one" (
-  width: MarkedWidth,
+  width: ThreeDigits,
   rim: RacingRim,
   sidewall: RacingSidewall,
 ) {
   height = (rim * 254).ceil_div(10) + 2 * sidewall
   text = "{width}/{height}{each("R", "ZR", "-")}{rim}"
-  if height <= 999 {
+  if width < 60 {
+    expect parse(text) fails Problem.bad_width
+  } else if height <= 999 {
     expect parse(text) fails Problem.unclear_sidewall
   } else {
     expect parse(text) fails Problem.bad_sidewall
