@@ -474,6 +474,17 @@ test "a wheel code with its numbers the wrong way round is refused, and not pass
   })
 }
 
+test "a wheel that would be wider than its diameter is refused, even with its letter first"
+    with scenarios {
+  with_tool(() => {
+    reason = marking.Problem.unclear_width.message
+    expect run_command("decode '19Jx8.5 ET35'") == refused(`"19Jx8.5 ET35": ` + reason)
+    write_file("s/wheels.csv", "name,code\nTurbine,20Jx9 ET42\n")
+    expect run_command("suggest {stock} {for_coupe}")
+      == refused(`wheels.csv: line 2: "20Jx9 ET42": ` + reason)
+  })
+}
+
 test "a racing size is refused, and not taken for a tire that's meters tall" with scenarios {
   with_tool(() => {
     reason = marking.Problem.unclear_sidewall.message
