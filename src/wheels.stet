@@ -8,7 +8,7 @@ import ./units { MarkedInches, Millimeters }
 pub type Offset = Millimeters where -1000 < it < 1000
 
 // The width is between the flanges, where the tire's beads sit.
-pub data WheelSize { width: MarkedInches, rim: MarkedInches, offset: Offset }
+pub data WheelSize { width: MarkedInches, rim: MarkedInches, offset: Offset } where width <= rim
 
 pub data Wheel { code: Text, size: WheelSize }
 

@@ -3,7 +3,7 @@ test "a wheel code may have its width first or second" {
   expect parse(code).size == WheelSize { width: 8.5, rim: 19, offset: 35 }
 }
 
-expect parse("16Jx15 ET-22.5").size == WheelSize { width: 16, rim: 15, offset: -22.5 }
+expect parse("15Jx15 ET-22.5").size == WheelSize { width: 15, rim: 15, offset: -22.5 }
 expect parse("9.75Jx16.5 ET0").size == WheelSize { width: 9.75, rim: 16.5, offset: 0 }
 
 expect parse(each("", "8.5J", "8.5Jx", "Jx19 ET35", "245/40R19")) fails Problem.not_a_wheel
@@ -14,13 +14,16 @@ expect parse(
   "8.5Jx19 {each("", "35", "ET", "ET-+5", "ET1000", "ET35,5", "ET35 ET40", "ET1.0001")}"
 ) fails Problem.bad_offset
 
-test "any size reads back from its code" (size: WheelSize) {
-  expect parse("{size.width}Jx{size.rim} ET{size.offset}").size == size
-  diameter_first = "{size.rim}x{size.width}J ET{size.offset}"
-  if size.width <= size.rim {
-    expect parse(diameter_first).size == size
+test "any size reads back from its code, unless it's wider than its diameter" (
+  width: MarkedInches,
+  rim: MarkedInches,
+  offset: Offset,
+) {
+  code = "{each("{width}Jx{rim}", "{rim}x{width}J")} ET{offset}"
+  if width <= rim {
+    expect parse(code).size == WheelSize { width, rim, offset }
   } else {
-    expect parse(diameter_first) fails Problem.unclear_width
+    expect parse(code) fails Problem.unclear_width
   }
 }
 
