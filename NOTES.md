@@ -9,9 +9,6 @@
 - **What if a rating table's order contradicts its own figures?** The order decides which rating is
   higher, as the spec says. But a table that's upside down would then pass the weakest tires, so one
   whose kilograms or km/h fall from a row to the next is refused.
-- **Should a wheel that's wider than it's tall be refused?** With its letter first it's taken at its
-  word, so 19Jx8.5 ET35 is 19 inches wide, and goes unsuggested with no warning. Refusing it would
-  also refuse a drag racer's 16Jx15.
 - **Does any car have twin wheels?** They're taken to be mounted singly, so of a double load index
   only the first is judged. A 123/112R tire is offered in place of a 121/118R, though it carries less
   in a pair. The alternative is to hold the second index to the current tire's too.
@@ -37,8 +34,7 @@
 - A racing size such as 245/640R18 is refused. That's any metric size whose second number could be
   its height, since it's more than the rim's diameter in millimeters.
 - A wheel code needs its offset, written with ET. The diameter comes first, unless the first number
-  has a flange letter. A code such as 8.5x19 or 8.5x19J, which would then be wider than it's tall, is
-  refused as unclear. A wheel that really is has to be written with its width first, as in 16Jx15.
+  has a flange letter. So 8.5x19 and 8.5x19J would be wider than their diameter, and are refused.
 - The Z in ZR isn't a speed rating. (Y) is a rating of its own, and needs its own row in speeds.csv.
 - A required rating that isn't in its table stops the command. A catalog tire whose ratings are
   missing or unknown is left out, and `suggest` says how many were. With `--rim`, it counts only

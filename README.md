@@ -39,6 +39,8 @@ A marking that's probably in another notation is refused:
 - An inch-based size whose dash has a space before it and none after it. `17x9 -12` may be a wheel,
   which has to be written `17x9 ET-12`. `18x9.50-8` and `31x10.50 - 15` are tires.
 - A metric size under 60 mm wide. `31/10R15` is in inches, and `24/64-18` in centimeters.
+- A wheel that would be wider than its diameter, however it's written, such as `19Jx8.5` or
+  `8.5x19`. That takes in a drag racer's `16Jx15`, but not `15Jx15`.
 
 ## The studio's folder
 It holds five CSV files, each with a header. example/ has a set, with made-up cars and products.

@@ -95,6 +95,31 @@ test "decode prints each wheel's dimensions" with scenarios {
   })
 }
 
+test "decode still reads the markings that are nearest to being refused" with scenarios {
+  with_tool(() => {
+    expect run_command("decode 60/100-14 18x9.50-8 '15Jx15 ET0'") == printed("""
+      Tire 60/100-14
+        width           60.0 mm
+        sidewall        60.0 mm (100% of the width)
+        rim diameter    355.6 mm (14 in)
+        overall height  475.6 mm
+        ratings         not marked
+
+      Tire 18x9.50-8
+        width           241.3 mm
+        sidewall        127.0 mm (52.63% of the width)
+        rim diameter    203.2 mm (8 in)
+        overall height  457.2 mm
+        ratings         not marked
+
+      Wheel 15Jx15 ET0
+        width         381.0 mm (15 in)
+        rim diameter  381.0 mm (15 in)
+        offset        0.0 mm
+      """)
+  })
+}
+
 test "decode looks up ratings in the studio's tables" with scenarios {
   with_tool(() => {
     expect run_command("decode '245/40R19 100/97(Y)' --studio s").stdout.lines()[5..] == [

@@ -6,7 +6,7 @@ pub table Problem  | message: Str {
   not_a_tire       | "expected a tire marking, such as 245/40R19 98Y or 31x10.50R15"
   not_a_wheel      | "expected a wheel code, such as 8.5Jx19 ET35"
   unrecognized     | "expected a marking in quotes, such as '245/40R19 98Y', '31x10.50R15' or '8.5Jx19 ET35'"
-  unclear_width    | "put the width first, with the flange's letter after it, as in 8.5Jx19"
+  unclear_width    | "a wheel can't be wider than its diameter, so put the width first, with the flange's letter after it, as in 8.5Jx19"
   bad_offset       | "a wheel code has to end with an offset below 1000 mm, such as ET35 or ET-12"
   bad_width        | "the width has to be a whole number of millimeters, from 60 to 999, and not inches or centimeters"
   bad_sidewall     | "the sidewall has to be a whole percentage, from 1 to 999"

@@ -20,6 +20,9 @@ pub fn parse(text: Str) -> Wheel {
   code = marking.normalize(text)
   var scanner = scan.new(code)
   (width, rim) = read_width_and_rim(edit scanner)
+
+  // 8.5x19 and 19Jx8.5 are probably the wrong way round.
+  if width > rim { fail Problem.unclear_width }
   _ = eat_one_of(edit scanner, humps)
   offset = read_offset(edit scanner)
   if scanner.skip_to_token() is not none { fail Problem.bad_offset }
@@ -34,10 +37,6 @@ fn read_width_and_rim(edit scanner: Scanner) -> (MarkedInches, MarkedInches) {
   second = marking.read_inches(eat_number(edit scanner) else fail Problem.not_a_wheel)
   first = marking.read_inches(first_number)
   if is_width_first { return (first, second) }
-
-  // 8.5x19 and 8.5x19J are probably the wrong way round, but drag racers do have wheels that are
-  // wider than they're tall. They can write 16Jx15.
-  if second > first { fail Problem.unclear_width }
   _ = eat_one_of(edit scanner, flanges)
   (second, first)
 }

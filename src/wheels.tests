@@ -8,6 +8,7 @@ expect parse("9.75Jx16.5 ET0").size == WheelSize { width: 9.75, rim: 16.5, offse
 
 expect parse(each("", "8.5J", "8.5Jx", "Jx19 ET35", "245/40R19")) fails Problem.not_a_wheel
 expect parse(each("8.5x19 ET35", "15x16 ET0", "15x16J ET-22.5")) fails Problem.unclear_width
+expect parse(each("19Jx8.5 ET35", "16Jx15 ET-22.5", "15.01Bx15 H2 ET0")) fails Problem.unclear_width
 expect parse(each("0Jx19 ET35", "8.5Jx190 ET35")) fails Problem.bad_inches
 
 expect parse(
