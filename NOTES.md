@@ -1,19 +1,7 @@
 # Notes
 
 ## Open questions
-- **Who says which ratings are required?** The spec doesn't. They're those of the tire that's on the
-  car, unless `--load` or `--speed` names another, which may be a lower one. If neither gives a
-  rating, the command stops and asks for it.
-- **What form do the clearance limits take?** They're taken to be the room in each car's wheel
-  opening, measured from the hub, so they stay true whichever tire a comparison starts from.
-- **What if a rating table's order contradicts its own figures?** The order decides which rating is
-  higher, as the spec says. But a table that's upside down would then pass the weakest tires, so one
-  whose kilograms or km/h fall from a row to the next is refused.
-- **Does any car have twin wheels?** They're taken to be mounted singly, so of a double load index
-  only the first is judged. A 123/112R tire is offered in place of a 121/118R, though it carries less
-  in a pair. The alternative is to hold the second index to the current tire's too.
-- **Do "inch-based sizes" include 7.50R16?** It gives no height, so it's refused, and one such row in
-  tires.csv stops `suggest`. Accepting it needs a sidewall ratio or a table of heights.
+None.
 
 ## Rules that must always hold
 1. A tire is only ever paired with a wheel of exactly its rim diameter. 16.5 inches isn't 16.
@@ -29,16 +17,18 @@
    its verdict.
 
 ## Other rules
-- A size that gives no height, such as 185R14, is refused. So is a rim diameter in millimeters, as in
-  220/55R390.
+- A size that gives no height, such as 7.50R16 or 185R14, is refused. So is a rim diameter in
+  millimeters, as in 220/55R390.
 - A racing size such as 245/640R18 is refused. That's any metric size whose second number could be
   its height, since it's more than the rim's diameter in millimeters.
 - A wheel code needs its offset, written with ET. The diameter comes first, unless the first number
   has a flange letter. So 8.5x19 and 8.5x19J would be wider than their diameter, and are refused.
 - The Z in ZR isn't a speed rating. (Y) is a rating of its own, and needs its own row in speeds.csv.
-- A required rating that isn't in its table stops the command. A catalog tire whose ratings are
-  missing or unknown is left out, and `suggest` says how many were. With `--rim`, it counts only
-  those of that diameter.
+- A rating table whose kilograms or km/h fall from one row to the next is refused.
+- `--load` and `--speed` may name a lower rating than the current tire's. A required rating that's
+  neither named nor marked, or that isn't in its table, stops the command.
+- A catalog tire whose ratings are missing or unknown is left out, and `suggest` says how many were.
+  With `--rim`, it counts only those of that diameter.
 - A row that can't be read stops the command, and so does a repeated rating or car. The message gives
   the file and the line. A file that's empty, or whose header lacks a column, stops it too.
 - A limit may be reached exactly. The current tire and wheel needn't be within the limits themselves.

@@ -35,7 +35,7 @@ can't use, and with 3 if it can't write its output.
 | Inch-based tire | `31x10.50R15LT 109Q`, `37x12.50-16.5` |
 | Wheel | `8.5Jx19 ET35`, `8.5J x 19 H2 ET35`, `19x8.5 ET-12` |
 
-A marking that's probably in another notation is refused:
+These are refused, since they're probably in another notation:
 - An inch-based size whose dash has a space before it and none after it. `17x9 -12` may be a wheel,
   which has to be written `17x9 ET-12`. `18x9.50-8` and `31x10.50 - 15` are tires.
 - A metric size under 60 mm wide. `31/10R15` is in inches, and `24/64-18` in centimeters.
@@ -64,6 +64,9 @@ It holds five CSV files, each with a header. example/ has a set, with made-up ca
 Sizes are nominal, so leave room in the limits for rim flanges, bulge, steering and suspension
 travel. Bolt patterns and center bores aren't in these markings, and aren't checked.
 
+Twin wheels aren't covered. Tires are taken to be mounted singly, so of a double load index such as
+120/116, only the first is judged.
+
 ## What's proved, and what's tested
 Once the options, markings and files have been read into numbers and tables, these are proved:
 - A tire is only paired with a wheel of exactly its rim diameter.
@@ -83,7 +86,8 @@ Once the options, markings and files have been read into numbers and tables, the
 - A command that gives an answer prints it and exits with 0, or with 1 just when the new pair breaks
   a rule or there's no alternative. It exits with 2 if it refuses its input, and with 3 if it can't
   write its output.
-- The width, sidewall, height and edges follow exactly from a marking's numbers.
+- The width, sidewall, height and edges follow exactly from a marking's numbers. No wheel that's
+  read is wider than its diameter, and no metric tire is under 60 mm wide.
 - The program's own code never overflows or indexes out of range.
 
 The proofs stop at reading and at layout, so these are only tested:
