@@ -86,8 +86,8 @@ Once the options, markings and files have been read into numbers and tables, the
 - A command that gives an answer prints it and exits with 0, or with 1 just when the new pair breaks
   a rule or there's no alternative. It exits with 2 if it refuses its input, and with 3 if it can't
   write its output.
-- The width, sidewall, height and edges follow exactly from a marking's numbers. No wheel that's
-  read is wider than its diameter, and no metric tire is under 60 mm wide.
+- The width, sidewall, height and edges follow exactly from a marking's numbers.
+- No wheel that's read is wider than its diameter.
 - The program's own code never overflows or indexes out of range.
 
 The proofs stop at reading and at layout, so these are only tested:
