@@ -15,6 +15,11 @@ None.
 6. The dimensions are what the marking says. One that can't be read is refused, not guessed at.
 7. `compare` holds a pair to the same limits and ratings as `suggest`, and its exit code agrees with
    its verdict.
+8. No set tilts the car by more than my rake limit, changes the step between its rims, or changes
+   which tire is wider.
+9. Each axle of a set keeps its own limits and ratings, on a wheel of exactly its tire's rim diameter.
+10. No set that meets these rules is overlooked or listed twice, and the best comes first. The two
+    tire sizes that I have are left out only when both of my tires are already good enough.
 
 ## Other rules
 - A size that gives no height, such as 7.50R16 or 185R14, is refused. So is a rim diameter in
@@ -33,8 +38,14 @@ None.
   the file and the line. A file that's empty, or whose header lacks a column, stops it too.
 - A limit may be reached exactly. The current tire and wheel needn't be within the limits themselves.
 - `compare` treats a tire and a wheel of different diameters as input that it can't use.
-- Each row of a catalog is a product of its own, so a row that's repeated is suggested twice.
+- To `suggest`, each row of a catalog is a product of its own, so a row that's repeated is listed
+  twice. `sets` goes by tire sizes, and lists each set once.
 - `suggest` lists ten unless `--top` says otherwise. Ties are in the order of tires.csv, and then of
   wheels.csv. Its inner and outer edges are those of the tire or the rim, whichever is wider.
 - Lengths print to a tenth of a millimeter, with halves rounded away from zero, so a change may
   differ by 0.1 from the two figures beside it. An overrun of a limit is printed exactly.
+- When `sets` leaves out the two current tire sizes, it does so on any wheels.
+- `sets` shows an axle's best wheel from all that are within its limits, so an axle that keeps its
+  tire size keeps its size of wheel too, if the catalog has it and it's within the limits.
+- `--rake` may have any number of decimals, and may be reached exactly.
+- `sets` counts a tire whose ratings can't be judged once, even if both axles want its diameter.
