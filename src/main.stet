@@ -7,10 +7,11 @@ import system
 import ./clearance { Limit }
 import ./fitment { Fitment }
 import ./marking
+import ./ranking { Top }
 import ./ratings { Requirement, Table, Tables }
 import ./refusal { Refusal }
 import ./report
-import ./search { Brief, Top }
+import ./search { Brief }
 import ./studio
 import ./tires { Tire }
 import ./units { MarkedInches }

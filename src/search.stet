@@ -1,6 +1,7 @@
 // Finds and ranks the pairs in a catalog that could replace the current tire and wheel.
 import ./clearance { Car }
 import ./fitment { Edge, Fitment }
+import ./ranking { Top, count_better, keep_best }
 import ./ratings { Requirement }
 import ./tires { Ratings, Tire }
 import ./units { MarkedInches, Millimeters }
@@ -26,7 +27,6 @@ pub data Suggestion { tire: Size, wheel: Size, fitment: Fitment }
 
 // The best few alternatives, and how many there are in all.
 pub data Shortlist { best: List<Suggestion>, total: Size }
-pub type Top = Int where it >= 1
 
 // There may be as many alternatives as tires times wheels, so it drops the worse ones as it goes.
 pub fn shortlist(catalog: Catalog, brief: Brief, top: Top) -> Shortlist {
@@ -65,7 +65,7 @@ pub fn shortlist(catalog: Catalog, brief: Brief, top: Top) -> Shortlist {
     // Each alternative so far is still here, or else enough better ones are to fill the list.
     invariant every other: Suggestion {
       if other.tire < tire_at and is_sound(catalog, brief, other) {
-        best.has(other) or count_better(brief.current, best, other) >= top
+        best.has(other) or count_better(best, other, each => sort_key(brief.current, each)) >= top
       }
     }
 
@@ -74,10 +74,12 @@ pub fn shortlist(catalog: Catalog, brief: Brief, top: Top) -> Shortlist {
     best.append(found)
 
     // Waiting until half can go keeps a long list from being sorted again for each tire.
-    if best.size / 2 >= top { keep_best(edit best, brief.current, top) }
+    if best.size / 2 >= top {
+      keep_best(edit best, top, each => sort_key(brief.current, each))
+    }
   }
 
-  keep_best(edit best, brief.current, top)
+  keep_best(edit best, top, each => sort_key(brief.current, each))
   Shortlist { best, total }
 }
 
@@ -112,52 +114,8 @@ fn alternatives_with(catalog: Catalog, brief: Brief, tire_at: Size) -> List<Sugg
   found
 }
 
-// Sorts them, best first, and drops all but the first `top`.
-fn keep_best(edit found: List<Suggestion>, current: Fitment, top: Top) {
-  proved require is_each_pair_once(found)
-
-  claim found.size == min(top, old found.size)
-  claim is_each_pair_once(found) and every kept in found { (old found).has(kept) }
-  claim is_best_first(current, found)
-
-  // What's dropped, now or earlier, is worse than all of a full list.
-  claim every other: Suggestion {
-    if (old found).has(other) or count_better(current, old found, other) >= top {
-      found.has(other) or count_better(current, found, other) == top
-    }
-  }
-
-  found.sort_by(each => (rank(current, each.fitment), each.tire, each.wheel))
-  prove is_best_first(current, found)
-  prove every other: Suggestion {
-    if found.has(other) or count_better(current, found, other) >= top {
-      found.first_items(top).has(other)
-        or count_better(current, found.first_items(top), other) == top
-    }
-  } by {
-    better_ones_lead(current, found, top, other)
-  }
-
-  found.truncate(top)
-}
-
-// In a sorted list, those that are better than `other` are at the front.
-proof fn better_ones_lead(current: Fitment, sorted: [Suggestion], top: Top, other: Suggestion) {
-  require is_best_first(current, sorted)
-
-  claim if sorted.size >= top
-      and (sorted[top..].has(other) or count_better(current, sorted, other) >= top) {
-    count_better(current, sorted[..top], other) == top
-  }
-
-  // If the last one that's kept isn't better than `other`, no later one is either.
-  if sorted.size >= top and not comes_before(current, sorted[top - 1], other) {
-    prove every each in sorted[top - 1..] { not comes_before(current, each, other) }
-  }
-}
-
-spec fn count_better(current: Fitment, found: [Suggestion], other: Suggestion) -> Int {
-  found.count(each => comes_before(current, each, other))
+fn sort_key(current: Fitment, found: Suggestion) -> ((Int, Millimeters, Millimeters), Size, Size) {
+  (rank(current, found.fitment), found.tire, found.wheel)
 }
 
 spec fn is_best_first(current: Fitment, found: [Suggestion]) -> Bool {

@@ -1,0 +1,64 @@
+// Keeps the best few of a search's finds. Each has a key of its own, and the lower key is better.
+pub type Top = Int where it >= 1
+
+// Sorts them, best first, and drops all but the first `top`.
+pub fn keep_best<T: Equal + Copy, K: Ordered>(edit found: List<T>, top: Top, key: pure fn(T) -> K) {
+  proved require found.all_distinct(key)
+
+  claim found.size == min(top, old found.size)
+  claim found.all_distinct(key) and every kept in found { (old found).has(kept) }
+  claim is_best_first(found, key)
+
+  // What's dropped, now or earlier, is worse than all of a full list.
+  claim every other: T {
+    if (old found).has(other) or count_better(old found, other, key) >= top {
+      found.has(other) or count_better(found, other, key) == top
+    }
+  }
+
+  found.sort_by(key)
+  prove is_best_first(found, key)
+  prove every other: T {
+    if found.has(other) or count_better(found, other, key) >= top {
+      found.first_items(top).has(other) or count_better(found.first_items(top), other, key) == top
+    }
+  } by {
+    better_ones_lead(found, top, other, key)
+  }
+
+  found.truncate(top)
+}
+
+// In a sorted list, those that are better than `other` are at the front.
+proof fn better_ones_lead<T: Exact, K: Ordered + Exact>(
+  sorted: [T],
+  top: Top,
+  other: T,
+  key: fn(T) -> K,
+) {
+  require is_best_first(sorted, key)
+
+  claim if sorted.size >= top
+      and (sorted[top..].has(other) or count_better(sorted, other, key) >= top) {
+    count_better(sorted[..top], other, key) == top
+  }
+
+  // If the last one that's kept isn't better than `other`, no later one is either.
+  if sorted.size >= top and not (key(sorted[top - 1]) < key(other)) {
+    prove every each in sorted[top - 1..] { not (key(each) < key(other)) }
+  }
+}
+
+pub spec fn count_better<T: Exact, K: Ordered + Exact>(
+  found: [T],
+  other: T,
+  key: fn(T) -> K,
+) -> Int {
+  found.count(each => key(each) < key(other))
+}
+
+pub spec fn is_best_first<T: Exact, K: Ordered + Exact>(found: [T], key: fn(T) -> K) -> Bool {
+  every j in 0..found.size {
+    every i in 0..j { key(found[i]) < key(found[j]) }
+  }
+}
