@@ -2,7 +2,8 @@
 import ./clearance { Car }
 import ./fitment { Fitment }
 import ./ratings { Capacity, Requirement, Row, Table, Tables }
-import ./tires
+import ./search { Brief, Catalog, CatalogTire, CatalogWheel }
+import ./tires { Ratings }
 import ./wheels
 
 pub fn mounted(tire: Str, wheel: Str) -> Fitment {
@@ -32,4 +33,20 @@ pub fn table_of(lowest_first: [Str]) -> Table {
 pub fn needing(load: Str, speed: Str) -> Requirement {
   tables = Tables { loads: table_of(["95", "98", "100"]), speeds: table_of(["U", "H", "V", "Y"]) }
   Requirement { tables, load, speed }
+}
+
+pub fn for_coupe() -> Brief {
+  Brief {
+    current: mounted("245/40R19", "8.5Jx19 ET35"),
+    current_ratings: Ratings { load: "98", speed: "H" },
+    car: coupe(),
+    needed: needing("98", "H"),
+  }
+}
+
+pub fn catalog_of(markings: [Text], codes: [Text]) -> Catalog {
+  Catalog {
+    tires: markings.map(text => CatalogTire { name: "", tire: tires.parse(text) }),
+    wheels: codes.map(text => CatalogWheel { name: "", wheel: wheels.parse(text) }),
+  }
 }

@@ -175,7 +175,7 @@ spec fn is_earlier_in_catalog(a: Suggestion, b: Suggestion) -> Bool {
 
 // Lower is better. Larger rims come before equal ones, and those before smaller ones. Within each
 // group, the closest height wins, and then the least sideways movement of any edge.
-fn rank(current: Fitment, new: Fitment) -> (Int, Millimeters, Millimeters) {
+pub fn rank(current: Fitment, new: Fitment) -> (Int, Millimeters, Millimeters) {
   claim result.0
     == if new.wheel.rim > current.wheel.rim {
       -1

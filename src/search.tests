@@ -1,25 +1,9 @@
 import tasks
-import ./samples { coupe, mounted, needing }
-
-fn catalog_of(markings: [Text], codes: [Text]) -> Catalog {
-  Catalog {
-    tires: markings.map(text => CatalogTire { name: "", tire: tires.parse(text) }),
-    wheels: codes.map(text => CatalogWheel { name: "", wheel: wheels.parse(text) }),
-  }
-}
+import ./samples { catalog_of, coupe, for_coupe }
 
 // Searches for the sample coupe, and returns the positions of each tire and wheel that's suggested.
 fn search(markings: [Text], codes: [Text]) -> List<(Int, Int)> {
   positions(shortlist(catalog_of(markings, codes), for_coupe(), Int.max_value()))
-}
-
-fn for_coupe() -> Brief {
-  Brief {
-    current: mounted("245/40R19", "8.5Jx19 ET35"),
-    current_ratings: Ratings { load: "98", speed: "H" },
-    car: coupe(),
-    needed: needing("98", "H"),
-  }
 }
 
 fn positions(found: Shortlist) -> List<(Int, Int)> {
