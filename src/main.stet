@@ -12,9 +12,10 @@ import ./ratings { Requirement, Table, Tables }
 import ./refusal { Refusal }
 import ./report
 import ./search { Brief }
+import ./sets { Axles }
 import ./studio
 import ./tires { Tire }
-import ./units { MarkedInches }
+import ./units { MarkedInches, Millimeters }
 import ./wheels { Wheel }
 
 // Decodes tire and wheel markings, and proposes other sizes. Put quotes around a marking that has a
@@ -25,6 +26,8 @@ type Command =
   | compare(tire: Text, wheel: Text, new_tire: Text, new_wheel: Text, Compare)
   // list the catalog's alternatives to a tire and wheel, best first
   | suggest(tire: Text, wheel: Text, Suggest)
+  // list the catalog's matched sets for both axles, best first
+  | sets(front_tire: Text, front_wheel: Text, rear_tire: Text, rear_wheel: Text, Sets)
 
 type Markings = List<Text> where it.size > 0
 
@@ -48,6 +51,20 @@ data Suggest {
   top: Top = 10,       // how many to list
 }
 
+data Sets {
+  studio: cli.File,     // the studio's folder
+  front: Text,          // which row of cars.csv has the front axle's limits
+  rear: Text,           // which row of cars.csv has the rear axle's limits
+  front_load: Text?,    // the lowest load index for the front, if it isn't its current tire's
+  rear_load: Text?,     // the lowest load index for the rear, if it isn't its current tire's
+  speed: Text?,         // the lowest speed symbol for both axles, if it isn't each current tire's
+  rake: RakeLimit = 3,  // how far the rake may change, either way
+  rim: MarkedInches?,   // list only sets whose front wheel has this diameter
+  top: Top = 10,        // how many to list
+}
+
+type RakeLimit = Millimeters where it >= 0, "can't be negative"
+
 Command is cli.Cli
 Decode is cli.Cli { studio as "--studio DIR" }
 
@@ -60,6 +77,17 @@ Suggest is cli.Cli {
   car as "--car NAME",
   load as "--load INDEX",
   speed as "--speed SYMBOL",
+  rim as "--rim INCHES"
+}
+
+Sets is cli.Cli {
+  studio as "--studio DIR",
+  front as "--front NAME",
+  rear as "--rear NAME",
+  front_load as "--front-load INDEX",
+  rear_load as "--rear-load INDEX",
+  speed as "--speed SYMBOL",
+  rake as "--rake MM",
   rim as "--rim INCHES"
 }
 
@@ -106,11 +134,19 @@ spec fn is_read_from(setup: Setup, tire_marking: Str, wheel_code: Str) -> Bool {
     and wheel == setup.wheel
 }
 
-fn read_brief(folder: Path, current: Setup, car_name: Str, load: Text?, speed: Text?) -> Brief {
+// `load_option` is what the command calls the option that gave `load`.
+fn read_brief(
+  folder: Path,
+  current: Setup,
+  car_name: Str,
+  load: Text?,
+  speed: Text?,
+  load_option: Str = "--load",
+) -> Brief {
   claim if succeeds { is_brief_for(result, folder, current, car_name, load, speed) }
 
   car = studio.read_car(folder, car_name)
-  needed = requirement(studio.read_tables(folder), current.tire, load, speed)
+  needed = requirement(studio.read_tables(folder), current.tire, load, speed, load_option)
   Brief { current: current.fitment, current_ratings: current.tire.ratings, car, needed }
 }
 
@@ -135,7 +171,13 @@ spec fn is_brief_for(
 }
 
 // Each rating is the current tire's, unless an option names another.
-fn requirement(take tables: Tables, current: Tire, load: Text?, speed: Text?) -> Requirement {
+fn requirement(
+  take tables: Tables,
+  current: Tire,
+  load: Text?,
+  speed: Text?,
+  load_option: Str,
+) -> Requirement {
   claim if succeeds {
     result.tables == old tables and has_chosen_ratings(result, current, load, speed)
   }
@@ -145,7 +187,8 @@ fn requirement(take tables: Tables, current: Tire, load: Text?, speed: Text?) ->
     == (is_listed(load else current.ratings?.load, (old tables).loads)
       and is_listed(speed else current.ratings?.speed, (old tables).speeds))
 
-  lowest_load = needed_rating(load else current.ratings?.load, tables.loads, "--load", "loads.csv")
+  lowest_load =
+    needed_rating(load else current.ratings?.load, tables.loads, load_option, "loads.csv")
   lowest_speed =
     needed_rating(speed else current.ratings?.speed, tables.speeds, "--speed", "speeds.csv")
   Requirement { tables, load: lowest_load, speed: lowest_speed }
@@ -241,7 +284,35 @@ fn suggest(current: Setup, options: Suggest) -> Answer {
   catalog = studio.read_catalog(folder)
   found = search.shortlist(catalog, brief, options.top)
   Answer {
-    text: report.alternatives(catalog, brief, found) + report.unjudged_tires(catalog, brief),
+    text: report.alternatives(catalog, brief, found)
+      + report.unjudged_tires(catalog, brief.needed, rim => brief.wants_rim(rim)),
+    fits: not found.best.is_empty(),
+  }
+}
+
+fn suggest_sets(front: Setup, rear: Setup, options: Sets) -> Answer {
+  folder = options.studio.path()
+  var axles = Axles {
+    front: read_brief(
+      folder,
+      front,
+      options.front,
+      options.front_load,
+      options.speed,
+      "--front-load",
+    ),
+    rear: read_brief(folder, rear, options.rear, options.rear_load, options.speed, "--rear-load"),
+    max_rake: options.rake,
+  }
+
+  axles.front.rim = options.rim
+  catalog = studio.read_catalog(folder)
+  found = sets.shortlist(catalog, axles, options.top)
+
+  // Both axles have the same rating tables, so they can judge the same tires.
+  unjudged = report.unjudged_tires(catalog, axles.front.needed, rim => axles.wants_rim(rim))
+  Answer {
+    text: report.matched_sets(catalog, axles, found) + unjudged,
     fits: not found.best.is_empty(),
   }
 }
@@ -262,6 +333,14 @@ fn run(command: Command) -> Answer {
       :suggest(tire, wheel, options) => any suggest(current, passed) returned answer {
         is_read_from(current, tire, wheel) and passed == options and result == answer
       }
+      :sets(front_tire, front_wheel, rear_tire, rear_wheel, options) => {
+        any suggest_sets(front, rear, passed) returned answer {
+          is_read_from(front, front_tire, front_wheel)
+            and is_read_from(rear, rear_tire, rear_wheel)
+            and passed == options
+            and result == answer
+        }
+      }
     }
   }
 
@@ -271,6 +350,9 @@ fn run(command: Command) -> Answer {
       compare(read_setup(tire, wheel), read_setup(new_tire, new_wheel), options)
     }
     :suggest(tire, wheel, options) => suggest(read_setup(tire, wheel), options)
+    :sets(front_tire, front_wheel, rear_tire, rear_wheel, options) => {
+      suggest_sets(read_setup(front_tire, front_wheel), read_setup(rear_tire, rear_wheel), options)
+    }
   }
 }
 

@@ -639,3 +639,161 @@ test "compare judges a pair as a plain model does" (job: Job, tire: DrawnTire, d
     }
   })
 }
+
+const gt_tires = """
+  name,marking
+  Touring A,245/45R18 96Y
+  Touring B,275/40R18 100Y
+  Sport A,245/40R19 94Y
+  Sport B,275/35R19 96Y
+  Sport C,285/35R19 100Y
+  Winter A,245/35R20 95V
+  Sport D,245/35ZR20 (95Y)
+  Sport E,245/35R20 98Y
+  Sport F,275/30R20 97Y
+  Sport G,255/35R20 97Y
+  Sport H,285/30R20 95Y
+  """
+
+const gt_wheels = """
+  name,code
+  Mesh 1,8.5Jx18 ET35
+  Mesh 2,9.5Jx18 ET42
+  Mesh 3,8.5Jx19 ET35
+  Mesh 4,9.5Jx19 ET42
+  Turbine 1,8.5Jx20 ET42
+  Turbine 2,8.5Jx20 ET38
+  Turbine 3,20x8.5 ET32
+  Turbine 4,9.5Jx20 ET45
+  """
+
+// Runs a test's commands on the studio of a car that has wider tires behind.
+fn with_gt_studio(scene: fn()) {
+  with_tool(() => {
+    write_file(
+      "s/loads.csv",
+      "rating,kg\n94,670\n95,690\n96,710\n97,730\n98,750\n100,800\n102,850\n",
+    )
+    write_file("s/speeds.csv", "rating,kmh\nV,240\nW,270\nY,300\n(Y),300\n")
+    write_file(
+      "s/cars.csv",
+      car_columns + "gt front,170,100,700,2,18,82,100\ngt rear,190,110,700,2,18,82,100\n",
+    )
+    write_file("s/tires.csv", gt_tires)
+    write_file("s/wheels.csv", gt_wheels)
+    scene()
+  })
+}
+
+const gt_front = "'245/40R19 94Y' '8.5Jx19 ET35'"
+const gt_rear = "'275/35R19 96Y' '9.5Jx19 ET42'"
+
+fn run_sets(options: Str, front: Str = gt_front, rear: Str = gt_rear) -> CommandResult {
+  run_command("sets {front} {rear} --studio s --front 'gt front' --rear 'gt rear' {options}")
+}
+
+test "sets ranks the catalog's matched sets" with scenarios {
+  with_gt_studio(() => {
+    expect run_sets("") == printed("""
+      2 sets for gt front and gt rear, rated at least 94Y and 96Y, with changes in millimeters
+        #  axle   tire              wheel         height  inner edge  outer edge  rake  catalog names
+        1  front  245/35ZR20 (95Y)  8.5Jx20 ET38  +0.9    3.0 inward  3.0 inward  -1.5  Sport D on Turbine 2
+           rear   275/30R20 97Y     9.5Jx20 ET45  -2.1    3.0 inward  3.0 inward        Sport F on Turbine 4
+        2  front  245/45R18 96Y     8.5Jx18 ET35  -0.9    0           0           +1.5  Touring A on Mesh 1
+           rear   275/40R18 100Y    9.5Jx18 ET42  +2.1    0           0                 Touring B on Mesh 2
+      """)
+  })
+}
+
+test "a larger --rake finds more sets, and --top lists the best" with scenarios {
+  with_gt_studio(() => {
+    write_file("s/tires.csv", "{gt_tires}\nShow A,255/30R21\n")
+    expect run_sets("--rake 5.25 --top 2") == printed("""
+      The best 2 of 5 sets for gt front and gt rear, rated at least 94Y and 96Y, with changes in millimeters
+        #  axle   tire              wheel         height  inner edge  outer edge   rake  catalog names
+        1  front  245/35ZR20 (95Y)  8.5Jx20 ET38  +0.9    3.0 inward  3.0 inward   -1.5  Sport D on Turbine 2
+           rear   275/30R20 97Y     9.5Jx20 ET45  -2.1    3.0 inward  3.0 inward         Sport F on Turbine 4
+        2  front  255/35R20 97Y     8.5Jx20 ET38  +7.9    8.0 inward  2.0 outward  -5.0  Sport G on Turbine 2
+           rear   275/30R20 97Y     9.5Jx20 ET45  -2.1    3.0 inward  3.0 inward         Sport F on Turbine 4
+
+      Left out 1 tire whose ratings aren't marked or aren't in the tables, such as 255/30R21.
+      """)
+  })
+}
+
+test "with --rim, the rear keeps its step, and its diameter's unjudged tires are counted"
+    with scenarios {
+  with_gt_studio(() => {
+    write_file(
+      "s/tires.csv",
+      "{gt_tires}\nShow A,255/30R21\nShow B,255/35R19\nSport I,285/25R21 98Y\n",
+    )
+    write_file("s/wheels.csv", "{gt_wheels}\nBlade 1,10Jx21 ET45\n")
+    expect run_sets("--rim 20", rear: "'275/30R20 97Y' '9.5Jx20 ET45'") == printed("""
+      2 sets for gt front and gt rear, rated at least 94Y and 97Y, with changes in millimeters
+        #  axle   tire              wheel         height  inner edge  outer edge   rake  catalog names
+        1  front  245/35ZR20 (95Y)  8.5Jx20 ET38  +0.9    3.0 inward  3.0 inward   +1.0  Sport D on Turbine 2
+           rear   285/25R21 98Y     10Jx21 ET45   +2.9    5.0 inward  5.0 outward        Sport I on Blade 1
+        2  front  255/35R20 97Y     8.5Jx20 ET38  +7.9    8.0 inward  2.0 outward  -2.5  Sport G on Turbine 2
+           rear   285/25R21 98Y     10Jx21 ET45   +2.9    5.0 inward  5.0 outward        Sport I on Blade 1
+
+      Left out 1 tire whose ratings aren't marked or aren't in the tables, such as 255/30R21.
+      """)
+  })
+}
+
+test "the current sizes are a set when one axle needs a stronger tire" with scenarios {
+  with_gt_studio(() => {
+    write_file("s/tires.csv", "{gt_tires}\nHeavy B,275/35R19 102Y\n")
+    expect run_sets("--rear-load 100 --rim 19") == printed("""
+      1 set for gt front and gt rear, rated at least 94Y and 100Y, with changes in millimeters
+        #  axle   tire            wheel         height  inner edge  outer edge  rake  catalog names
+        1  front  245/40R19 94Y   8.5Jx19 ET35  0       0           0           0     Sport A on Mesh 3
+           rear   275/35R19 102Y  9.5Jx19 ET42  0       0           0                 Heavy B on Mesh 4
+      """)
+  })
+}
+
+test "each axle shows the first tire that meets its own ratings" with scenarios {
+  with_gt_studio(() => {
+    expect run_sets("--speed v --rear-load 96", rear: gt_front) == printed("""
+      3 sets for gt front and gt rear, rated at least 94V and 96V, with changes in millimeters
+        #  axle   tire           wheel         height  inner edge  outer edge   rake  catalog names
+        1  front  245/35R20 95V  8.5Jx20 ET38  +0.9    3.0 inward  3.0 inward   0     Winter A on Turbine 2
+           rear   245/35R20 98Y  8.5Jx20 ET38  +0.9    3.0 inward  3.0 inward         Sport E on Turbine 2
+        2  front  255/35R20 97Y  8.5Jx20 ET38  +7.9    8.0 inward  2.0 outward  0     Sport G on Turbine 2
+           rear   255/35R20 97Y  8.5Jx20 ET38  +7.9    8.0 inward  2.0 outward        Sport G on Turbine 2
+        3  front  245/45R18 96Y  8.5Jx18 ET35  -0.9    0           0            0     Touring A on Mesh 1
+           rear   245/45R18 96Y  8.5Jx18 ET35  -0.9    0           0                  Touring A on Mesh 1
+      """)
+  })
+}
+
+test "sets exits with 1 if there are none" with scenarios {
+  with_gt_studio(() => {
+    expect run_sets("--rim 20 --rake 1.499")
+      == printed("No sets for gt front and gt rear, rated at least 94Y and 96Y.", exit_code: 1)
+  })
+}
+
+test "sets names the option that would give a missing rating" with scenarios {
+  with_gt_studio(() => {
+    unmarked = "275/35R19 '9.5Jx19 ET42'"
+    reason = "is needed: the current tire's marking has no ratings"
+    expect run_sets("--speed Y", rear: unmarked) == refused("--rear-load {reason}")
+    expect run_sets("--speed Y --rear-load 96", front: unmarked) == refused("--front-load {reason}")
+    expect run_sets("--rear-load 96", rear: unmarked) == refused("--speed {reason}")
+  })
+}
+
+test "sets refuses bad input as suggest does" with scenarios {
+  with_gt_studio(() => {
+    expect run_sets("", rear: "'275/35R19 96Y' '9.5Jx20 ET45'")
+      == refused("275/35R19 96Y can't go on 9.5Jx20 ET45: it needs a rim of 19 inches, not 20")
+    expect run_sets("--front-load 99") == refused(`"99": the required rating isn't in loads.csv`)
+    expect run_command("sets {gt_front} {gt_rear} --studio s --front 'gt front' --rear van")
+      == refused(`"van": not in cars.csv, which has: gt front, gt rear`)
+    outcome = run_sets(each("--rake -1", "--rake wide", "--top 0", "--rim 0", "--load 94"))
+    expect outcome.exit_code == 2 and outcome.stdout == ""
+  })
+}

@@ -5,8 +5,9 @@ import ./clearance { Car, Limit }
 import ./fitment { Edge, Fitment }
 import ./ratings { Requirement, Table, Tables }
 import ./search { Brief, Catalog, Shortlist, Suggestion }
+import ./sets { Axles }
 import ./tires { Ratings, Tire }
-import ./units { Millimeters, exact }
+import ./units { MarkedInches, Millimeters, exact }
 import ./wheels { Wheel }
 
 pub fn tire(decoded: Tire, tables: Tables?) -> Text {
@@ -124,9 +125,7 @@ fn shortfall(kind: Str, table: Table, offered: Str, needed: Str) -> Text {
 }
 
 pub fn alternatives(catalog: Catalog, brief: Brief, found: Shortlist) -> Text {
-  proved require found.best.all(
-    each => each.tire < catalog.tires.size and each.wheel < catalog.wheels.size
-  )
+  proved require found.best.all(each => is_in(catalog, each))
 
   // Below its header, the table has just the shortlist's pairs, in their order.
   claim found.best.is_empty() or any section(_, rows) returned text {
@@ -136,7 +135,7 @@ pub fn alternatives(catalog: Catalog, brief: Brief, found: Shortlist) -> Text {
   }
 
   name = printf.replace_control_chars(brief.car.name)
-  wanted = "for {name}, rated at least {brief.needed.load}{brief.needed.speed}"
+  wanted = "for {name}, rated at least {lowest(brief.needed)}"
   if found.best.is_empty() { return "No alternatives {wanted}.\n" }
 
   var rows: List<List<Text>> = [
@@ -146,23 +145,71 @@ pub fn alternatives(catalog: Catalog, brief: Brief, found: Shortlist) -> Text {
     invariant rows.size == at + 1
     invariant every i in 0..at { shows(rows[i + 1], catalog, brief.current, found.best[i]) }
 
-    (listed_tire, listed_wheel) = (catalog.tires[suggestion.tire], catalog.wheels[suggestion.wheel])
-    (current, new) = (brief.current, suggestion.fitment)
-    (inner, outer) = clearance.overall_movement(current, new)
-    rows.push([
-      "{at + 1}",
-      listed_tire.tire.marking,
-      listed_wheel.wheel.code,
-      signed(new.tire.height - current.tire.height),
-      sideways(inner),
-      sideways(outer),
-      "{listed_tire.name} on {listed_wheel.name}",
-    ])
+    rows.push(
+      ["{at + 1}"] + pair_cells(catalog, brief.current, suggestion) + [names(catalog, suggestion)]
+    )
   }
 
   count = found.total.with_noun("alternative", "alternatives")
-  part = if found.best.size < found.total { "The best {found.best.size} of " } else { "" }
-  section("{part}{count} {wanted}, with changes in millimeters", rows)
+  section(listing_title(found.best.size, found.total, "{count} {wanted}"), rows)
+}
+
+pub fn matched_sets(catalog: Catalog, axles: Axles, found: sets.Shortlist) -> Text {
+  proved require found.best.all(set => is_in(catalog, set.front) and is_in(catalog, set.rear))
+
+  (front, rear) = (axles.front, axles.rear)
+  cars = printf.replace_control_chars("{front.car.name} and {rear.car.name}")
+  wanted = "for {cars}, rated at least {lowest(front.needed)} and {lowest(rear.needed)}"
+  if found.best.is_empty() { return "No sets {wanted}.\n" }
+
+  var rows: List<List<Text>> = [
+    ["#", "axle", "tire", "wheel", "height", "inner edge", "outer edge", "rake", "catalog names"],
+  ]
+  for at, set in found.best {
+    rake = signed(axles.rake_change(set.front.fitment.tire, set.rear.fitment.tire))
+    rows.push(
+      ["{at + 1}", "front"]
+        + pair_cells(catalog, front.current, set.front)
+        + [rake, names(catalog, set.front)]
+    )
+    rows.push(
+      ["", "rear"] + pair_cells(catalog, rear.current, set.rear) + ["", names(catalog, set.rear)]
+    )
+  }
+
+  count = found.total.with_noun("set", "sets")
+  section(listing_title(found.best.size, found.total, "{count} {wanted}"), rows)
+}
+
+fn lowest(needed: Requirement) -> Text { "{needed.load}{needed.speed}" }
+
+fn listing_title(listed: Size, total: Size, subject: Str) -> Text {
+  part = if listed < total { "The best {listed} of " } else { "" }
+  "{part}{subject}, with changes in millimeters"
+}
+
+// The tire, the wheel, and the changes in the height and in the inner and outer edges.
+fn pair_cells(catalog: Catalog, current: Fitment, suggestion: Suggestion) -> List<Text> {
+  proved require is_in(catalog, suggestion)
+
+  (inner, outer) = clearance.overall_movement(current, suggestion.fitment)
+  [
+    catalog.tires[suggestion.tire].tire.marking,
+    catalog.wheels[suggestion.wheel].wheel.code,
+    signed(suggestion.fitment.tire.height - current.tire.height),
+    sideways(inner),
+    sideways(outer),
+  ]
+}
+
+fn names(catalog: Catalog, suggestion: Suggestion) -> Text {
+  proved require is_in(catalog, suggestion)
+
+  "{catalog.tires[suggestion.tire].name} on {catalog.wheels[suggestion.wheel].name}"
+}
+
+spec fn is_in(catalog: Catalog, suggestion: Suggestion) -> Bool {
+  suggestion.tire < catalog.tires.size and suggestion.wheel < catalog.wheels.size
 }
 
 // The row has the pair's markings, and the way that its inner and outer edges move.
@@ -176,9 +223,13 @@ spec fn shows(row: [Text], catalog: Catalog, current: Fitment, suggestion: Sugge
 }
 
 // Points out tires that can never be suggested, since a gap in the studio's files may be the cause.
-pub fn unjudged_tires(catalog: Catalog, brief: Brief) -> Text {
+pub fn unjudged_tires(
+  catalog: Catalog,
+  needed: Requirement,
+  wants_rim: fn(MarkedInches) -> Bool,
+) -> Text {
   unjudged = catalog.tires.filter(listed => {
-    brief.wants_rim(listed.tire.size.rim) and not brief.needed.can_judge(listed.tire.ratings)
+    wants_rim(listed.tire.size.rim) and not needed.can_judge(listed.tire.ratings)
   })
 
   first = unjudged.first() else return ""
@@ -233,9 +284,7 @@ fn section(title: Str, rows: [List<Text>]) -> Text {
 
 fn length(value: Millimeters) -> Text { "{units.to_tenths(value)} mm" }
 
-fn inches(value: units.MarkedInches) -> Text {
-  "{length(units.millimeters(value))} ({exact(value)} in)"
-}
+fn inches(value: MarkedInches) -> Text { "{length(units.millimeters(value))} ({exact(value)} in)" }
 
 fn percent(part: clearance.Room, whole: tires.Extent) -> Text {
   share = units.Percent.from_ratio(part.units * 100, whole.units, :half_up)

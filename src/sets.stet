@@ -3,10 +3,16 @@ import ./axle
 import ./ranking { Top, keep_best }
 import ./search { Brief, Catalog, Suggestion }
 import ./tires { TireSize }
-import ./units { Millimeters }
+import ./units { MarkedInches, Millimeters }
 
 // What a set is judged against. The rake may change by `max_rake` either way.
 pub data Axles { front: Brief, rear: Brief, max_rake: Millimeters }
+
+// Either axle may take a tire of this diameter. The rear's follows from the one wanted in front.
+pub fn Axles.wants_rim(self, rim: MarkedInches) -> Bool {
+  wanted = @front.rim else return true
+  rim == wanted or rim - wanted == @rear.current.tire.rim - @front.current.tire.rim
+}
 
 pub data MatchedSet { front: Suggestion, rear: Suggestion }
 
