@@ -12,10 +12,10 @@ import ./ratings { Requirement, Table, Tables }
 import ./refusal { Refusal }
 import ./report
 import ./search { Brief }
-import ./sets { Axles }
+import ./sets { Axles, RakeLimit }
 import ./studio
 import ./tires { Tire }
-import ./units { MarkedInches, Millimeters }
+import ./units { MarkedInches }
 import ./wheels { Wheel }
 
 // Decodes tire and wheel markings, and proposes other sizes. Put quotes around a marking that has a
@@ -52,18 +52,18 @@ data Suggest {
 }
 
 data Sets {
-  studio: cli.File,     // the studio's folder
-  front: Text,          // which row of cars.csv has the front axle's limits
-  rear: Text,           // which row of cars.csv has the rear axle's limits
-  front_load: Text?,    // the lowest load index for the front, if it isn't its current tire's
-  rear_load: Text?,     // the lowest load index for the rear, if it isn't its current tire's
-  speed: Text?,         // the lowest speed symbol for both axles, if it isn't each current tire's
-  rake: RakeLimit = 3,  // how far the rake may change, either way
-  rim: MarkedInches?,   // list only sets whose front wheel has this diameter
-  top: Top = 10,        // how many to list
+  studio: cli.File,  // the studio's folder
+  front: Text,  // which row of cars.csv has the front axle's limits
+  rear: Text,  // which row of cars.csv has the rear axle's limits
+  front_load: Text?,  // the lowest load index for the front, if it isn't its current tire's
+  rear_load: Text?,  // the lowest load index for the rear, if it isn't its current tire's
+  speed: Text?,  // the lowest speed symbol for both axles, if it isn't each current tire's
+  rake: RakeLimit = usual_rake,  // how far the rake may change, either way
+  rim: MarkedInches?,  // list only sets whose front wheel has this diameter
+  top: Top = 10,  // how many to list
 }
 
-type RakeLimit = Millimeters where it >= 0, "can't be negative"
+const usual_rake = RakeLimit { length: 3 }
 
 Command is cli.Cli
 Decode is cli.Cli { studio as "--studio DIR" }
@@ -302,7 +302,7 @@ fn suggest_sets(front: Setup, rear: Setup, options: Sets) -> Answer {
       "--front-load",
     ),
     rear: read_brief(folder, rear, options.rear, options.rear_load, options.speed, "--rear-load"),
-    max_rake: options.rake,
+    max_rake: options.rake.length,
   }
 
   axles.front.rim = options.rim

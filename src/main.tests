@@ -776,6 +776,15 @@ test "sets exits with 1 if there are none" with scenarios {
   })
 }
 
+test "--rake may have any number of decimals, and is never rounded up" with scenarios {
+  with_gt_studio(() => {
+    // The only set changes the rake by 1.5 mm.
+    expect run_sets("--rim 20 --rake {each("1.5", "1.50001")}").exit_code == 0
+    expect run_sets("--rim 20 --rake {each("1.49999", "0")}").exit_code == 1
+    expect run_sets("--rake -0.0001").exit_code == 2
+  })
+}
+
 test "sets names the option that would give a missing rating" with scenarios {
   with_gt_studio(() => {
     unmarked = "275/35R19 '9.5Jx19 ET42'"
