@@ -1,6 +1,6 @@
 // These tests run the real main on a simulated machine.
 import server/scenarios { CommandResult, run_command, write_file }
-import ./model { DrawnTire, DrawnWheel, Job }
+import ./model { DrawnTire, DrawnWheel, Job, SetsJob }
 
 const loads = "rating,kg\n95,690\n98,750\n99,775\n100,800\n"
 const speeds = "rating,kmh\nT,190\nH,210\nV,240\nY,300\n(Y),300\n"
@@ -804,5 +804,23 @@ test "sets refuses bad input as suggest does" with scenarios {
       == refused(`"van": not in cars.csv, which has: gt front, gt rear`)
     outcome = run_sets(each("--rake -1", "--rake wide", "--top 0", "--rim 0", "--load 94"))
     expect outcome.exit_code == 2 and outcome.stdout == ""
+  })
+}
+
+test "sets prints what a plain model does" (drawn: SetsJob) with scenarios {
+  job = each(drawn, drawn.roomy())
+  with_tool(() => {
+    write_studio(job.front)
+    write_file("s/cars.csv", car_columns + job.rear.car_row("b") + job.front.car_row("a"))
+    operands = "{job.front.operands()} {job.rear.operands()}"
+    outcome = run_command("sets {operands} --studio s --front a --rear b{job.options()}")
+    (lines, expected) = (outcome.stdout.lines(), job.listing())
+    if expected.is_empty() {
+      expect outcome.exit_code == 1 and lines.size == 1 and lines[0].starts_with("No sets")
+    } else {
+      expect outcome.exit_code == 0 and lines[0].words().has("{expected.size / 2}")
+      expect lines[2..].map(line => cells(line))
+        == expected.first_items(2 * job.front.rows_wanted())
+    }
   })
 }

@@ -1,5 +1,5 @@
-// A plain model of compare and suggest, for main.tests. It follows README.md and NOTES.md, works in
-// whole micrometers, and calls none of the program's code.
+// A plain model of compare, suggest and sets, for main.tests. It follows README.md and NOTES.md,
+// works in whole micrometers, and calls none of the program's code.
 
 // The choices are close together, so that many pairs fit, tie or only just fail.
 type Pick = Int where 0 <= it <= 2
@@ -69,7 +69,9 @@ pub fn Job.files(self) -> List<(Text, Text)> {
   ]
 }
 
-pub fn Job.car_row(self) -> Text { "coupe,{@car.limits().map(limit => "{limit}").join(",")}\n" }
+pub fn Job.car_row(self, name: Str = "coupe") -> Text {
+  "{name},{@car.limits().map(limit => "{limit}").join(",")}\n"
+}
 
 fn Job.wheel(self) -> DrawnWheel {
   DrawnWheel { width: @wheel_width, rim: @tire.rim, offset: @wheel_offset }
@@ -141,16 +143,23 @@ pub fn Job.printed_moves(self, tire: DrawnTire, wheel: DrawnWheel) -> List<Text>
   @moves(tire, wheel).map(move => sideways(move))
 }
 
+fn Job.furthest(self, tire: DrawnTire, wheel: DrawnWheel) -> Int {
+  @moves(tire, wheel).map(move => move.abs()).max() else panic("there are four")
+}
+
+fn Job.falls_short(self) -> Bool {
+  @tire.load < (@load else @tire.load) or @tire.speed < (@speed else @tire.speed)
+}
+
 // The cells of suggest's row for every alternative, best first.
 pub fn Job.listing(self) -> List<List<Text>> {
-  falls_short = @tire.load < (@load else @tire.load) or @tire.speed < (@speed else @tire.speed)
   var ranked = List<(Int, Int, Int, Int, Int)>()
   for tire_at, tire in @tires {
     for wheel_at, wheel in @wheels {
       if not @fits(tire, wheel) or (@rim is some(rim) and rim != wheel.rim) { continue }
-      furthest = @moves(tire, wheel).map(move => move.abs()).max() else panic("there are four")
+      furthest = @furthest(tire, wheel)
       rank = ((@tire.rim - tire.rim).sign(), (tire.height() - @tire.height()).abs(), furthest)
-      if rank != (0, 0, 0) or falls_short {
+      if rank != (0, 0, 0) or @falls_short() {
         ranked.push((rank.0, rank.1, rank.2, tire_at, wheel_at))
       }
     }
@@ -163,16 +172,97 @@ pub fn Job.listing(self) -> List<List<Text>> {
 fn Job.row(self, place: Int, tire_at: Int, wheel_at: Int) -> List<Text> {
   (tire, wheel) = (@tires[tire_at], @wheels[wheel_at])
   (before, after) = (extremes(@tire, @wheel()), extremes(tire, wheel))
-  taller = tire.height() - @tire.height()
   [
     "{place}",
     tire.marking(),
     wheel.code(),
-    if taller == 0 { "0" } else { "{if taller > 0 { "+" } else { "-" }}{tenths(taller)}" },
+    signed(tire.height() - @tire.height()),
     sideways(after.0 - before.0),
     sideways(after.1 - before.1),
     "t{tire_at} on w{wheel_at}",
   ]
+}
+
+// A command line for sets. The catalog, --speed, --rim and --top are the front job's.
+pub data SetsJob { front: Job, rear: Job, rake: Pick? }
+
+// In micrometers. Several pairs of the drawn sizes change the rake by just the second.
+const rakes = [0, 2450, 20_000]
+
+// Few drawn jobs have any sets. This one has roomy openings, and a wheel of each diameter.
+pub fn SetsJob.roomy(self) -> SetsJob {
+  car = DrawnCar { inner: 2, outer: 2, height: 0, change: 0, rim: 0, shares: 0 }
+  wheels = List.filled_by(3, rim => DrawnWheel { width: 0, rim, offset: 0 })
+  tires = @front.tires.first_items(3) + @rear.tires.first_items(3) + [@front.tire, @rear.tire]
+  SetsJob {
+    ..self,
+    front: Job { ..@front, car, tires, wheels: @front.wheels.first_items(5) + wheels },
+    rear: Job { ..@rear, car },
+  }
+}
+
+pub fn SetsJob.options(self) -> Text {
+  var options = @front.listing_options()
+  if @front.load is some(load) { options.add(" --front-load {loads[load]}") }
+  if @rear.load is some(load) { options.add(" --rear-load {loads[load]}") }
+  if @front.speed is some(speed) { options.add(" --speed {speeds[speed]}") }
+  if @rake is some(rake) { options.add(" --rake {F64(rakes[rake]) / 1000.0}") }
+  options
+}
+
+fn DrawnTire.size(self) -> (Int, Int, Int) { (@millimeters(), @height(), @rim) }
+
+// The positions of the tire and wheel that show each size, and their total change.
+fn Job.shown_pairs(self) -> List<(Int, Int, Int)> {
+  var shown = List<(Int, Int, Int)>()
+  for tire_at, tire in @tires {
+    if shown.any(pair => @tires[pair.0].size() == tire.size()) { continue }
+    fitting = List.filled_by(@wheels.size, at => at).filter(at => @fits(tire, @wheels[at]))
+    (furthest, wheel_at) = fitting.map(at => (@furthest(tire, @wheels[at]), at)).min() else continue
+    shown.push((tire_at, wheel_at, (tire.height() - @tire.height()).abs() + furthest))
+  }
+
+  shown
+}
+
+// The cells that aren't blank in the two rows of every set, best first.
+pub fn SetsJob.listing(self) -> List<List<Text>> {
+  front = @front
+  rear = Job { ..@rear, tires: front.tires, wheels: front.wheels, speed: front.speed }
+  limit = if @rake is some(rake) { rakes[rake] } else { 3000 }
+  var ranked = List<((Int, Int, Int, Int), Int, Int, Int)>()
+  for (front_at, front_wheel, front_change) in front.shown_pairs() {
+    for (rear_at, rear_wheel, rear_change) in rear.shown_pairs() {
+      (ahead, behind) = (front.tires[front_at], rear.tires[rear_at])
+      rake = (behind.height() - ahead.height()) / 2 - (rear.tire.height() - front.tire.height()) / 2
+      is_current = ahead.size() == front.tire.size() and behind.size() == rear.tire.size()
+      if stagger(ahead, behind) != stagger(front.tire, rear.tire) or rake.abs() > limit { continue }
+      if is_current and not front.falls_short() and not rear.falls_short() { continue }
+      if front.rim is some(rim) and rim != ahead.rim { continue }
+      rank = ((front.tire.rim - ahead.rim).sign(), front_change + rear_change, front_at, rear_at)
+      ranked.push((rank, front_wheel, rear_wheel, rake))
+    }
+  }
+
+  var rows = List<List<Text>>()
+  for at, (rank, front_wheel, rear_wheel, rake) in ranked.sorted() {
+    var upper = front.row(at + 1, rank.2, front_wheel), lower = rear.row(at + 1, rank.3, rear_wheel)
+    upper.insert(6, signed(rake))
+    upper.insert(1, "front")
+    lower[0] = "rear"
+    rows.append([upper, lower])
+  }
+
+  rows
+}
+
+// The step between the rims, and which tire is wider.
+fn stagger(front: DrawnTire, rear: DrawnTire) -> (Int, Int) {
+  (rear.rim - front.rim, (rear.millimeters() - front.millimeters()).sign())
+}
+
+fn signed(change: Int) -> Text {
+  if change == 0 { "0" } else { "{if change > 0 { "+" } else { "-" }}{tenths(change)}" }
 }
 
 fn sideways(outward: Int) -> Text {
