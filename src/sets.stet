@@ -51,6 +51,7 @@ pub fn shortlist(catalog: Catalog, axles: Axles, top: Top) -> Shortlist {
     or not axles.rear.needed.accepts(axles.rear.current_ratings)
 
   var best = List<MatchedSet>(), total: Size = 0
+  var cutoff: Rank? = none  // The last of a full list. Most sets are worse, and needn't be sorted.
   for front in fronts {
     for rear in rears {
       if not axles.are_matched(front.fitment.tire, rear.fitment.tire) { continue }
@@ -59,8 +60,14 @@ pub fn shortlist(catalog: Catalog, axles: Axles, top: Top) -> Shortlist {
       if is_current and not needs_stronger_tire { continue }
 
       total = Size.of(total + 1) else panic("finding 2^56 sets would take years")
-      best.push(MatchedSet { front, rear })
-      if best.size / 2 >= top { keep_best(edit best, top, set => axles.rank(set)) }
+      found = MatchedSet { front, rear }
+      if cutoff is some(last) and axles.rank(found) > last { continue }
+
+      best.push(found)
+      if best.size / 2 >= top {
+        keep_best(edit best, top, set => axles.rank(set))
+        cutoff = axles.rank(best[top - 1])
+      }
     }
   }
 
@@ -86,7 +93,9 @@ fn rake(front: TireSize, rear: TireSize) -> Millimeters {
 
 // Lower is better. Larger front rims come before equal ones, and those before smaller ones. Within
 // each group the least total change wins, and then the earlier front tire and the earlier rear one.
-fn Axles.rank(self, set: MatchedSet) -> (Int, Millimeters, Size, Size) {
+type Rank = (Int, Millimeters, Size, Size)
+
+fn Axles.rank(self, set: MatchedSet) -> Rank {
   (group, front_height, front_edge) = search.rank(@front.current, set.front.fitment)
   (_, rear_height, rear_edge) = search.rank(@rear.current, set.rear.fitment)
   (group, front_height + front_edge + rear_height + rear_edge, set.front.tire, set.rear.tire)
