@@ -1,12 +1,50 @@
 // Finds the tire sizes that one axle can take, and the catalog pair that stands for each in a set.
-import ./fitment
+import ./clearance
+import ./fitment { Fitment }
+import ./ratings
 import ./search { Brief, Catalog, Suggestion }
 import ./tires { TireSize }
+import ./wheels { WheelSize }
 
 // Returns one pair for each size, in the order of the tires. The current size is like any other.
 pub fn choices(catalog: Catalog, brief: Brief) -> List<Suggestion> {
+  claim every choice in result { is_choice(catalog, brief, choice) }
+  claim every other: Suggestion {
+    if is_choice(catalog, brief, other) { result.has(other) }
+  }
+
+  claim every j in 0..result.size {
+    every i in 0..j { result[i].tire < result[j].tire }
+  }
+
+  // No size is overlooked that compare would accept on some wheel.
+  claim every other: Suggestion {
+    if is_acceptable(catalog, brief, other) {
+      any choice in result { choice.fitment.tire == other.fitment.tire }
+    }
+  }
+
   var found = List<Suggestion>(), seen = Set<TireSize>()
   for tire_at, listed in catalog.tires {
+    invariant every size: TireSize {
+      seen.has(size) == is_stocked_before(catalog, brief, size, tire_at)
+    }
+
+    invariant every choice in found { choice.tire < tire_at and is_choice(catalog, brief, choice) }
+    invariant every other: Suggestion {
+      if other.tire < tire_at and is_choice(catalog, brief, other) { found.has(other) }
+    }
+
+    invariant every j in 0..found.size {
+      every i in 0..j { found[i].tire < found[j].tire }
+    }
+
+    invariant every other: Suggestion {
+      if seen.has(other.fitment.tire) and is_acceptable(catalog, brief, other) {
+        any choice in found { choice.fitment.tire == other.fitment.tire }
+      }
+    }
+
     size = listed.tire.size
     if seen.has(size) or not brief.needed.accepts(listed.tire.ratings) { continue }
     seen.add(size)
@@ -22,9 +60,32 @@ pub fn choices(catalog: Catalog, brief: Brief) -> List<Suggestion> {
 fn on_best_wheel(catalog: Catalog, brief: Brief, tire_at: Size) -> Suggestion? {
   proved require tire_at < catalog.tires.size
 
+  claim if result is some(choice) {
+    choice.tire == tire_at and is_from(catalog, choice) and has_best_wheel(catalog, brief, choice)
+  }
+
+  claim if result is none {
+    every listed in catalog.wheels {
+      not holds(brief, catalog.tires[tire_at].tire.size, listed.wheel.size)
+    }
+  }
+
   size = catalog.tires[tire_at].tire.size
   var best: Suggestion? = none
   for wheel_at, listed in catalog.wheels {
+    invariant if best is some(kept) {
+      kept.tire == tire_at
+        and kept.wheel < wheel_at
+        and is_from(catalog, kept)
+        and holds(brief, size, kept.fitment.wheel)
+    }
+
+    invariant every at in 0..wheel_at {
+      if holds(brief, size, catalog.wheels[at].wheel.size) {
+        best is some(kept) and is_no_worse(brief, kept, at, catalog.wheels[at].wheel.size)
+      }
+    }
+
     pair = fitment.mount(size, listed.wheel.size) else continue
     is_closer = best is not some(kept)
       or search.rank(brief.current, pair) < search.rank(brief.current, kept.fitment)
@@ -34,4 +95,62 @@ fn on_best_wheel(catalog: Catalog, brief: Brief, tire_at: Size) -> Suggestion? {
   }
 
   best
+}
+
+// The pair is acceptable, with the first tire of its size that meets the ratings, on its best
+// wheel.
+pub spec fn is_choice(catalog: Catalog, brief: Brief, pair: Suggestion) -> Bool {
+  is_acceptable(catalog, brief, pair)
+    and not is_stocked_before(catalog, brief, pair.fitment.tire, pair.tire)
+    and has_best_wheel(catalog, brief, pair)
+}
+
+// The pair is from the catalog, compare would accept it, and --rim doesn't rule it out.
+pub spec fn is_acceptable(catalog: Catalog, brief: Brief, pair: Suggestion) -> Bool {
+  is_from(catalog, pair)
+    and search.meets_rules(brief, catalog.tires[pair.tire].tire, catalog.wheels[pair.wheel].wheel)
+    and (brief.rim is none or brief.rim == pair.fitment.wheel.rim)
+}
+
+spec fn is_from(catalog: Catalog, pair: Suggestion) -> Bool {
+  catalog.tires.get(pair.tire)?.tire.size == pair.fitment.tire
+    and catalog.wheels.get(pair.wheel)?.wheel.size == pair.fitment.wheel
+}
+
+// An earlier tire has this size and meets the ratings.
+spec fn is_stocked_before(catalog: Catalog, brief: Brief, size: TireSize, tire_at: Int) -> Bool {
+  any at, listed in catalog.tires {
+    at < tire_at
+      and listed.tire.size == size
+      and ratings.is_rated_for(brief.needed, listed.tire.ratings)
+  }
+}
+
+spec fn has_best_wheel(catalog: Catalog, brief: Brief, pair: Suggestion) -> Bool {
+  holds(brief, pair.fitment.tire, pair.fitment.wheel) and every at, listed in catalog.wheels {
+    if holds(brief, pair.fitment.tire, listed.wheel.size) {
+      is_no_worse(brief, pair, at, listed.wheel.size)
+    }
+  }
+}
+
+// The wheel takes the tire, and keeps it within the limits.
+spec fn holds(brief: Brief, tire: TireSize, wheel: WheelSize) -> Bool {
+  tire.rim == wheel.rim and clearance.is_within_limits(brief.car, brief.current.tire, tire, wheel)
+}
+
+// On the other wheel, the furthest edge would move more, or as much with that wheel no earlier.
+spec fn is_no_worse(brief: Brief, pair: Suggestion, other_at: Int, other: WheelSize) -> Bool {
+  own_move = furthest_move(brief.current, pair.fitment.tire, pair.fitment.wheel)
+  other_move = furthest_move(brief.current, pair.fitment.tire, other)
+  own_move < other_move or (own_move == other_move and pair.wheel <= other_at)
+}
+
+// How far the furthest of the four edges moves, in micrometers. That's the change in offset, plus
+// half of the larger change in width.
+pub spec fn furthest_move(current: Fitment, tire: TireSize, wheel: WheelSize) -> Int {
+  tire_growth = tire.width.units - current.tire.width.units
+  rim_growth = (wheel.width.units - current.wheel.width.units) * 254
+  (wheel.offset.units - current.wheel.offset.units).abs()
+    + max(tire_growth.abs(), rim_growth.abs()) / 2
 }
