@@ -1,6 +1,7 @@
 // Matches the sizes that the two axles can take, and ranks the sets that they make.
 import ./axle
-import ./ranking { Top, keep_best }
+import ./ranking { Top, count_better, keep_best }
+import ./ratings
 import ./search { Brief, Catalog, Suggestion }
 import ./tires { TireSize }
 import ./units { MarkedInches, Millimeters }
@@ -46,33 +47,244 @@ pub data Shortlist { best: List<MatchedSet>, total: Size }
 
 // There may be as many sets as tires times tires, so it drops the worse ones as it goes.
 pub fn shortlist(catalog: Catalog, axles: Axles, top: Top) -> Shortlist {
-  (fronts, rears) = (axle.choices(catalog, axles.front), axle.choices(catalog, axles.rear))
-  needs_stronger_tire = not axles.front.needed.accepts(axles.front.current_ratings)
-    or not axles.rear.needed.accepts(axles.rear.current_ratings)
+  // Each set meets every rule, and no two have the same tire sizes.
+  claim every set in result.best { is_sound(catalog, axles, set) }
+  claim result.best.all_distinct(set => sizes(set))
 
+  // There's only one order that they can be in.
+  claim every j in 0..result.best.size {
+    every i in 0..j { comes_before(axles, result.best[i], result.best[j]) }
+  }
+
+  // A set is only left off if the list is full of better ones.
+  claim every other: MatchedSet {
+    if is_sound(catalog, axles, other) {
+      result.best.has(other)
+        or (result.best.size == top
+          and result.best.all(listed => comes_before(axles, listed, other)))
+    }
+  }
+
+  claim result.total == axle.choices(catalog, axles.front)
+    .sum(front => count_partners(axles, front, axle.choices(catalog, axles.rear)))
+  claim result.best.size == min(top, result.total)
+
+  // Neither end of the car rises by more than the limit against the other.
+  claim every set in result.best {
+    (height_change(axles.rear, set.rear) - height_change(axles.front, set.front)).abs()
+      <= 2 * axles.max_rake.units
+  }
+
+  // Whatever two pairs someone matches by hand, a list with room to spare has their tire sizes.
+  claim every by_hand: MatchedSet {
+    if result.best.size < top
+        and axle.is_acceptable(catalog, axles.front, by_hand.front)
+        and axle.is_acceptable(catalog, axles.rear, by_hand.rear)
+        and go_together(axles, by_hand.front.fitment.tire, by_hand.rear.fitment.tire) {
+      any set in result.best { sizes(set) == sizes(by_hand) }
+    }
+  }
+
+  (fronts, rears) = (axle.choices(catalog, axles.front), axle.choices(catalog, axles.rear))
   var best = List<MatchedSet>(), total: Size = 0
   var cutoff: Rank? = none  // The last of a full list. Most sets are worse, and needn't be sorted.
-  for front in fronts {
-    for rear in rears {
-      if not axles.are_matched(front.fitment.tire, rear.fitment.tire) { continue }
-      is_current = front.fitment.tire == axles.front.current.tire
-        and rear.fitment.tire == axles.rear.current.tire
-      if is_current and not needs_stronger_tire { continue }
+  for front_at, front in fronts {
+    invariant total == fronts[..front_at].sum(each => count_partners(axles, each, rears))
+    invariant min(top, total) <= best.size <= total and (cutoff is none or best.size >= top)
+    invariant every kept in best {
+      is_sound(catalog, axles, kept) and fronts[..front_at].has(kept.front)
+    }
 
-      total = Size.of(total + 1) else panic("finding 2^56 sets would take years")
-      found = MatchedSet { front, rear }
-      if cutoff is some(last) and axles.rank(found) > last { continue }
+    invariant best.all_distinct(set => axles.rank(set))
 
-      best.push(found)
-      if best.size / 2 >= top {
-        keep_best(edit best, top, set => axles.rank(set))
-        cutoff = axles.rank(best[top - 1])
+    // Each set so far is still here, or else enough better ones are to fill the list.
+    invariant every other: MatchedSet {
+      if is_sound(catalog, axles, other) and fronts[..front_at].has(other.front) {
+        best.has(other) or count_better(best, other, set => axles.rank(set)) >= top
       }
+    }
+
+    invariant every other: MatchedSet {
+      if cutoff is some(last) and axles.rank(other) > last {
+        count_better(best, other, set => axles.rank(set)) >= top
+      }
+    }
+
+    var found = sets_with(axles, front, rears)
+    total = Size.of(total + found.size) else panic("finding 2^56 sets would take years")
+    prove every other: MatchedSet {
+      if is_sound(catalog, axles, other) and other.front == front { found.has(other) }
+    }
+
+    prove found.all_distinct(set => set.rear.tire)
+    if cutoff is some(last) { found.retain(set => axles.rank(set) <= last) }
+    prove every other: MatchedSet {
+      if is_sound(catalog, axles, other) and other.front == front {
+        found.has(other) or count_better(best, other, set => axles.rank(set)) >= top
+      }
+    }
+
+    prove found.all_distinct(set => set.rear.tire)
+    prove found.all_distinct(set => axles.rank(set))
+    prove every kept in best { kept.front.tire < front.tire }
+    prove every set in found { set.front == front }
+    spec earlier = best
+    best.append(found)
+    prove best.all_distinct(set => axles.rank(set))
+    prove every other: MatchedSet {
+      count_better(best, other, set => axles.rank(set))
+        >= count_better(earlier, other, set => axles.rank(set))
+    }
+
+    prove every other: MatchedSet {
+      if is_sound(catalog, axles, other) and fronts[..front_at + 1].has(other.front) {
+        best.has(other) or count_better(best, other, set => axles.rank(set)) >= top
+      }
+    }
+
+    if best.size / 2 >= top {
+      keep_best(edit best, top, set => axles.rank(set))
+      cutoff = axles.rank(best[top - 1])
+    }
+  }
+
+  prove every other: MatchedSet {
+    if is_sound(catalog, axles, other) { fronts.has(other.front) }
+  }
+
+  prove every other: MatchedSet {
+    if is_sound(catalog, axles, other) {
+      best.has(other) or count_better(best, other, set => axles.rank(set)) >= top
     }
   }
 
   keep_best(edit best, top, set => axles.rank(set))
+  prove every other: MatchedSet {
+    if is_sound(catalog, axles, other) {
+      best.has(other) or count_better(best, other, set => axles.rank(set)) == top
+    }
+  }
+
+  prove every other: MatchedSet {
+    if is_sound(catalog, axles, other) and not best.has(other) {
+      best.size == top and every listed in best { axles.rank(listed) < axles.rank(other) }
+    }
+  }
+
+  prove every a in best {
+    every b in best {
+      if a.front.fitment.tire == b.front.fitment.tire
+          and a.rear.fitment.tire == b.rear.fitment.tire {
+        a.front.tire == b.front.tire and a.rear.tire == b.rear.tire
+      }
+    }
+  }
+
+  prove every a in best {
+    every b in best {
+      if a.front.tire == b.front.tire and a.rear.tire == b.rear.tire { a == b }
+    }
+  }
+
+  prove every front in fronts {
+    every rear in rears {
+      if best.size < top and go_together(axles, front.fitment.tire, rear.fitment.tire) {
+        is_sound(catalog, axles, MatchedSet { front, rear })
+          and best.has(MatchedSet { front, rear })
+      }
+    }
+  }
+
   Shortlist { best, total }
+}
+
+// Returns the sets that have this front.
+fn sets_with(axles: Axles, front: Suggestion, rears: [Suggestion]) -> List<MatchedSet> {
+  claim every set: MatchedSet {
+    result.has(set)
+      == (set.front == front
+        and rears.has(set.rear)
+        and go_together(axles, front.fitment.tire, set.rear.fitment.tire))
+  }
+
+  claim if rears.all_distinct(rear => rear.tire) { result.all_distinct(set => set.rear.tire) }
+  claim result.size == count_partners(axles, front, rears)
+
+  needs_stronger_tire = not axles.front.needed.accepts(axles.front.current_ratings)
+    or not axles.rear.needed.accepts(axles.rear.current_ratings)
+
+  var found = List<MatchedSet>()
+  for rear_at, rear in rears {
+    invariant found.size == count_partners(axles, front, rears[..rear_at])
+    invariant every set: MatchedSet {
+      found.has(set)
+        == (set.front == front
+          and rears[..rear_at].has(set.rear)
+          and go_together(axles, front.fitment.tire, set.rear.fitment.tire))
+    }
+
+    invariant if rears.all_distinct(each => each.tire) { found.all_distinct(set => set.rear.tire) }
+
+    if not axles.are_matched(front.fitment.tire, rear.fitment.tire) { continue }
+    is_current = front.fitment.tire == axles.front.current.tire
+      and rear.fitment.tire == axles.rear.current.tire
+    if needs_stronger_tire or not is_current { found.push(MatchedSet { front, rear }) }
+  }
+
+  found
+}
+
+pub spec fn is_sound(catalog: Catalog, axles: Axles, set: MatchedSet) -> Bool {
+  axle.is_choice(catalog, axles.front, set.front)
+    and axle.is_choice(catalog, axles.rear, set.rear)
+    and go_together(axles, set.front.fitment.tire, set.rear.fitment.tire)
+}
+
+spec fn sizes(set: MatchedSet) -> (TireSize, TireSize) {
+  (set.front.fitment.tire, set.rear.fitment.tire)
+}
+
+spec fn count_partners(axles: Axles, front: Suggestion, rears: [Suggestion]) -> Int {
+  rears.count(rear => go_together(axles, front.fitment.tire, rear.fitment.tire))
+}
+
+// The rules on two sizes, in plain numbers. The current sizes are only left out if both current
+// tires are already good enough.
+spec fn go_together(axles: Axles, front: TireSize, rear: TireSize) -> Bool {
+  (front_now, rear_now) = (axles.front.current.tire, axles.rear.current.tire)
+  (step, step_now) =
+    (rear.height.units - front.height.units, rear_now.height.units - front_now.height.units)
+  rear.rim.units - front.rim.units == rear_now.rim.units - front_now.rim.units
+    and (rear.width > front.width) == (rear_now.width > front_now.width)
+    and (rear.width < front.width) == (rear_now.width < front_now.width)
+    and (step - step_now).abs() <= 2 * axles.max_rake.units
+    and not (front == front_now
+      and rear == rear_now
+      and ratings.is_rated_for(axles.front.needed, axles.front.current_ratings)
+      and ratings.is_rated_for(axles.rear.needed, axles.rear.current_ratings))
+}
+
+spec fn comes_before(axles: Axles, a: MatchedSet, b: MatchedSet) -> Bool {
+  (rim_group(axles, a), total_change(axles, a), a.front.tire, a.rear.tire)
+    < (rim_group(axles, b), total_change(axles, b), b.front.tire, b.rear.tire)
+}
+
+spec fn rim_group(axles: Axles, set: MatchedSet) -> Int {
+  (rim, rim_now) = (set.front.fitment.wheel.rim, axles.front.current.wheel.rim)
+  if rim > rim_now { -1 } else if rim == rim_now { 0 } else { 1 }
+}
+
+spec fn total_change(axles: Axles, set: MatchedSet) -> Int {
+  change(axles.front, set.front) + change(axles.rear, set.rear)
+}
+
+spec fn change(brief: Brief, pair: Suggestion) -> Int {
+  height_change(brief, pair).abs()
+    + axle.furthest_move(brief.current, pair.fitment.tire, pair.fitment.wheel)
+}
+
+spec fn height_change(brief: Brief, pair: Suggestion) -> Int {
+  pair.fitment.tire.height.units - brief.current.tire.height.units
 }
 
 fn Axles.are_matched(self, front: TireSize, rear: TireSize) -> Bool {
@@ -96,6 +308,9 @@ fn rake(front: TireSize, rear: TireSize) -> Millimeters {
 type Rank = (Int, Millimeters, Size, Size)
 
 fn Axles.rank(self, set: MatchedSet) -> Rank {
+  claim result.0 == rim_group(self, set) and result.1.units == total_change(self, set)
+  claim result.2 == set.front.tire and result.3 == set.rear.tire
+
   (group, front_height, front_edge) = search.rank(@front.current, set.front.fitment)
   (_, rear_height, rear_edge) = search.rank(@rear.current, set.rear.fitment)
   (group, front_height + front_edge + rear_height + rear_edge, set.front.tire, set.rear.tire)
