@@ -143,7 +143,9 @@ fn read_brief(
   speed: Text?,
   load_option: Str = "--load",
 ) -> Brief {
-  claim if succeeds { is_brief_for(result, folder, current, car_name, load, speed) }
+  claim if succeeds {
+    is_brief_for(result, folder, current, car_name, load, speed) and result.rim is none
+  }
 
   car = studio.read_car(folder, car_name)
   needed = requirement(studio.read_tables(folder), current.tire, load, speed, load_option)
@@ -291,6 +293,26 @@ fn suggest(current: Setup, options: Suggest) -> Answer {
 }
 
 fn suggest_sets(front: Setup, rear: Setup, options: Sets) -> Answer {
+  // It searches the studio's whole catalog, with each axle's own limits and ratings.
+  claim before sets.shortlist(catalog, axles, top) {
+    from = options.studio.path()
+    is_brief_for(axles.front, from, front, options.front, options.front_load, options.speed)
+      and is_brief_for(axles.rear, from, rear, options.rear, options.rear_load, options.speed)
+      and axles.front.rim == options.rim
+      and axles.rear.rim is none
+      and axles.max_rake == options.rake.length
+      and top == options.top
+      and any studio.read_catalog(source) returned read { source == from and read == catalog }
+  }
+
+  // The answer begins with the listing of what was found, and fits just if there's a set.
+  claim if succeeds {
+    any sets.shortlist(catalog, axles, _) returned found {
+      result.text.starts_with(report.matched_sets(catalog, axles, found))
+        and result.fits == (found.total > 0)
+    }
+  }
+
   folder = options.studio.path()
   var axles = Axles {
     front: read_brief(

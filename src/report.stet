@@ -5,7 +5,7 @@ import ./clearance { Car, Limit }
 import ./fitment { Edge, Fitment }
 import ./ratings { Requirement, Table, Tables }
 import ./search { Brief, Catalog, Shortlist, Suggestion }
-import ./sets { Axles }
+import ./sets { Axles, MatchedSet }
 import ./tires { Ratings, Tire }
 import ./units { MarkedInches, Millimeters, exact }
 import ./wheels { Wheel }
@@ -157,6 +157,13 @@ pub fn alternatives(catalog: Catalog, brief: Brief, found: Shortlist) -> Text {
 pub fn matched_sets(catalog: Catalog, axles: Axles, found: sets.Shortlist) -> Text {
   proved require found.best.all(set => is_in(catalog, set.front) and is_in(catalog, set.rear))
 
+  // Below its header, the table has just the shortlist's sets, in their order, each front first.
+  claim found.best.is_empty() or any section(_, rows) returned text {
+    result == text and rows.size == 2 * found.best.size + 1 and every at in 0..found.best.size {
+      shows_set(rows[2 * at + 1], rows[2 * at + 2], catalog, axles, found.best[at])
+    }
+  }
+
   (front, rear) = (axles.front, axles.rear)
   cars = printf.replace_control_chars("{front.car.name} and {rear.car.name}")
   wanted = "for {cars}, rated at least {lowest(front.needed)} and {lowest(rear.needed)}"
@@ -166,6 +173,11 @@ pub fn matched_sets(catalog: Catalog, axles: Axles, found: sets.Shortlist) -> Te
     ["#", "axle", "tire", "wheel", "height", "inner edge", "outer edge", "rake", "catalog names"],
   ]
   for at, set in found.best {
+    invariant rows.size == 2 * at + 1
+    invariant every i in 0..at {
+      shows_set(rows[2 * i + 1], rows[2 * i + 2], catalog, axles, found.best[i])
+    }
+
     rake = signed(axles.rake_change(set.front.fitment.tire, set.rear.fitment.tire))
     rows.push(
       ["{at + 1}", "front"]
@@ -220,6 +232,23 @@ spec fn shows(row: [Text], catalog: Catalog, current: Fitment, suggestion: Sugge
     and catalog.wheels.get(suggestion.wheel)?.wheel.code == row[2]
     and names_direction(row[4], inner)
     and names_direction(row[5], outer)
+}
+
+// After the number, each row is like an alternative's, with the axle's name first and the rake
+// added.
+spec fn shows_set(
+  upper: [Text],
+  lower: [Text],
+  catalog: Catalog,
+  axles: Axles,
+  set: MatchedSet,
+) -> Bool {
+  upper.size == 9
+    and upper[1] == "front"
+    and shows(upper[1..8], catalog, axles.front.current, set.front)
+    and lower.size == 9
+    and lower[1] == "rear"
+    and shows(lower[1..8], catalog, axles.rear.current, set.rear)
 }
 
 // Points out tires that can never be suggested, since a gap in the studio's files may be the cause.
