@@ -43,9 +43,20 @@ proof fn better_ones_lead<T: Exact, K: Ordered + Exact>(
     count_better(sorted[..top], other, key) == top
   }
 
-  // If the last one that's kept isn't better than `other`, no later one is either.
-  if sorted.size >= top and not (key(sorted[top - 1]) < key(other)) {
+  if sorted.size < top { return }
+  if key(sorted[top - 1]) < key(other) {
+    // If the last one that's kept is better than `other`, so is each earlier one.
+    prove every each in sorted[..top] { key(each) < key(other) }
+  } else {
+    // If it isn't, no later one is either, so there are too few, and `other` isn't among the rest.
     prove every each in sorted[top - 1..] { not (key(each) < key(other)) }
+    (head, tail) = (sorted[..top - 1], sorted[top - 1..])
+    prove head + tail == sorted
+    count_join(head, tail, each => key(each) < key(other))
+    count_range(head, each => key(each) < key(other))
+    count_range(tail, each => key(each) < key(other))
+    prove count_better(sorted, other, key) < top
+    prove not sorted[top..].has(other)
   }
 }
 
