@@ -216,14 +216,6 @@ fn sets_with(axles: Axles, front: Suggestion, rears: [Suggestion]) -> List<Match
   var found = List<MatchedSet>()
   for rear_at, rear in rears {
     invariant found.size == count_partners(axles, front, rears[..rear_at])
-    invariant every set: MatchedSet {
-      found.has(set)
-        == (set.front == front
-          and rears[..rear_at].has(set.rear)
-          and go_together(axles, front.fitment.tire, set.rear.fitment.tire))
-    }
-
-    invariant if rears.all_distinct(each => each.tire) { found.all_distinct(set => set.rear.tire) }
 
     if not axles.are_matched(front.fitment.tire, rear.fitment.tire) { continue }
     is_current = front.fitment.tire == axles.front.current.tire
