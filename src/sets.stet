@@ -104,6 +104,7 @@ pub fn shortlist(catalog: Catalog, axles: Axles, top: Top) -> Shortlist {
       }
     }
 
+    // Whatever misses the cutoff has enough better ones too.
     invariant every other: MatchedSet {
       if cutoff is some(last) and axles.rank(other) > last {
         count_better(best, other, set => axles.rank(set)) >= top
@@ -124,6 +125,7 @@ pub fn shortlist(catalog: Catalog, axles: Axles, top: Top) -> Shortlist {
       }
     }
 
+    // The new sets differ in their rear tires, and have a later front tire than any that's kept.
     prove found.all_distinct(set => set.rear.tire)
     prove found.all_distinct(set => axles.rank(set))
     prove every kept in best { kept.front.tire < front.tire }
@@ -131,6 +133,8 @@ pub fn shortlist(catalog: Catalog, axles: Axles, top: Top) -> Shortlist {
     spec earlier = best
     best.append(found)
     prove best.all_distinct(set => axles.rank(set))
+
+    // Adding sets leaves each of the dropped ones with at least as many better ones.
     prove every other: MatchedSet {
       count_better(best, other, set => axles.rank(set))
         >= count_better(earlier, other, set => axles.rank(set))
@@ -148,6 +152,7 @@ pub fn shortlist(catalog: Catalog, axles: Axles, top: Top) -> Shortlist {
     }
   }
 
+  // Every front has now been tried, so the invariant covers every set.
   prove every other: MatchedSet {
     if is_sound(catalog, axles, other) { fronts.has(other.front) }
   }
@@ -171,6 +176,7 @@ pub fn shortlist(catalog: Catalog, axles: Axles, top: Top) -> Shortlist {
     }
   }
 
+  // Only one tire and wheel stand for each size, so two sets of the same sizes are the same set.
   prove every a in best {
     every b in best {
       if a.front.fitment.tire == b.front.fitment.tire
@@ -186,6 +192,7 @@ pub fn shortlist(catalog: Catalog, axles: Axles, top: Top) -> Shortlist {
     }
   }
 
+  // A list with room has every match of two choices, and each acceptable size has a choice.
   prove every front in fronts {
     every rear in rears {
       if best.size < top and go_together(axles, front.fitment.tire, rear.fitment.tire) {
