@@ -30,8 +30,9 @@ None.
   has a flange letter. So 8.5x19 and 8.5x19J would be wider than their diameter, and are refused.
 - The Z in ZR isn't a speed rating. (Y) is a rating of its own, and needs its own row in speeds.csv.
 - A rating table whose kilograms or km/h fall from one row to the next is refused.
-- `--load` and `--speed` may name a lower rating than the current tire's. A required rating that's
-  neither named nor marked, or that isn't in its table, stops the command.
+- An option may name a lower rating than the current tire's. A required rating that's neither named
+  nor marked stops the command, with a message that names the option for it. One that isn't in its
+  table stops it too.
 - A catalog tire whose ratings are missing or unknown is left out, and `suggest` says how many were.
   With `--rim`, it counts only those of that diameter.
 - A row that can't be read stops the command, and so does a repeated rating or car. The message gives
@@ -45,7 +46,5 @@ None.
 - Lengths print to a tenth of a millimeter, with halves rounded away from zero, so a change may
   differ by 0.1 from the two figures beside it. An overrun of a limit is printed exactly.
 - When `sets` leaves out the two current tire sizes, it does so on any wheels.
-- `sets` shows an axle's best wheel from all that are within its limits, so an axle that keeps its
-  tire size keeps its size of wheel too, if the catalog has it and it's within the limits.
 - `--rake` may have any number of decimals, and may be reached exactly.
 - `sets` counts a tire whose ratings can't be judged once, even if both axles want its diameter.

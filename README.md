@@ -25,8 +25,44 @@ The current size of tire on the current size of wheel is left out if the current
 required ratings. If its load or speed rating is lower, isn't marked or isn't in its table, that
 size is an alternative like any other.
 
-It exits with 1 if the new pair breaks a limit or there's no alternative, with 2 for input that it
-can't use, and with 3 if it can't write its output.
+It exits with 1 if the new pair breaks a limit or there's no alternative or set, with 2 for input
+that it can't use, and with 3 if it can't write its output.
+
+## Sets for both axles
+`sets` takes the front tire and wheel, and then the rear ones. `--front` and `--rear` each name a row
+of cars.csv, which may be the same one.
+
+    tmp/main sets '245/40R19 98Y' '8.5Jx19 ET35' '275/35R19 100Y' '10Jx19 ET35' --studio example --front coupe --rear 'coupe rear'
+
+That ranks the catalog's matched sets:
+
+    2 sets for coupe and coupe rear, rated at least 98Y and 100Y, with changes in millimeters
+      #  axle   tire                  wheel          height  inner edge   outer edge   rake  catalog names
+      1  front  HL245/35R20 98Y XL    8.5Jx20 ET35   +0.9    0            0            -1.5  Sport 20 reinforced on Turbine 20
+         rear   HL275/30R20 100Y XL   10.5Jx20 ET38  -2.1    3.0 inward   3.0 inward         Sport 20 wide on Turbine 20 rear
+      2  front  255/30ZR21 (98Y) XL   9Jx21 ET37     +7.8    7.0 inward   3.0 outward  -1.0  Concept 21 on Blade 21
+         rear   295/25ZR21 (100Y) XL  10.5Jx21 ET40  +5.8    15.0 inward  5.0 outward        Concept 21 wide on Blade 21 rear
+
+Each axle gets a pair that `compare` would accept in place of its current one. Its required ratings
+are its own current tire's, unless you give `--front-load`, `--rear-load` or, for both, `--speed`.
+The axles also have to match:
+- The rear rim's diameter less the front's stays as it is, so 19 and 20 may become 20 and 21.
+- The rear tire stays wider than the front, as wide or narrower, whichever it is now.
+- The rake, which is half of the rear tire's height less the front's, changes by at most `--rake`
+  millimeters either way. That's 3 unless given. The list shows the change, which is positive if the
+  rear rises against the front.
+
+A set is a front tire size with a rear tire size, and is listed once however many products make it.
+Sizes are the same if their width, height and rim diameter are. Each axle shows the catalog's first
+tire of that size that meets its ratings. Of the wheels within the limits, it's on the one whose
+furthest edge moves least, or the first of those that tie. One axle may stay as it is. The set of
+both current tire sizes is left out if both current tires meet their required ratings.
+
+Larger front rims come first, then the same diameter, then smaller ones. Within each group the least
+total change wins, which adds up each axle's change in height and its furthest edge's move, without
+signs. Ties are in the catalog's order of the front tire, and then of the rear. `--rim` lists just one
+front diameter, and `--top` is as in `suggest`. So is the note on tires whose ratings can't be judged,
+which with `--rim` counts those of either axle's wanted diameter.
 
 ## Markings
 | Kind | Examples |
@@ -83,9 +119,16 @@ Once the options, markings and files have been read into numbers and tables, the
   are the tire's or the rim's, whichever is wider.
 - Given a studio, `compare` says that a pair is within the limits just when it meets those same
   rules on ratings and limits.
+- Each axle of a set meets those rules too, with the limits of the row that `--front` or `--rear`
+  names and with its own required ratings. It has the tire and the wheel that are described above.
+- No set changes the rake by more than `--rake`, the step between the rims, or which tire is wider.
+- Every two sizes that meet these rules are counted as exactly one set, apart from any front diameter
+  that `--rim` rules out, and the current sizes when both current tires meet their required ratings.
+  The list has the first `--top` of them, in the order described above. Each has a row for the front
+  and then one for the rear, with its markings and the way that its edges move.
 - A command that gives an answer prints it and exits with 0, or with 1 just when the new pair breaks
-  a rule or there's no alternative. It exits with 2 if it refuses its input, and with 3 if it can't
-  write its output.
+  a rule or there's no alternative or set. It exits with 2 if it refuses its input, and with 3 if it
+  can't write its output.
 - The width, sidewall, height and edges follow exactly from a marking's numbers.
 - No wheel that's read is wider than its diameter.
 - The program's own code never overflows or indexes out of range.
@@ -95,10 +138,13 @@ The proofs stop at reading and at layout, so these are only tested:
   and accepting valid input and refusing the rest.
 - The printed figures and their rounding, the layout of the tables, and all other wording, such as
   `compare`'s table and its reasons, the catalog names, and the count of tires that were left out.
-- That memory grows with the catalog and `--top`, and not with the number of alternatives.
+  That includes the printed change in rake, and its sign.
+- That memory grows with the catalog and `--top`, and not with the number of alternatives or sets.
 
-The tests run `compare` and `suggest` against a plain model, on generated studios and options, and
-test/readme.sh runs this page's examples.
+The tests run `compare`, `suggest` and `sets` against a plain model, on generated studios and options,
+and test/readme.sh runs this page's examples.
 
 The time grows with the number of tires times the number of wheels. On one machine, 10,000 of each
 took 0.1 s, or 3 s when they made 16 million alternatives. 100,000 of each took 12 s and 35 MB.
+For `sets` it grows with the number of tire sizes, times the wheels and times itself. 10,000 tires and
+10,000 wheels took 5 s and 13 MB when each tire had a size of its own, and they made 50 million sets.

@@ -9,9 +9,11 @@ mkdir example tmp
 cp "$project"/example/*.csv example
 ln -s "$PROGRAM" tmp/main
 
-# The listing that README.md shows is the indented block after the line that introduces it.
+# Each listing that README.md shows is the indented block after the line that introduces it.
 sed -n '/ranks the catalog.s alternatives:$/,/^[A-Z]/s/^    //p' README.md > listing
 test -s listing
+sed -n '/ranks the catalog.s matched sets:$/,/^[A-Z]/s/^    //p' README.md > sets
+test -s sets
 
 sed -n 's|^    \(tmp/main .*\)|\1|p' README.md > commands
 sh -e commands > out
@@ -48,7 +50,7 @@ In millimeters, with edges measured from the center of the hub's face
   tire, top edge    339.3 up      343.3 up      4.0 up
 
 This is within the limits for coupe.
-$(cat listing)
+$(cat listing sets)
 END
 
 # Each marking in README.md's table is read as the kind that its row names.
