@@ -119,8 +119,8 @@ Once the options, markings and files have been read into numbers and tables, the
   are the tire's or the rim's, whichever is wider.
 - Given a studio, `compare` says that a pair is within the limits just when it meets those same
   rules on ratings and limits.
-- Each axle of a set meets those rules too, with the limits of the row that `--front` or `--rear`
-  names and with its own required ratings. It has the tire and the wheel that are described above.
+- Each axle of a set meets its own required ratings, and keeps to the limits of the row that `--front`
+  or `--rear` names. It has the first such tire of its size, on the wheel that moves the edges least.
 - No set changes the rake by more than `--rake`, the step between the rims, or which tire is wider.
 - Every two sizes that meet these rules are counted as exactly one set, apart from any front diameter
   that `--rim` rules out, and the current sizes when both current tires meet their required ratings.
