@@ -1,13 +1,16 @@
 # Notes
 
 ## Open questions
-None.
+- Should a pair that fits bare, but sticks out on the spacer, stay in the list? Against ET35, a 10 mm
+  spacer brings an ET41 closer, but with a 265 mm tire it then reaches 101.5 mm outward, and 91.5 mm
+  bare. If the limit is 100, the spacer's ticket alone would drop that pair, and rule 5 says that it
+  mustn't be overlooked. Rule 5 wins for now, so it's listed bare.
 
 ## Rules that must always hold
 1. A tire is only ever paired with a wheel of exactly its rim diameter. 16.5 inches isn't 16.
 2. I'm never offered a tire with a lower load or speed rating than I need, going by the order of my
    tables. A rating that's missing, or isn't in the table, is never good enough.
-3. More offset always moves the wheel inward.
+3. More offset always moves the wheel inward, if it stays bare or on the same spacer.
 4. Nothing that I'm offered sticks out of the wheel opening, or changes the tire's height by more
    than my limit, even by less than the printed figures show.
 5. No catalog pair that meets my limits and ratings is overlooked or listed twice, and the best comes
@@ -20,6 +23,9 @@ None.
 9. Each axle of a set keeps its own limits and ratings, on a wheel of exactly its tire's rim diameter.
 10. No set that meets these rules is overlooked or listed twice, and the best comes first. The two
     tire sizes that I have are left out only when both of my tires are already good enough.
+11. A spacer moves a wheel outward, by exactly its thickness.
+12. A row names the spacer just when its figures depend on it.
+13. Without `--spacer`, no wheel is on a spacer.
 
 ## Other rules
 - A size that gives no height, such as 7.50R16 or 185R14, is refused. So is a rim diameter in
@@ -48,3 +54,6 @@ None.
 - When `sets` leaves out the two current tire sizes, it does so on any wheels.
 - `--rake` may have any number of decimals, and may be reached exactly.
 - `sets` counts a tire whose ratings can't be judged once, even if both axles want its diameter.
+- `--spacer` is read as `--rim` is, so zeros at the end don't count as decimals. 7.5000 is 7.5.
+- A spacer is named even if it's too thin to change the rounded figures.
+- A wheel that the spacer brings no closer stays bare, even if the pair would only fit on the spacer.
