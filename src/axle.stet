@@ -115,6 +115,7 @@ pub spec fn is_acceptable(catalog: Catalog, brief: Brief, pair: Suggestion) -> B
 spec fn is_from(catalog: Catalog, pair: Suggestion) -> Bool {
   catalog.tires.get(pair.tire)?.tire.size == pair.fitment.tire
     and catalog.wheels.get(pair.wheel)?.wheel.size == pair.fitment.wheel
+    and pair.fitment.spacer is none
 }
 
 // An earlier tire has this size and meets the ratings.
@@ -136,7 +137,8 @@ spec fn has_best_wheel(catalog: Catalog, brief: Brief, pair: Suggestion) -> Bool
 
 // The wheel takes the tire, and keeps it within the limits.
 spec fn holds(brief: Brief, tire: TireSize, wheel: WheelSize) -> Bool {
-  tire.rim == wheel.rim and clearance.is_within_limits(brief.car, brief.current.tire, tire, wheel)
+  tire.rim == wheel.rim
+    and clearance.is_within_limits(brief.car, brief.current.tire, tire, wheel, none)
 }
 
 // On the other wheel, the furthest edge would move more, or as much with that wheel no earlier.
@@ -151,6 +153,5 @@ spec fn is_no_worse(brief: Brief, pair: Suggestion, other_at: Int, other: WheelS
 pub spec fn furthest_move(current: Fitment, tire: TireSize, wheel: WheelSize) -> Int {
   tire_growth = tire.width.units - current.tire.width.units
   rim_growth = (wheel.width.units - current.wheel.width.units) * 254
-  (wheel.offset.units - current.wheel.offset.units).abs()
-    + max(tire_growth.abs(), rim_growth.abs()) / 2
+  (wheel.offset.units - current.offset().units).abs() + max(tire_growth.abs(), rim_growth.abs()) / 2
 }

@@ -1,6 +1,6 @@
 // The studio's limits for one wheel opening, and whether a fitment keeps to them.
 import csv
-import ./fitment { Edge, Fitment }
+import ./fitment { Edge, Fitment, Spacer }
 import ./tires { Extent, TireSize }
 import ./units { MarkedInches, Millimeters }
 import ./wheels { WheelSize }
@@ -42,13 +42,13 @@ pub type Limit =
 
 // Returns how far the tire or the rim, whichever is wider, reaches inward of the hub's face.
 pub fn inner_reach(pair: Fitment) -> Millimeters {
-  claim result.units * 2 == overall_width(pair) + 2 * pair.wheel.offset.units
+  claim result.units * 2 == overall_width(pair) + 2 * pair.offset().units
 
   -min(pair.position(:tire_inner), pair.position(:rim_inner))
 }
 
 pub fn outer_reach(pair: Fitment) -> Millimeters {
-  claim result.units * 2 == overall_width(pair) - 2 * pair.wheel.offset.units
+  claim result.units * 2 == overall_width(pair) - 2 * pair.offset().units
 
   max(pair.position(:tire_outer), pair.position(:rim_outer))
 }
@@ -58,7 +58,7 @@ pub fn outer_reach(pair: Fitment) -> Millimeters {
 pub fn overall_movement(current: Fitment, new: Fitment) -> (Millimeters, Millimeters) {
   // They spread by the added width, and their middle moves inward by the added offset.
   claim (result.1 - result.0).units == overall_width(new) - overall_width(current)
-  claim result.0 + result.1 == (current.wheel.offset - new.wheel.offset) * 2
+  claim result.0 + result.1 == (current.offset() - new.offset()) * 2
 
   (inner_reach(current) - inner_reach(new), outer_reach(new) - outer_reach(current))
 }
@@ -94,7 +94,7 @@ pub fn Car.allows(self, current: Fitment, new: Fitment) -> Bool {
     every edge: Edge { -@inner <= new.position(edge) <= @outer }
   }
 
-  claim result == is_within_limits(self, current.tire, new.tire, new.wheel)
+  claim result == is_within_limits(self, current.tire, new.tire, new.wheel, new.spacer)
 
   Limit.all.all(limit => @keeps(limit, current, new))
 }
@@ -105,10 +105,11 @@ pub spec fn is_within_limits(
   current: TireSize,
   tire: TireSize,
   wheel: WheelSize,
+  spacer: Spacer?,
 ) -> Bool {
   (tire_width, rim_width) = (tire.width.units, wheel.width.units * 254)
   (height, old_height) = (tire.height.units, current.height.units)
-  (widest, offset) = (max(tire_width, rim_width), wheel.offset.units)
+  (widest, offset) = (max(tire_width, rim_width), wheel.offset.units - (spacer?.units else 0))
   widest + 2 * offset <= 2 * car.inner.units
     and widest - 2 * offset <= 2 * car.outer.units
     and height <= car.max_height.units

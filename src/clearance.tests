@@ -14,6 +14,12 @@ test "an edge may touch its limit, but not pass it by a micrometer" {
   expect broken(coupe(), "250/40R20", "9Jx20 ET24.999") == [:outer]
 }
 
+test "the limits hold where a spacer puts the wheel" {
+  (current, deep) = (mounted("250/40R20", "9Jx20 ET35"), mounted("250/40R20", "9Jx20 ET55"))
+  expect coupe().allows(current, deep.on_spacer(each(10, 30)))
+  expect not coupe().allows(current, deep.on_spacer(each(9.999, 30.001)))
+}
+
 test "a rim that's wider than its tire has to clear the opening too" {
   car = Car { ..coupe(), max_rim_width: 120 }
   expect broken(car, "250/40R20", "10Jx20 ET43") == []

@@ -17,3 +17,9 @@ test "ten more millimeters of offset move every edge ten inward" {
   new = mounted("245/40R19", "8.5Jx19 ET{offset + 10}")
   expect movement(current, new, each(Edge.all)) == -10
 }
+
+test "a spacer moves every edge outward by its thickness" {
+  bare = mounted("245/40R19", "8.5Jx19 ET{each("-999.999", "-12", "0", "5", "44", "999.999")}")
+  spacer: Spacer = each(0.001, 10, 25.4, 100)
+  expect movement(bare, bare.on_spacer(spacer), each(Edge.all)) == spacer
+}

@@ -112,7 +112,7 @@ fn describe(text: Str, tables: Tables?) -> Text {
 
 // A tire and a wheel that the command line names.
 type Setup { tire: Tire, wheel: Wheel, fitment: Fitment }
-  claim @fitment.tire == @tire.size and @fitment.wheel == @wheel.size
+  claim @fitment.tire == @tire.size and @fitment.wheel == @wheel.size and @fitment.spacer is none
 
 fn read_setup(tire_marking: Str, wheel_code: Str) -> Setup {
   claim if succeeds { is_read_from(result, tire_marking, wheel_code) }

@@ -160,7 +160,7 @@ spec fn is_alternative(brief: Brief, tire: Tire, wheel: Wheel) -> Bool {
 pub spec fn meets_rules(brief: Brief, tire: Tire, wheel: Wheel) -> Bool {
   tire.size.rim == wheel.size.rim
     and ratings.is_rated_for(brief.needed, tire.ratings)
-    and clearance.is_within_limits(brief.car, brief.current.tire, tire.size, wheel.size)
+    and clearance.is_within_limits(brief.car, brief.current.tire, tire.size, wheel.size, none)
 }
 
 // The better rank comes first. Ties are in the order of the tires, and then of the wheels.
