@@ -108,7 +108,12 @@ pub spec fn is_choice(catalog: Catalog, brief: Brief, pair: Suggestion) -> Bool 
 // The pair is from the catalog, compare would accept it, and --rim doesn't rule it out.
 pub spec fn is_acceptable(catalog: Catalog, brief: Brief, pair: Suggestion) -> Bool {
   is_from(catalog, pair)
-    and search.meets_rules(brief, catalog.tires[pair.tire].tire, catalog.wheels[pair.wheel].wheel)
+    and search.meets_rules(
+      brief,
+      catalog.tires[pair.tire].tire,
+      catalog.wheels[pair.wheel].wheel,
+      none,
+    )
     and (brief.rim is none or brief.rim == pair.fitment.wheel.rim)
 }
 

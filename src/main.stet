@@ -144,7 +144,9 @@ fn read_brief(
   load_option: Str = "--load",
 ) -> Brief {
   claim if succeeds {
-    is_brief_for(result, folder, current, car_name, load, speed) and result.rim is none
+    is_brief_for(result, folder, current, car_name, load, speed)
+      and result.rim is none
+      and result.spacer is none
   }
 
   car = studio.read_car(folder, car_name)
@@ -251,7 +253,7 @@ spec fn answers_compare(answer: Answer, current: Setup, new: Setup, options: Com
   if options.studio?.path() is some(folder) {
     options.car is some(name) and any read_brief returned brief {
       is_brief_for(brief, folder, current, name, options.load, options.speed)
-        and answer.fits == search.meets_rules(brief, new.tire, new.wheel)
+        and answer.fits == search.meets_rules(brief, new.tire, new.wheel, none)
         and any report.verdict returned verdict {
           answer.text.ends_with(verdict) and report.gives_verdict(verdict, answer.fits)
         }

@@ -1,6 +1,6 @@
 // Finds and ranks the pairs in a catalog that could replace the current tire and wheel.
 import ./clearance { Car }
-import ./fitment { Edge, Fitment }
+import ./fitment { Edge, Fitment, Spacer }
 import ./ranking { Top, count_better, keep_best }
 import ./ratings { Requirement }
 import ./tires { Ratings, Tire }
@@ -18,9 +18,25 @@ pub data Brief {
   car: Car,
   needed: Requirement,
   rim: MarkedInches? = none,  // the only diameter that's wanted, or none for any
+  spacer: Spacer? = none,     // the spacer that a catalog wheel may go on
 }
 
 pub fn Brief.wants_rim(self, rim: MarkedInches) -> Bool { (@rim else rim) == rim }
+
+// Returns the pair on the spacer, if that brings its offset closer to the current wheel's and it
+// keeps to the limits there. Otherwise it returns it bare, or none if it breaks a limit that way.
+fn Brief.fit(self, bare: Fitment) -> Fitment? {
+  proved require bare.spacer is none
+
+  if @spacer is some(spacer) {
+    spaced = bare.on_spacer(spacer)
+    now = @current.offset()
+    is_closer = (spaced.offset() - now).abs() < (bare.offset() - now).abs()
+    if is_closer and @car.allows(@current, spaced) { return spaced }
+  }
+
+  if @car.allows(@current, bare) { bare } else { none }
+}
 
 // The tire and the wheel are positions in the catalog.
 pub data Suggestion { tire: Size, wheel: Size, fitment: Fitment }
@@ -53,7 +69,7 @@ pub fn shortlist(catalog: Catalog, brief: Brief, top: Top) -> Shortlist {
   // Someone whose tire is too weak is never told that there's nothing, if compare accepts a pair.
   claim if result.best.is_empty() and brief.rim is none {
     ratings.is_rated_for(brief.needed, brief.current_ratings) or every tire in catalog.tires {
-      every wheel in catalog.wheels { not meets_rules(brief, tire.tire, wheel.wheel) }
+      every wheel in catalog.wheels { not meets_rules(brief, tire.tire, wheel.wheel, none) }
     }
   }
 
@@ -105,8 +121,9 @@ fn alternatives_with(catalog: Catalog, brief: Brief, tire_at: Size) -> List<Sugg
     invariant found.size
       == catalog.wheels[..wheel_at].count(each => is_alternative(brief, tire, each.wheel))
 
-    pair = fitment.mount(tire.size, listed.wheel.size) else continue
-    if (pair != brief.current or needs_stronger_tire) and brief.car.allows(brief.current, pair) {
+    bare = fitment.mount(tire.size, listed.wheel.size) else continue
+    pair = brief.fit(bare) else continue
+    if pair != brief.current or needs_stronger_tire {
       found.push(Suggestion { tire: tire_at, wheel: wheel_at, fitment: pair })
     }
   }
@@ -145,22 +162,38 @@ spec fn is_sound(catalog: Catalog, brief: Brief, suggestion: Suggestion) -> Bool
     and catalog.wheels.get(suggestion.wheel) is some(listed_wheel)
     and suggestion.fitment.tire == listed_tire.tire.size
     and suggestion.fitment.wheel == listed_wheel.wheel.size
+    and suggestion.fitment.spacer == spacer_under(brief, listed_tire.tire, listed_wheel.wheel)
     and is_alternative(brief, listed_tire.tire, listed_wheel.wheel)
 }
 
 // The current size is only left out if the current tire is already good enough.
 spec fn is_alternative(brief: Brief, tire: Tire, wheel: Wheel) -> Bool {
-  is_current_size = tire.size == brief.current.tire and wheel.size == brief.current.wheel
-  meets_rules(brief, tire, wheel)
+  spacer = spacer_under(brief, tire, wheel)
+  is_current_size = tire.size == brief.current.tire
+    and wheel.size == brief.current.wheel
+    and spacer == brief.current.spacer
+  meets_rules(brief, tire, wheel, spacer)
     and not (is_current_size and ratings.is_rated_for(brief.needed, brief.current_ratings))
     and (brief.rim is none or brief.rim == wheel.size.rim)
 }
 
+// A spacer brings a wheel closer just if the wheel has more than half its thickness of extra
+// offset. A pair that would break a limit on it is still judged bare, so that it isn't overlooked.
+spec fn spacer_under(brief: Brief, tire: Tire, wheel: Wheel) -> Spacer? {
+  if brief.spacer is some(spacer)
+      and 2 * (wheel.size.offset.units - brief.current.offset().units) > spacer.units
+      and clearance.is_within_limits(brief.car, brief.current.tire, tire.size, wheel.size, spacer) {
+    brief.spacer
+  } else {
+    none
+  }
+}
+
 // The rules that every suggestion keeps. compare's verdict is proved against these too.
-pub spec fn meets_rules(brief: Brief, tire: Tire, wheel: Wheel) -> Bool {
+pub spec fn meets_rules(brief: Brief, tire: Tire, wheel: Wheel, spacer: Spacer?) -> Bool {
   tire.size.rim == wheel.size.rim
     and ratings.is_rated_for(brief.needed, tire.ratings)
-    and clearance.is_within_limits(brief.car, brief.current.tire, tire.size, wheel.size, none)
+    and clearance.is_within_limits(brief.car, brief.current.tire, tire.size, wheel.size, spacer)
 }
 
 // The better rank comes first. Ties are in the order of the tires, and then of the wheels.

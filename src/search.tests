@@ -41,6 +41,53 @@ test "ties stay in the catalog's order" {
     == [(0, 0), (0, 1), (1, 0), (1, 1)]
 }
 
+// Returns the position of each wheel that's suggested for one tire, and the spacer under it.
+fn spacers_under(brief: Brief, tire: Str, codes: [Text]) -> List<(Int, Spacer?)> {
+  shortlist(catalog_of([Text(tire)], codes), brief, Int.max_value()).best
+    .map(suggestion => (Int(suggestion.wheel), suggestion.fitment.spacer))
+}
+
+fn with_spacer(spacer: Spacer) -> Brief { Brief { ..for_coupe(), spacer } }
+
+test "a wheel only goes on the spacer if that brings it strictly closer" {
+  codes: List<Text> = ["8.5Jx20 ET40", "8.5Jx20 ET30", "8.5Jx20 ET40.001", "8.5Jx20 ET35"]
+  expect spacers_under(with_spacer(10), "245/35R20 98H", codes)
+    == [(3, none), (2, 10), (0, none), (1, none)]
+  expect spacers_under(with_spacer(0.001), "245/35R20 98H", ["8.5Jx20 ET35.001"]) == [(0, 0.001)]
+}
+
+test "spacers aren't stacked" {
+  codes: List<Text> = ["8.5Jx20 ET57.5", "8.5Jx20 ET57.501"]
+  expect spacers_under(with_spacer(10), "245/35R20 98H", codes) == [(0, 10)]
+}
+
+test "a wheel that the spacer brings no closer isn't put on it to clear the suspension" {
+  brief = Brief { ..with_spacer(10), car: clearance.Car { ..coupe(), inner: 160 } }
+  expect spacers_under(brief, "245/35R20 98H", ["8.5Jx20 ET40", "8.5Jx20 ET41"]) == [(1, 10)]
+}
+
+test "a pair that would stick out on the spacer is listed bare, if it fits that way" {
+  // On the spacer, the first reaches 100 mm outward, and the others a micrometer or more further.
+  codes: List<Text> = ["9Jx20 ET42.5", "9Jx20 ET42.499", "9Jx20 ET41"]
+  brief = Brief { ..with_spacer(10), car: clearance.Car { ..coupe(), inner: 174 } }
+  expect spacers_under(brief, "265/32R20 98H", codes) == [(0, 10), (2, none)]
+}
+
+test "a wheel on a spacer isn't the current size, even in the same place" {
+  codes: List<Text> = ["8.5Jx19 ET35", "8.5Jx19 ET45"]
+  expect spacers_under(with_spacer(10), "245/40R19 98H", codes) == [(1, 10)]
+}
+
+test "a spacer may put a wheel further out than any code could say" {
+  brief = Brief {
+    ..with_spacer(100),
+    current: samples.mounted("245/40R19", "8.5Jx19 ET-999.999"),
+    car: clearance.Car { ..coupe(), outer: 2000 },
+  }
+
+  expect spacers_under(brief, "245/40R19 98H", ["8.5Jx19 ET-949.998"]) == [(0, 100)]
+}
+
 fn shortlist_within(bytes: Int, catalog: Catalog, top: Top) -> Shortlist {
   brief = for_coupe()
   tasks.isolated(limits: tasks.Limits { memory: bytes }, () => shortlist(catalog, brief, top))
