@@ -5,7 +5,7 @@ import cli
 import io
 import system
 import ./clearance { Limit }
-import ./fitment { Fitment }
+import ./fitment { Fitment, Spacer }
 import ./marking
 import ./ranking { Top }
 import ./ratings { Requirement, Table, Tables }
@@ -48,6 +48,7 @@ data Suggest {
   load: Text?,         // the lowest load index that will do, if it isn't the current tire's
   speed: Text?,        // the lowest speed symbol that will do, if it isn't the current tire's
   rim: MarkedInches?,  // list only wheels of this diameter
+  spacer: Spacer?,     // a spacer's thickness, for the wheels that it brings closer
   top: Top = 10,       // how many to list
 }
 
@@ -77,7 +78,8 @@ Suggest is cli.Cli {
   car as "--car NAME",
   load as "--load INDEX",
   speed as "--speed SYMBOL",
-  rim as "--rim INCHES"
+  rim as "--rim INCHES",
+  spacer as "--spacer MM"
 }
 
 Sets is cli.Cli {
@@ -268,6 +270,7 @@ fn suggest(current: Setup, options: Suggest) -> Answer {
   claim before search.shortlist(catalog, brief, top) {
     is_brief_for(brief, options.studio.path(), current, options.car, options.load, options.speed)
       and brief.rim == options.rim
+      and brief.spacer == options.spacer
       and top == options.top
       and any studio.read_catalog(from) returned read {
         from == options.studio.path() and read == catalog
@@ -285,6 +288,7 @@ fn suggest(current: Setup, options: Suggest) -> Answer {
   folder = options.studio.path()
   var brief = read_brief(folder, current, options.car, options.load, options.speed)
   brief.rim = options.rim
+  brief.spacer = options.spacer
   catalog = studio.read_catalog(folder)
   found = search.shortlist(catalog, brief, options.top)
   Answer {

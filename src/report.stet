@@ -2,7 +2,7 @@
 import printf
 import unicode
 import ./clearance { Car, Limit }
-import ./fitment { Edge, Fitment }
+import ./fitment { Edge, Fitment, Spacer }
 import ./ratings { Requirement, Table, Tables }
 import ./search { Brief, Catalog, Shortlist, Suggestion }
 import ./sets { Axles, MatchedSet }
@@ -207,11 +207,26 @@ fn pair_cells(catalog: Catalog, current: Fitment, suggestion: Suggestion) -> Lis
   (inner, outer) = clearance.overall_movement(current, suggestion.fitment)
   [
     catalog.tires[suggestion.tire].tire.marking,
-    catalog.wheels[suggestion.wheel].wheel.code,
+    wheel_cell(catalog.wheels[suggestion.wheel].wheel.code, suggestion.fitment.spacer),
     signed(suggestion.fitment.tire.height - current.tire.height),
     sideways(inner),
     sideways(outer),
   ]
+}
+
+fn wheel_cell(code: Str, spacer: Spacer?) -> Text {
+  claim names_wheel(result, code, spacer)
+
+  thickness = spacer else return code
+  "{code} + {exact(thickness)} mm spacer"
+}
+
+spec fn names_wheel(text: Str, code: Str, spacer: Spacer?) -> Bool {
+  if spacer is none {
+    text == code
+  } else {
+    text.starts_with(code) and text.ends_with(" mm spacer")
+  }
 }
 
 fn names(catalog: Catalog, suggestion: Suggestion) -> Text {
@@ -224,12 +239,13 @@ spec fn is_in(catalog: Catalog, suggestion: Suggestion) -> Bool {
   suggestion.tire < catalog.tires.size and suggestion.wheel < catalog.wheels.size
 }
 
-// The row has the pair's markings, and the way that its inner and outer edges move.
+// The row has the pair's markings and any spacer, and the way that its inner and outer edges move.
 spec fn shows(row: [Text], catalog: Catalog, current: Fitment, suggestion: Suggestion) -> Bool {
   (inner, outer) = clearance.overall_movement(current, suggestion.fitment)
   row.size == 7
     and catalog.tires.get(suggestion.tire)?.tire.marking == row[1]
-    and catalog.wheels.get(suggestion.wheel)?.wheel.code == row[2]
+    and catalog.wheels.get(suggestion.wheel) is some(listed)
+    and names_wheel(row[2], listed.wheel.code, suggestion.fitment.spacer)
     and names_direction(row[4], inner)
     and names_direction(row[5], outer)
 }
