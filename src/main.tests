@@ -1,6 +1,6 @@
 // These tests run the real main on a simulated machine.
 import server/scenarios { CommandResult, run_command, write_file }
-import ./model { DrawnTire, DrawnWheel, Job, SetsJob }
+import ./model { DrawnSpacer, DrawnTire, DrawnWheel, Job, SetsJob }
 
 const loads = "rating,kg\n95,690\n98,750\n99,775\n100,800\n"
 const speeds = "rating,kmh\nT,190\nH,210\nV,240\nY,300\n(Y),300\n"
@@ -753,13 +753,15 @@ fn write_studio(job: Job) {
   write_file("s/cars.csv", "{car_columns}first,0,0,0,0,1,0,0\n{job.car_row()}last,0,0,0,0,1,0,0\n")
 }
 
-test "suggest prints what a plain model does" (drawn: Job) with scenarios {
-  job = each(drawn, drawn.stocked_with_current_size())
+test "suggest prints what a plain model does" (drawn: Job, offered: DrawnSpacer) with scenarios {
+  job = each(drawn, drawn.stocked_with_current_size(), drawn.stocked_with_each_offset())
+  spacer: DrawnSpacer? = each(none, offered)
   with_tool(() => {
     write_studio(job)
-    options = "{for_coupe}{job.rating_options()}{job.listing_options()}"
+    var options = "{for_coupe}{job.rating_options()}{job.listing_options()}"
+    if spacer is not none { options.add(" --spacer {offered.millimeters()}") }
     outcome = run_command("suggest {job.operands()} {options}")
-    (lines, expected) = (outcome.stdout.lines(), job.listing())
+    (lines, expected) = (outcome.stdout.lines(), job.listing(spacer))
     if expected.is_empty() {
       expect outcome.exit_code == 1 and lines.size == 1 and lines[0].starts_with("No alternatives")
     } else {

@@ -89,6 +89,20 @@ pub fn Job.stocked_with_current_size(self) -> Job {
   Job { ..self, tires, wheels }
 }
 
+// Few drawn pairs fit. These are the current tire on every offset, in an opening that only just
+// takes some of them.
+pub fn Job.stocked_with_each_offset(self) -> Job {
+  Job {
+    ..self,
+    car: DrawnCar { ..@car, height: 0, rim: 0, shares: 0 },
+    tires: [@tire],
+    wheels: List.filled_by(3, offset => DrawnWheel { ..@wheel(), offset }),
+    load: none,
+    speed: none,
+    rim: none,
+  }
+}
+
 pub fn Job.operands(self) -> Text { "'{@tire.marking()}' '{@wheel().code()}'" }
 
 pub fn Job.rating_options(self) -> Text {
@@ -109,33 +123,46 @@ pub fn Job.rows_wanted(self) -> Int {
   if @top is some(top) { top + 1 } else { 10 }
 }
 
+// Values of --spacer, and their micrometers. The drawn offsets are 8 and 16 mm apart, so the first
+// can put a wheel just where the current one is, and the others leave it as close or only just
+// closer.
+const spacers: [(Str, Int); 3] = [("8", 8000), ("16", 16_000), ("15.999", 15_999)]
+
+pub data DrawnSpacer { thickness: Pick }
+
+pub fn DrawnSpacer.millimeters(self) -> Str { spacers[@thickness].0 }
+
+fn thickness(spacer: DrawnSpacer?) -> Int {
+  if spacer is some(drawn) { spacers[drawn.thickness].1 } else { 0 }
+}
+
 // How far outward of the hub's face the tire's inner and outer edges are, and then the rim's.
-fn edges(tire: DrawnTire, wheel: DrawnWheel) -> [Int; 4] {
-  middle = -1000 * wheel.offset_mm()
+fn edges(tire: DrawnTire, wheel: DrawnWheel, spacer: DrawnSpacer? = none) -> [Int; 4] {
+  middle = thickness(spacer) - 1000 * wheel.offset_mm()
   (half_tire, half_rim) = (tire.millimeters() * 500, wheel.inches() * 12_700)
   [middle - half_tire, middle + half_tire, middle - half_rim, middle + half_rim]
 }
 
-fn extremes(tire: DrawnTire, wheel: DrawnWheel) -> (Int, Int) {
-  sorted = edges(tire, wheel).sorted()
+fn extremes(tire: DrawnTire, wheel: DrawnWheel, spacer: DrawnSpacer? = none) -> (Int, Int) {
+  sorted = edges(tire, wheel, spacer).sorted()
   (sorted[0], sorted[3])
 }
 
-pub fn Job.fits(self, tire: DrawnTire, wheel: DrawnWheel) -> Bool {
+pub fn Job.fits(self, tire: DrawnTire, wheel: DrawnWheel, spacer: DrawnSpacer? = none) -> Bool {
   [inner, outer, height, change, rim, least, greatest] = @car.limits()
   (tire_width, rim_width) = (tire.millimeters() * 1000, wheel.inches() * 25_400)
   tire.rim == wheel.rim
     and tire.load >= (@load else @tire.load)
     and tire.speed >= (@speed else @tire.speed)
-    and edges(tire, wheel).all(edge => -inner * 1000 <= edge <= outer * 1000)
+    and edges(tire, wheel, spacer).all(edge => -inner * 1000 <= edge <= outer * 1000)
     and tire.height() <= height * 1000
     and (tire.height() - @tire.height()).abs() * 100 <= @tire.height() * change
     and 38 + tire.rim >= rim * 2
     and tire_width * least <= rim_width * 100 <= tire_width * greatest
 }
 
-fn Job.moves(self, tire: DrawnTire, wheel: DrawnWheel) -> List<Int> {
-  List.filled_by(4, at => edges(tire, wheel)[at] - edges(@tire, @wheel())[at])
+fn Job.moves(self, tire: DrawnTire, wheel: DrawnWheel, spacer: DrawnSpacer? = none) -> List<Int> {
+  List.filled_by(4, at => edges(tire, wheel, spacer)[at] - edges(@tire, @wheel())[at])
 }
 
 // The last column of compare's rows for the four edges.
@@ -143,39 +170,63 @@ pub fn Job.printed_moves(self, tire: DrawnTire, wheel: DrawnWheel) -> List<Text>
   @moves(tire, wheel).map(move => sideways(move))
 }
 
-fn Job.furthest(self, tire: DrawnTire, wheel: DrawnWheel) -> Int {
-  @moves(tire, wheel).map(move => move.abs()).max() else panic("there are four")
+fn Job.furthest(self, tire: DrawnTire, wheel: DrawnWheel, spacer: DrawnSpacer? = none) -> Int {
+  @moves(tire, wheel, spacer).map(move => move.abs()).max() else panic("there are four")
 }
 
 fn Job.falls_short(self) -> Bool {
   @tire.load < (@load else @tire.load) or @tire.speed < (@speed else @tire.speed)
 }
 
+// A pair that doesn't fit on the spacer is still tried bare.
+fn Job.spacer_under(
+  self,
+  tire: DrawnTire,
+  wheel: DrawnWheel,
+  offered: DrawnSpacer?,
+) -> DrawnSpacer? {
+  extra = 1000 * (wheel.offset_mm() - @wheel().offset_mm())
+  is_closer = (extra - thickness(offered)).abs() < extra.abs()
+  if is_closer and @fits(tire, wheel, offered) { offered } else { none }
+}
+
 // The cells of suggest's row for every alternative, best first.
-pub fn Job.listing(self) -> List<List<Text>> {
-  var ranked = List<(Int, Int, Int, Int, Int)>()
+pub fn Job.listing(self, offered: DrawnSpacer?) -> List<List<Text>> {
+  var ranked = List<((Int, Int, Int), Int, Int)>()
   for tire_at, tire in @tires {
     for wheel_at, wheel in @wheels {
-      if not @fits(tire, wheel) or (@rim is some(rim) and rim != wheel.rim) { continue }
-      furthest = @furthest(tire, wheel)
+      spacer = @spacer_under(tire, wheel, offered)
+      if not @fits(tire, wheel, spacer) or (@rim is some(rim) and rim != wheel.rim) { continue }
+      furthest = @furthest(tire, wheel, spacer)
       rank = ((@tire.rim - tire.rim).sign(), (tire.height() - @tire.height()).abs(), furthest)
-      if rank != (0, 0, 0) or @falls_short() {
-        ranked.push((rank.0, rank.1, rank.2, tire_at, wheel_at))
+      if rank != (0, 0, 0) or spacer is not none or @falls_short() {
+        ranked.push((rank, tire_at, wheel_at))
       }
     }
   }
 
   ranked.sort()
-  List.filled_by(ranked.size, at => @row(at + 1, ranked[at].3, ranked[at].4))
+  List.filled_by(ranked.size, at => @row(at + 1, ranked[at].1, ranked[at].2, offered))
 }
 
-fn Job.row(self, place: Int, tire_at: Int, wheel_at: Int) -> List<Text> {
+fn Job.row(
+  self,
+  place: Int,
+  tire_at: Int,
+  wheel_at: Int,
+  offered: DrawnSpacer? = none,
+) -> List<Text> {
   (tire, wheel) = (@tires[tire_at], @wheels[wheel_at])
-  (before, after) = (extremes(@tire, @wheel()), extremes(tire, wheel))
+  spacer = @spacer_under(tire, wheel, offered)
+  (before, after) = (extremes(@tire, @wheel()), extremes(tire, wheel, spacer))
   [
     "{place}",
     tire.marking(),
-    wheel.code(),
+    if spacer is some(used) {
+      "{wheel.code()} + {used.millimeters()} mm spacer"
+    } else {
+      wheel.code()
+    },
     signed(tire.height() - @tire.height()),
     sideways(after.0 - before.0),
     sideways(after.1 - before.1),
