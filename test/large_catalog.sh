@@ -30,3 +30,12 @@ The best 1 of 125,000 alternatives for coupe, rated at least 98Y, with changes i
   #  tire           wheel         height  inner edge  outer edge  catalog names
   1  245/35R20 98Y  8.5Jx20 ET35  +0.9    0           0           t5005 on w355
 END
+
+# On the spacer, the offsets from 48 to 57 clear too. The bare ET35 still comes first in the catalog.
+"$PROGRAM" suggest '245/40R19 98Y' '8.5Jx19 ET35' --studio studio --car coupe --top 2 --spacer 10 > out
+diff - out <<END
+The best 2 of 175,000 alternatives for coupe, rated at least 98Y, with changes in millimeters
+  #  tire           wheel                        height  inner edge  outer edge  catalog names
+  1  245/35R20 98Y  8.5Jx20 ET35                 +0.9    0           0           t5005 on w355
+  2  245/35R20 98Y  8.5Jx20 ET45 + 10 mm spacer  +0.9    0           0           t5005 on w455
+END
