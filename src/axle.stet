@@ -1,6 +1,6 @@
 // Finds the tire sizes that one axle can take, and the catalog pair that stands for each in a set.
 import ./clearance
-import ./fitment { Fitment }
+import ./fitment { Fitment, Spacer }
 import ./ratings
 import ./search { Brief, Catalog, Suggestion }
 import ./tires { TireSize }
@@ -148,15 +148,21 @@ spec fn holds(brief: Brief, tire: TireSize, wheel: WheelSize) -> Bool {
 
 // On the other wheel, the furthest edge would move more, or as much with that wheel no earlier.
 spec fn is_no_worse(brief: Brief, pair: Suggestion, other_at: Int, other: WheelSize) -> Bool {
-  own_move = furthest_move(brief.current, pair.fitment.tire, pair.fitment.wheel)
-  other_move = furthest_move(brief.current, pair.fitment.tire, other)
+  own_move = furthest_move(brief.current, pair.fitment.tire, pair.fitment.wheel, none)
+  other_move = furthest_move(brief.current, pair.fitment.tire, other, none)
   own_move < other_move or (own_move == other_move and pair.wheel <= other_at)
 }
 
 // How far the furthest of the four edges moves, in micrometers. That's the change in offset, plus
 // half of the larger change in width.
-pub spec fn furthest_move(current: Fitment, tire: TireSize, wheel: WheelSize) -> Int {
+pub spec fn furthest_move(
+  current: Fitment,
+  tire: TireSize,
+  wheel: WheelSize,
+  spacer: Spacer?,
+) -> Int {
   tire_growth = tire.width.units - current.tire.width.units
   rim_growth = (wheel.width.units - current.wheel.width.units) * 254
-  (wheel.offset.units - current.offset().units).abs() + max(tire_growth.abs(), rim_growth.abs()) / 2
+  (wheel.offset.units - (spacer?.units else 0) - current.offset().units).abs()
+    + max(tire_growth.abs(), rim_growth.abs()) / 2
 }

@@ -73,6 +73,14 @@ pub fn shortlist(catalog: Catalog, brief: Brief, top: Top) -> Shortlist {
     }
   }
 
+  // Nobody is told to fit a spacer that they didn't offer, or one that leaves the wheel no closer.
+  claim every suggestion in result.best {
+    (pair, now) = (suggestion.fitment, brief.current.offset())
+    pair.spacer is none
+      or (pair.spacer == brief.spacer
+        and (pair.offset() - now).abs() < (pair.wheel.offset - now).abs())
+  }
+
   var best = List<Suggestion>(), total: Size = 0
   for tire_at in 0..catalog.tires.size {
     invariant every kept in best { kept.tire < tire_at and is_sound(catalog, brief, kept) }
@@ -97,6 +105,13 @@ pub fn shortlist(catalog: Catalog, brief: Brief, top: Top) -> Shortlist {
 
   keep_best(edit best, top, each => sort_key(brief.current, each))
   Shortlist { best, total }
+}
+
+// Offering a spacer never costs an alternative, so `shortlist` still counts and ranks each one.
+pub proof fn spacer_loses_no_alternative(brief: Brief, tire: Tire, wheel: Wheel) {
+  require is_alternative(Brief { ..brief, spacer: none }, tire, wheel), brief.current.spacer is none
+
+  claim is_alternative(brief, tire, wheel)
 }
 
 // Returns the alternatives that have this tire.

@@ -118,7 +118,7 @@ pub fn shortlist(catalog: Catalog, axles: Axles, top: Top) -> Shortlist {
     }
 
     prove found.all_distinct(set => set.rear.tire)
-    if cutoff is some(last) { found.retain(set => axles.rank(set) <= last) }
+    if cutoff is some(last) { found = found.filter(set => axles.rank(set) <= last) }
     prove every other: MatchedSet {
       if is_sound(catalog, axles, other) and other.front == front {
         found.has(other) or count_better(best, other, set => axles.rank(set)) >= top
@@ -202,7 +202,40 @@ pub fn shortlist(catalog: Catalog, axles: Axles, top: Top) -> Shortlist {
     }
   }
 
+  prove every by_hand: MatchedSet {
+    if best.size < top
+        and axle.is_acceptable(catalog, axles.front, by_hand.front)
+        and axle.is_acceptable(catalog, axles.rear, by_hand.rear)
+        and go_together(axles, by_hand.front.fitment.tire, by_hand.rear.fitment.tire) {
+      any set in best { sizes(set) == sizes(by_hand) }
+    }
+  } by {
+    sizes_are_listed(axles, fronts, rears, best, by_hand)
+  }
+
   Shortlist { best, total }
+}
+
+// A list that has every match of two choices has any two of their sizes that go together.
+proof fn sizes_are_listed(
+  axles: Axles,
+  fronts: [Suggestion],
+  rears: [Suggestion],
+  listed: [MatchedSet],
+  wanted: MatchedSet,
+) {
+  require any front in fronts { front.fitment.tire == wanted.front.fitment.tire }
+  require any rear in rears { rear.fitment.tire == wanted.rear.fitment.tire }
+  require go_together(axles, wanted.front.fitment.tire, wanted.rear.fitment.tire)
+  require every front in fronts {
+    every rear in rears {
+      if go_together(axles, front.fitment.tire, rear.fitment.tire) {
+        listed.has(MatchedSet { front, rear })
+      }
+    }
+  }
+
+  claim any set in listed { sizes(set) == sizes(wanted) }
 }
 
 // Returns the sets that have this front.
@@ -279,7 +312,7 @@ spec fn total_change(axles: Axles, set: MatchedSet) -> Int {
 
 spec fn change(brief: Brief, pair: Suggestion) -> Int {
   height_change(brief, pair).abs()
-    + axle.furthest_move(brief.current, pair.fitment.tire, pair.fitment.wheel)
+    + axle.furthest_move(brief.current, pair.fitment.tire, pair.fitment.wheel, pair.fitment.spacer)
 }
 
 spec fn height_change(brief: Brief, pair: Suggestion) -> Int {
