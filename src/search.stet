@@ -240,10 +240,12 @@ pub fn rank(current: Fitment, new: Fitment) -> (Int, Millimeters, Millimeters) {
 
   group = (current.wheel.rim - new.wheel.rim).units.sign()
   height_change = (new.tire.height - current.tire.height).abs()
-  var furthest: Millimeters = 0
-  for edge in Edge.all {
-    furthest = max(furthest, fitment.movement(current, new, edge).abs())
-  }
+
+  // Two edges move with their middle, and apart or together by half of the change in width each.
+  tire_growth = new.tire.width - current.tire.width
+  rim_growth = units.millimeters(new.wheel.width) - units.millimeters(current.wheel.width)
+  spread = units.half(max(tire_growth.abs(), rim_growth.abs()))
+  furthest = (new.offset() - current.offset()).abs() + spread
 
   (group, height_change, furthest)
 }
