@@ -28,6 +28,29 @@ size is an alternative like any other.
 It exits with 1 if the new pair breaks a limit or there's no alternative or set, with 2 for input
 that it can't use, and with 3 if it can't write its output.
 
+## Wheel spacers
+A spacer between the hub and a wheel moves the wheel outward. `--spacer` gives `suggest` the thickness
+of one, in millimeters. It's above 0 and at most 100, with up to three decimals.
+
+    tmp/main suggest '245/40R19 98Y' '8.5Jx19 ET35' --studio example --car coupe --top 3 --spacer 10
+
+That puts the ET42 wheel on the spacer:
+
+    The best 3 of 6 alternatives for coupe, rated at least 98Y, with changes in millimeters
+      #  tire                 wheel                      height  inner edge   outer edge   catalog names
+      1  HL245/35R20 98Y XL   8.5Jx20 ET35               +0.9    0            0            Sport 20 reinforced on Turbine 20
+      2  HL245/35R20 98Y XL   9Jx20 ET42 + 10 mm spacer  +0.9    3.0 outward  3.0 outward  Sport 20 reinforced on Turbine 20 wide
+      3  255/30ZR21 (98Y) XL  9Jx21 ET37                 +7.8    7.0 inward   3.0 outward  Concept 21 on Blade 21
+
+A catalog wheel goes on the spacer if that brings its offset closer to the current wheel's. Otherwise
+it goes on bare, also when both ways are equally close. So against ET35, a 10 mm spacer goes under an
+ET44, and not under an ET40 or an ET30. There's one exception: a pair that would break a limit on the
+spacer, but fits bare, is listed bare. Spacers aren't stacked, and the current wheel has none.
+
+A wheel on the spacer counts as if its offset were less by the thickness, for the edges shown, the
+car's limits and the order. It's never the current size of wheel, even if it ends up in the same
+place. Each tire and wheel still make one row at most. `compare` and `sets` don't take the option.
+
 ## Sets for both axles
 `sets` takes the front tire and wheel, and then the rear ones. `--front` and `--rear` each name a row
 of cars.csv, which may be the same one.
@@ -109,14 +132,19 @@ Once the options, markings and files have been read into numbers and tables, the
 - The required ratings are those of `--load` and `--speed`, and the current tire's for whichever
   isn't given. Each suggestion has both ratings in the tables, on the required rating's row or a
   later one. Of a double load index such as 120/116, that's only the first.
-- More offset moves each edge of a tire and wheel inward, by just the amount added.
+- More offset moves each edge of a tire and wheel inward, by just the amount added. A spacer moves
+  each edge outward, by just its thickness.
+- A suggestion is on a spacer just when `--spacer` is given, that brings its offset closer, and it
+  keeps to the limits there. The limits, the order and the edges go by where the spacer puts it.
+  Each pair that's an alternative without `--spacer` is still one with it. A set has no spacer.
 - Each suggestion keeps to all the limits of the car that `--car` names, with no rounding.
 - Every catalog pair that meets these rules is counted exactly once, apart from any diameter that
-  `--rim` rules out, and the current size when the current tire meets the required ratings. They're
-  sorted as described above, with ties in the order of the tires and then of the wheels.
+  `--rim` rules out, and the current size when the current tire meets the required ratings. A wheel
+  that the spacer brings no closer is only tried bare. They're sorted as described above, with ties
+  in the order of the tires and then of the wheels.
 - The list has the first `--top` of them, or all if there are fewer. Each row has that pair's
   markings, and says "inward" or "outward" for the way that the inner and outer edges move. Those
-  are the tire's or the rim's, whichever is wider.
+  are the tire's or the rim's, whichever is wider. It names a spacer just when the pair is on one.
 - Given a studio, `compare` says that a pair is within the limits just when it meets those same
   rules on ratings and limits.
 - Each axle of a set meets its own required ratings, and keeps to the limits of the row that `--front`
@@ -138,7 +166,7 @@ The proofs stop at reading and at layout, so these are only tested:
   and accepting valid input and refusing the rest.
 - The printed figures and their rounding, the layout of the tables, and all other wording, such as
   `compare`'s table and its reasons, the catalog names, and the count of tires that were left out.
-  That includes the printed change in rake, and its sign.
+  That includes the spacer's printed thickness, and the printed change in rake and its sign.
 - That memory grows with the catalog and `--top`, and not with the number of alternatives or sets.
 
 The tests run `compare`, `suggest` and `sets` against a plain model, on generated studios and options,

@@ -12,6 +12,8 @@ ln -s "$PROGRAM" tmp/main
 # Each listing that README.md shows is the indented block after the line that introduces it.
 sed -n '/ranks the catalog.s alternatives:$/,/^[A-Z]/s/^    //p' README.md > listing
 test -s listing
+sed -n '/wheel on the spacer:$/,/^[A-Z]/s/^    //p' README.md > spaced
+test -s spaced
 sed -n '/ranks the catalog.s matched sets:$/,/^[A-Z]/s/^    //p' README.md > sets
 test -s sets
 
@@ -50,7 +52,7 @@ In millimeters, with edges measured from the center of the hub's face
   tire, top edge    339.3 up      343.3 up      4.0 up
 
 This is within the limits for coupe.
-$(cat listing sets)
+$(cat listing spaced sets)
 END
 
 # Each marking in README.md's table is read as the kind that its row names.
