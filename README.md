@@ -127,46 +127,67 @@ Twin wheels aren't covered. Tires are taken to be mounted singly, so of a double
 120/116, only the first is judged.
 
 ## What's proved, and what's tested
-Once the options, markings and files have been read into numbers and tables, these are proved:
-- A tire is only paired with a wheel of exactly its rim diameter.
-- The required ratings are those of `--load` and `--speed`, and the current tire's for whichever
-  isn't given. Each suggestion has both ratings in the tables, on the required rating's row or a
-  later one. Of a double load index such as 120/116, that's only the first.
-- More offset moves each edge of a tire and wheel inward, by just the amount added. A spacer moves
-  each edge outward, by just its thickness.
-- A suggestion is on a spacer just when `--spacer` is given, that brings its offset closer, and it
-  keeps to the limits there. The limits, the order and the edges go by where the spacer puts it.
-  Each pair that's an alternative without `--spacer` is still one with it. A set has no spacer.
-- Each suggestion keeps to all the limits of the car that `--car` names, with no rounding.
-- Every catalog pair that meets these rules is counted exactly once, apart from any diameter that
-  `--rim` rules out, and the current size when the current tire meets the required ratings. A wheel
-  that the spacer brings no closer is only tried bare. They're sorted as described above, with ties
-  in the order of the tires and then of the wheels.
-- The list has the first `--top` of them, or all if there are fewer. Each row has that pair's
-  markings, and says "inward" or "outward" for the way that the inner and outer edges move. Those
-  are the tire's or the rim's, whichever is wider. It names a spacer just when the pair is on one.
-- Given a studio, `compare` says that a pair is within the limits just when it meets those same
-  rules on ratings and limits.
-- Each axle of a set meets its own required ratings, and keeps to the limits of the row that `--front`
-  or `--rear` names. It has the first such tire of its size, on the wheel that moves the edges least.
-- No set changes the rake by more than `--rake`, the step between the rims, or which tire is wider.
-- Every two sizes that meet these rules are counted as exactly one set, apart from any front diameter
-  that `--rim` rules out, and the current sizes when both current tires meet their required ratings.
-  The list has the first `--top` of them, in the order described above. Each has a row for the front
-  and then one for the rear, with its markings and the way that its edges move.
-- A command that gives an answer prints it and exits with 0, or with 1 just when the new pair breaks
-  a rule or there's no alternative or set. It exits with 2 if it refuses its input, and with 3 if it
-  can't write its output.
+The rules below are proved, once the options, markings and files have been read into numbers and
+tables. The reading, the printed numbers and the layout are only tested, as the last list says.
+
+For any tire and wheel:
 - The width, sidewall, height and edges follow exactly from a marking's numbers.
-- No wheel that's read is wider than its diameter.
+- No wheel is wider than its diameter.
+- A tire is only paired with a wheel of exactly its rim diameter.
+- More offset moves each edge inward, by just the amount added. A spacer moves each edge outward, by
+  just its thickness.
+
+For `suggest` and `compare`:
+- The required ratings are those of `--load` and `--speed`, and the current tire's for whichever
+  isn't given.
+- Each suggestion meets both ratings, going by the order of the tables. A rating that's missing or
+  isn't in its table never does.
+- Each suggestion keeps to all the limits of the car that `--car` names, with no rounding.
+- Every catalog pair that meets these rules counts as exactly one alternative. The exceptions are a
+  diameter that `--rim` rules out, and the current size when the current tire meets the ratings.
+- The list has the best `--top` alternatives, or all if there are fewer, in the order described above.
+  Ties are in the order of the tires, and then of the wheels.
+- Each row has its pair's markings, and says "inward" or "outward" for the way that its edges move.
+  The edges are the tire's or the rim's, whichever is wider.
+- Given a studio, `compare` says that a pair is within the limits just when it meets the same ratings
+  and limits.
+
+With `--spacer`:
+- A wheel goes on the spacer just when that brings its offset closer and the pair keeps to the limits
+  there. Otherwise it's only tried bare. So if the spacer brings a wheel no closer, a pair that would
+  only fit on it is left out.
+- The limits, the order and the edges go by where the spacer puts the wheel.
+- A row names a spacer just when its wheel is on one. Without the option, no wheel is.
+- Each pair that's an alternative without the option is still one with it.
+
+For `sets`:
+- Each axle meets its own required ratings, and keeps to the limits that `--front` or `--rear` names.
+- Each axle has the first tire of its size that meets the ratings, on the wheel whose furthest edge
+  moves least, with no spacer.
+- No set changes the rake by more than `--rake`. None changes the step between the rims, or which
+  tire is wider.
+- Any two tire sizes that meet these rules count as exactly one set. The exceptions are a front
+  diameter that `--rim` rules out, and the current sizes when both current tires meet their ratings.
+- The list has the best `--top` sets, in the order described above. Each has a row for the front and
+  then one for the rear, with its markings and the way that its edges move.
+
+For every command:
+- It prints its whole answer, or exits with 3 if it can't. That doesn't hold for `--help`, which
+  exits with 101 if it can't be written.
+- Having answered, it exits with 1 if the new pair breaks a rule or there's no alternative or set, and
+  otherwise with 0. If it refuses a marking, a file, a car or a rating, it exits with 2.
 - The program's own code never overflows or indexes out of range.
 
-The proofs stop at reading and at layout, so these are only tested:
-- Reading options, markings and CSV files. That includes keeping every row of a file, in its order,
-  and accepting valid input and refusing the rest.
-- The printed figures and their rounding, the layout of the tables, and all other wording, such as
-  `compare`'s table and its reasons, the catalog names, and the count of tires that were left out.
-  That includes the spacer's printed thickness, and the printed change in rake and its sign.
+These are only tested:
+- That valid input gets an answer, and that the rest is refused. The proofs say what an answer has to
+  be, and not that there is one.
+- Reading options, markings and CSV files. That includes the defaults for `--top` and `--rake`, the
+  exit code for a bad option, and keeping every row of a file, in its order.
+- Every printed number, with its sign and rounding. That includes the count in a list's title, the
+  changes in height and rake, and the spacer's thickness.
+- Laying out a list, so that each of its rows is printed, in order.
+- All other wording, such as `compare`'s table with its "inward" and "outward", its reasons, the
+  catalog names, and the note on tires that were left out.
 - That memory grows with the catalog and `--top`, and not with the number of alternatives or sets.
 
 The tests run `compare`, `suggest` and `sets` against a plain model, on generated studios and options,
