@@ -973,3 +973,123 @@ test "sets prints what a plain model does" (drawn: SetsJob) with scenarios {
     }
   })
 }
+
+// Runs a test's commands on a studio that lists a trailer tire before a truck tire of its size.
+fn with_truck_studio(scene: fn()) {
+  with_tool(() => {
+    write_file("s/loads.csv", "rating,kg\n95,690\n98,750\n100,800\n120,1400\n124,1600\n")
+    write_file("s/speeds.csv", "rating,kmh\nM,130\nN,140\nR,170\nW,270\nY,300\n")
+    write_catalog(["Hauler,ST235/80R16 124N", "Road,LT235/80R16 120R"], ["Steel,7Jx16 ET0"])
+    scene()
+  })
+}
+
+const truck = "'LT235/85R16 120N' '7Jx16 ET0'"
+const for_truck = "--studio s --car truck"
+
+test "suggest doesn't offer a trailer tire for a truck" with scenarios {
+  with_truck_studio(() => {
+    expect run_command("suggest {truck} {for_truck}") == printed("""
+      1 alternative for truck, rated at least 120N, with changes in millimeters
+        #  tire              wheel      height  inner edge  outer edge  catalog names
+        1  LT235/80R16 120R  7Jx16 ET0  -23.5   0           0           Road on Steel
+      """)
+  })
+}
+
+test "in a set, a trailer tire doesn't hide the truck tire of its size" with scenarios {
+  with_truck_studio(() => {
+    expect run_command("sets {truck} {truck} --studio s --front truck --rear truck") == printed("""
+      1 set for truck and truck, rated at least 120N and 120N, with changes in millimeters
+        #  axle   tire              wheel      height  inner edge  outer edge  rake  catalog names
+        1  front  LT235/80R16 120R  7Jx16 ET0  -23.5   0           0           0     Road on Steel
+           rear   LT235/80R16 120R  7Jx16 ET0  -23.5   0           0                 Road on Steel
+      """)
+  })
+}
+
+test "each axle of a set goes by its own current tire's letters" with scenarios {
+  with_truck_studio(() => {
+    trailer = "'ST235/85R16 120N' '7Jx16 ET0'"
+    for (operands, front, rear) in [
+      ("{truck} {trailer}", "LT235/80R16 120R", "ST235/80R16 124N"),
+      ("{trailer} {truck}", "ST235/80R16 124N", "LT235/80R16 120R"),
+    ] {
+      output = run_command("sets {operands} --studio s --front truck --rear truck").stdout
+      lines = output.lines()
+      expect lines.size == 4 and cells(lines[2])[2] == front and cells(lines[3])[1] == rear
+    }
+  })
+}
+
+test "compare rejects a trailer tire for a truck" with scenarios {
+  with_truck_studio(() => {
+    expect run_command("compare {truck} 'ST235/80R16 124M' '7Jx16 ET0' {for_truck}") == printed(
+      """
+        In millimeters, with edges measured from the center of the hub's face
+                            now            new            change
+          overall height    805.9          782.4          -23.5
+          sidewall          199.8          188.0          -11.8
+          tire width        235.0          235.0          0
+          rim width         177.8          177.8          0
+          tire, inner edge  117.5 inward   117.5 inward   0
+          tire, outer edge  117.5 outward  117.5 outward  0
+          rim, inner edge   88.9 inward    88.9 inward    0
+          rim, outer edge   88.9 outward   88.9 outward   0
+          tire, top edge    403.0 up       391.2 up       11.8 down
+
+        This is outside the limits for truck
+          the speed symbol M is below N
+          the tire is for trailers only
+        """,
+      exit_code: 1,
+    )
+  })
+}
+
+test "a temporary spare is compare's last reason, and is only judged given a studio"
+    with scenarios {
+  with_truck_studio(() => {
+    operands = "{truck} T235/80R16 '7Jx16 ET40'"
+    (exit_code, lines) = verdict("{operands} {for_truck}")
+    expect exit_code == 1
+    expect lines[1..] == [
+      "  it reaches 7.5 mm too far inward",
+      "  the tire has no load index or speed symbol",
+      "  the tire is a temporary spare",
+    ]
+
+    expect run_command("compare {operands}").exit_code == 0
+  })
+}
+
+test "a trailer may have a trailer tire or a truck tire, but not a temporary spare" with scenarios {
+  with_truck_studio(() => {
+    write_file("s/cars.csv", car_columns + "trailer,150,175,830,4,15,55,90\n")
+    write_catalog(
+      ["Spare,T195/95R16 120M", "Hauler,ST235/80R16 124N", "Road,LT235/80R16 120R"],
+      ["Narrow,6Jx16 ET0"],
+    )
+    expect run_command("suggest 'ST235/85R16 120M' '6Jx16 ET0' --studio s --car trailer")
+      == printed("""
+        2 alternatives for trailer, rated at least 120M, with changes in millimeters
+          #  tire              wheel      height  inner edge  outer edge  catalog names
+          1  ST235/80R16 124N  6Jx16 ET0  -23.5   0           0           Hauler on Narrow
+          2  LT235/80R16 120R  6Jx16 ET0  -23.5   0           0           Road on Narrow
+        """)
+  })
+}
+
+test "the note on unjudged ratings counts a trailer tire like any other" with scenarios {
+  with_truck_studio(() => {
+    write_catalog(["Unmarked,ST235/80R16", "Hauler,ST235/80R16 124N"], ["Steel,7Jx16 ET0"])
+    expect run_command("suggest {truck} {for_truck}") == printed(
+      """
+        No alternatives for truck, rated at least 120N.
+
+        Left out 1 tire whose ratings aren't marked or aren't in the tables, such as ST235/80R16.
+        """,
+      exit_code: 1,
+    )
+  })
+}
