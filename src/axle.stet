@@ -1,7 +1,6 @@
 // Finds the tire sizes that one axle can take, and the catalog pair that stands for each in a set.
 import ./clearance
 import ./fitment { Fitment, Spacer }
-import ./ratings
 import ./search { Brief, Catalog, Suggestion }
 import ./tires { TireSize }
 import ./wheels { WheelSize }
@@ -97,8 +96,7 @@ fn on_best_wheel(catalog: Catalog, brief: Brief, tire_at: Size) -> Suggestion? {
   best
 }
 
-// The pair is acceptable, with the first tire of its size that meets the ratings, on its best
-// wheel.
+// The pair is acceptable, with the first suitable tire of its size, on its best wheel.
 pub spec fn is_choice(catalog: Catalog, brief: Brief, pair: Suggestion) -> Bool {
   is_acceptable(catalog, brief, pair)
     and not is_stocked_before(catalog, brief, pair.fitment.tire, pair.tire)
@@ -123,12 +121,10 @@ spec fn is_from(catalog: Catalog, pair: Suggestion) -> Bool {
     and pair.fitment.spacer is none
 }
 
-// An earlier tire has this size and meets the ratings.
+// An earlier tire has this size and is suitable.
 spec fn is_stocked_before(catalog: Catalog, brief: Brief, size: TireSize, tire_at: Int) -> Bool {
   any at, listed in catalog.tires {
-    at < tire_at
-      and listed.tire.size == size
-      and ratings.is_rated_for(brief.needed, listed.tire.ratings)
+    at < tire_at and listed.tire.size == size and search.is_suitable(brief, listed.tire)
   }
 }
 

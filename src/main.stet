@@ -153,11 +153,17 @@ fn read_brief(
 
   car = studio.read_car(folder, car_name)
   needed = requirement(studio.read_tables(folder), current.tire, load, speed, load_option)
-  Brief { current: current.fitment, current_ratings: current.tire.ratings, car, needed }
+  Brief {
+    current: current.fitment,
+    current_service: current.tire.service,
+    current_ratings: current.tire.ratings,
+    car,
+    needed,
+  }
 }
 
-// The brief has the current pair and its ratings, the named car's limits, the folder's tables and
-// the right required ratings.
+// The brief has the current pair, its tire's service and ratings, the named car's limits, the
+// folder's tables and the right required ratings.
 spec fn is_brief_for(
   brief: Brief,
   folder: Path,
@@ -167,6 +173,7 @@ spec fn is_brief_for(
   speed: Text?,
 ) -> Bool {
   brief.current == current.fitment
+    and brief.current_service == current.tire.service
     and brief.current_ratings == current.tire.ratings
     and brief.car.name == car_name
     and any studio.read_car(from, _) returned car { from == folder and car == brief.car }

@@ -754,7 +754,12 @@ fn write_studio(job: Job) {
 }
 
 test "suggest prints what a plain model does" (drawn: Job, offered: DrawnSpacer) with scenarios {
-  job = each(drawn, drawn.stocked_with_current_size(), drawn.stocked_with_each_offset())
+  job = each(
+    drawn,
+    drawn.stocked_with_current_size(),
+    drawn.stocked_with_each_offset(),
+    drawn.stocked_with_each_prefix(),
+  )
   spacer: DrawnSpacer? = each(none, offered)
   with_tool(() => {
     write_studio(job)

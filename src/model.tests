@@ -5,7 +5,18 @@
 type Pick = Int where 0 <= it <= 2
 type Few<T> = List<T> where it.size <= 8
 
-pub data DrawnTire { width: Pick, sidewall: Pick, rim: Pick, load: Pick, speed: Pick }
+const prefixes: [Str; 6] = ["", "ST", "T", "P", "LT", "HL"]
+type Prefix = Int where 0 <= it <= 5
+
+pub data DrawnTire {
+  prefix: Prefix,
+  width: Pick,
+  sidewall: Pick,
+  rim: Pick,
+  load: Pick,
+  speed: Pick,
+}
+
 pub data DrawnWheel { width: Pick, rim: Pick, offset: Pick }
 pub data DrawnCar { inner: Pick, outer: Pick, height: Pick, change: Pick, rim: Pick, shares: Pick }
 
@@ -30,7 +41,7 @@ const speeds: [Str; 3] = ["U", "H", "V"]
 const rims: [Str; 3] = ["19", "19.5", "20"]
 
 pub fn DrawnTire.marking(self) -> Text {
-  "{@millimeters()}/{@percent()}R{rims[@rim]} {loads[@load]}{speeds[@speed]}"
+  "{prefixes[@prefix]}{@millimeters()}/{@percent()}R{rims[@rim]} {loads[@load]}{speeds[@speed]}"
 }
 
 fn DrawnTire.millimeters(self) -> Int { [245, 254, 235][@width] }
@@ -78,11 +89,15 @@ fn Job.wheel(self) -> DrawnWheel {
 }
 
 // A drawn catalog seldom has the current size. This one has the current wheel first, and every
-// other tire in the current size, with the ratings that were drawn.
+// other tire in the current size, with the prefix and ratings that were drawn.
 pub fn Job.stocked_with_current_size(self) -> Job {
   tires = List.filled_by(@tires.size, at => {
     tire = @tires[at]
-    if at % 2 == 0 { DrawnTire { ..@tire, load: tire.load, speed: tire.speed } } else { tire }
+    if at % 2 == 0 {
+      DrawnTire { ..tire, width: @tire.width, sidewall: @tire.sidewall, rim: @tire.rim }
+    } else {
+      tire
+    }
   })
 
   wheels = List.filled_by(@wheels.size, at => if at == 0 { @wheel() } else { @wheels[at] })
@@ -101,6 +116,12 @@ pub fn Job.stocked_with_each_offset(self) -> Job {
     speed: none,
     rim: none,
   }
+}
+
+// The same, but with the current tire under every prefix.
+pub fn Job.stocked_with_each_prefix(self) -> Job {
+  tires = List.filled_by(prefixes.size, prefix => DrawnTire { ..@tire, prefix })
+  Job { ..@stocked_with_each_offset(), tires }
 }
 
 pub fn Job.operands(self) -> Text { "'{@tire.marking()}' '{@wheel().code()}'" }
@@ -152,6 +173,7 @@ pub fn Job.fits(self, tire: DrawnTire, wheel: DrawnWheel, spacer: DrawnSpacer? =
   [inner, outer, height, change, rim, least, greatest] = @car.limits()
   (tire_width, rim_width) = (tire.millimeters() * 1000, wheel.inches() * 25_400)
   tire.rim == wheel.rim
+    and (prefixes[tire.prefix] is not "ST" | "T" or tire.prefix == @tire.prefix)
     and tire.load >= (@load else @tire.load)
     and tire.speed >= (@speed else @tire.speed)
     and edges(tire, wheel, spacer).all(edge => -inner * 1000 <= edge <= outer * 1000)

@@ -38,6 +38,7 @@ pub fn needing(load: Str, speed: Str) -> Requirement {
 pub fn for_coupe() -> Brief {
   Brief {
     current: mounted("245/40R19", "8.5Jx19 ET35"),
+    current_service: :general,
     current_ratings: Ratings { load: "98", speed: "H" },
     car: coupe(),
     needed: needing("98", "H"),

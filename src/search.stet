@@ -3,7 +3,7 @@ import ./clearance { Car }
 import ./fitment { Edge, Fitment, Spacer }
 import ./ranking { Top, count_better, keep_best }
 import ./ratings { Requirement }
-import ./tires { Ratings, Tire }
+import ./tires { Ratings, Service, Tire }
 import ./units { MarkedInches, Millimeters }
 import ./wheels { Wheel }
 
@@ -14,6 +14,7 @@ pub data Catalog { tires: List<CatalogTire>, wheels: List<CatalogWheel> }
 // What an alternative is judged against.
 pub data Brief {
   current: Fitment,
+  current_service: Service,
   current_ratings: Ratings?,
   car: Car,
   needed: Requirement,
@@ -65,6 +66,12 @@ pub fn shortlist(catalog: Catalog, brief: Brief, top: Top) -> Shortlist {
   claim result.total == catalog.tires.sum(listed => wheels_that_suit(catalog, brief, listed.tire))
   claim result.best.size == min(top, result.total)
   claim result.best.is_empty() == not has_alternative(catalog, brief)
+
+  // Nobody is offered a trailer tire or a temporary spare, unless that's what they have.
+  claim every suggestion in result.best {
+    catalog.tires.get(suggestion.tire) is some(listed)
+      and (listed.tire.service == :general or listed.tire.service == brief.current_service)
+  }
 
   // Someone whose tire is too weak is never told that there's nothing, if compare accepts a pair.
   claim if result.best.is_empty() and brief.rim is none {
@@ -207,8 +214,14 @@ spec fn spacer_under(brief: Brief, tire: Tire, wheel: Wheel) -> Spacer? {
 // The rules that every suggestion keeps. compare's verdict is proved against these too.
 pub spec fn meets_rules(brief: Brief, tire: Tire, wheel: Wheel, spacer: Spacer?) -> Bool {
   tire.size.rim == wheel.size.rim
-    and ratings.is_rated_for(brief.needed, tire.ratings)
+    and is_suitable(brief, tire)
     and clearance.is_within_limits(brief.car, brief.current.tire, tire.size, wheel.size, spacer)
+}
+
+// The rules on a tire that don't depend on its size.
+pub spec fn is_suitable(brief: Brief, tire: Tire) -> Bool {
+  ratings.is_rated_for(brief.needed, tire.ratings)
+    and tires.is_made_for(brief.current_service, tire.service)
 }
 
 // The better rank comes first. Ties are in the order of the tires, and then of the wheels.

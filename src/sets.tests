@@ -6,6 +6,7 @@ import ./samples { catalog_of, coupe, mounted, needing }
 fn roomy(tire: Str, wheel: Str) -> Brief {
   Brief {
     current: mounted(tire, wheel),
+    current_service: :general,
     current_ratings: tires.parse(tire).ratings,
     car: Car { ..coupe(), inner: 250, outer: 250, height_change: 20, min_rim_width: 50 },
     needed: needing("98", "H"),

@@ -19,7 +19,16 @@ pub data TireSize { width: Extent, height: Extent, rim: MarkedInches }
 // `dual_load` is the second index in 120/116S, for tires that are mounted in pairs.
 pub data Ratings { load: Text, dual_load: Text? = none, speed: Text }
 
-pub data Tire { marking: Text, size: TireSize, ratings: Ratings? }
+// What a tire is made for. ST before its size marks a trailer's, and T a temporary spare.
+pub type Service = general | trailer | temporary_spare
+
+pub data Tire { marking: Text, service: Service, size: TireSize, ratings: Ratings? }
+
+// A trailer tire or a temporary spare only replaces one of its own kind.
+pub spec fn is_made_for(current: Service, offered: Service) -> Bool {
+  (offered != :trailer or current == :trailer)
+    and (offered != :temporary_spare or current == :temporary_spare)
+}
 
 pub fn TireSize.sidewall(self) -> Millimeters { units.half(@height - units.millimeters(@rim)) }
 
@@ -47,16 +56,23 @@ fn inch_size(height: MarkedInches, width: MarkedInches, rim: MarkedInches) -> Ti
 pub fn parse(text: Str) -> Tire {
   normal = marking.normalize(text)
   var scanner = scan.new(normal)
+  service = read_service(edit scanner)
   size = read_size(edit scanner)
   ratings = read_ratings(edit scanner)
   while eat_one_of(edit scanner, ["XL", "RF", "M+S"]) {}
   if scanner.skip_to_token() is not none { fail Problem.bad_ratings }
-  Tire { marking: normal, size, ratings }
+  Tire { marking: normal, service, size, ratings }
 }
 
-// The letters for a tire's service and construction don't change its nominal size.
+fn read_service(edit scanner: Scanner) -> Service {
+  if scanner.eat_token("ST") { return :trailer }
+  if scanner.eat_token("T") { return :temporary_spare }
+  _ = eat_one_of(edit scanner, ["P", "LT", "HL"])
+  :general
+}
+
+// The letters for a tire's construction, and any after its rim, don't change its nominal size.
 fn read_size(edit scanner: Scanner) -> TireSize {
-  _ = eat_one_of(edit scanner, ["P", "LT", "HL", "ST", "T"])
   first = eat_number(edit scanner) else fail Problem.not_a_tire
   is_metric = scanner.eat_token("/")
   if not is_metric and not scanner.eat_token("x") {

@@ -1,5 +1,6 @@
 expect parse("245/40R19 98Y") == Tire {
   marking: "245/40R19 98Y",
+  service: :general,
   size: TireSize { width: 245, height: 678.6, rim: 19 },
   ratings: Ratings { load: "98", speed: "Y" },
 }
@@ -10,6 +11,20 @@ test "other spellings have the same size" {
   text = each("P245/40R19", "245/40 zr 19", "LT245/40-19", "245/40RF19 98Y XL", "245/40R19C M+S")
   expect parse(text).size == parse("245/40R19").size
 }
+
+test "only the letters before a size say what a tire is made for, however they're written" {
+  // The last T is a speed symbol.
+  rest = "{each("", " ")}{each("235/80R16", "31x10.50R15LT")}{each("", " 99T")}"
+  expect parse("{each("ST", " st")}{rest}").service == :trailer
+  expect parse("{each("T", " t")}{rest}").service == :temporary_spare
+}
+
+expect parse("{each("", "P", "LT", "lt ", "HL")}235/80R16 99T").service == :general
+
+// No other place or spacing hides the letters of a trailer tire or a spare.
+expect parse(
+  each("LTST235/80R16", "PT235/80R16", "S T235/80R16", "235/80R16ST", "235/80R16 99T ST")
+) fails _
 
 test "ratings are kept as they're marked" {
   expect parse("245/40ZR19").ratings is none
