@@ -13,11 +13,10 @@
 3. More offset always moves the wheel inward, if it stays bare or on the same spacer.
 4. Nothing that I'm offered sticks out of the wheel opening, or changes the tire's height by more
    than my limit, even by less than the printed figures show.
-5. No catalog pair that meets my limits and ratings is overlooked or listed twice, and the best comes
-   first. The size that I have is left out only when my tire is already good enough.
+5. No catalog pair that meets my rules is overlooked or listed twice, and the best comes first. The
+   size that I have is left out only when my tire is already good enough.
 6. The dimensions are what the marking says. One that can't be read is refused, not guessed at.
-7. `compare` holds a pair to the same limits and ratings as `suggest`, and its exit code agrees with
-   its verdict.
+7. `compare` holds a pair to the same rules as `suggest`, and its exit code agrees with its verdict.
 8. No set tilts the car by more than my rake limit, changes the step between its rims, or changes
    which tire is wider.
 9. Each axle of a set keeps its own limits and ratings, on a wheel of exactly its tire's rim diameter.
@@ -26,6 +25,7 @@
 11. A spacer moves a wheel outward, by exactly its thickness.
 12. A row names the spacer just when its figures depend on it.
 13. Without `--spacer`, no wheel is on a spacer.
+14. I'm never offered a trailer tire or a temporary spare, unless it replaces one of its own kind.
 
 ## Other rules
 - A size that gives no height, such as 7.50R16 or 185R14, is refused. So is a rim diameter in
@@ -40,10 +40,12 @@
   nor marked stops the command, with a message that names the option for it. One that isn't in its
   table stops it too.
 - A catalog tire whose ratings are missing or unknown is left out, and `suggest` says how many were.
-  With `--rim`, it counts only those of that diameter.
+  With `--rim`, it counts only those of that diameter. It counts trailer tires and spares too.
 - A row that can't be read stops the command, and so does a repeated rating or car. The message gives
   the file and the line. A file that's empty, or whose header lacks a column, stops it too.
 - A limit may be reached exactly. The current tire and wheel needn't be within the limits themselves.
+- If a trailer tire or a temporary spare can't replace the current tire, that's `compare`'s last
+  reason: "the tire is for trailers only" or "the tire is a temporary spare".
 - `compare` treats a tire and a wheel of different diameters as input that it can't use.
 - To `suggest`, each row of a catalog is a product of its own, so a row that's repeated is listed
   twice. `sets` goes by tire sizes, and lists each set once.

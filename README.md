@@ -21,6 +21,10 @@ height wins, and then the pair whose edges stay closest. That goes by whichever 
 rim's four edges moves furthest, so it may be one that the list doesn't show. `--rim 20` lists just
 one diameter. The required ratings are the current tire's, unless you give `--load` or `--speed`.
 
+A size that begins with ST is a trailer tire, and one that begins with T is a temporary spare. Either
+may only replace a tire whose size begins with the same letters, and any other tire may replace any.
+That holds for `suggest`, for each axle in `sets`, and for `compare` when it's given a studio.
+
 The current size of tire on the current size of wheel is left out if the current tire meets the
 required ratings. If its load or speed rating is lower, isn't marked or isn't in its table, that
 size is an alternative like any other.
@@ -77,9 +81,11 @@ The axles also have to match:
 
 A set is a front tire size with a rear tire size, and is listed once however many products make it.
 Sizes are the same if their width, height and rim diameter are. Each axle shows the catalog's first
-tire of that size that meets its ratings. Of the wheels within the limits, it's on the one whose
-furthest edge moves least, or the first of those that tie. One axle may stay as it is. The set of
-both current tire sizes is left out if both current tires meet their required ratings.
+tire of that size that meets its ratings and the rule on ST and T. Of the wheels within the limits,
+it's on the one whose furthest edge moves least, or the first of those that tie.
+
+One axle may stay as it is. The set of both current tire sizes is left out if both current tires meet
+their required ratings.
 
 Larger front rims come first, then the same diameter, then smaller ones. Within each group the least
 total change wins, which adds up each axle's change in height and its furthest edge's move, without
@@ -142,6 +148,8 @@ For `suggest` and `compare`:
   isn't given.
 - Each suggestion meets both ratings, going by the order of the tables. A rating that's missing or
   isn't in its table never does.
+- No suggestion is a trailer tire or a temporary spare, unless the current tire is of the same kind.
+  Telling the kind from a marking's letters is only tested.
 - Each suggestion keeps to all the limits of the car that `--car` names, with no rounding.
 - Every catalog pair that meets these rules counts as exactly one alternative. The exceptions are a
   diameter that `--rim` rules out, and the current size when the current tire meets the ratings.
@@ -149,8 +157,8 @@ For `suggest` and `compare`:
   Ties are in the order of the tires, and then of the wheels.
 - Each row has its pair's markings, and says "inward" or "outward" for the way that its edges move.
   The edges are the tire's or the rim's, whichever is wider.
-- Given a studio, `compare` says that a pair is within the limits just when it meets the same ratings
-  and limits.
+- Given a studio, `compare` says that a pair is within the limits just when it meets the same rules
+  on ratings, kinds of tire and limits.
 
 With `--spacer`:
 - A wheel goes on the spacer just when that brings its offset closer and the pair keeps to the limits
@@ -162,7 +170,8 @@ With `--spacer`:
 
 For `sets`:
 - Each axle meets its own required ratings, and keeps to the limits that `--front` or `--rear` names.
-- Each axle has the first tire of its size that meets the ratings, on the wheel whose furthest edge
+- An axle only gets a trailer tire or a temporary spare if its own current tire is of the same kind.
+- Each axle has the first tire of its size that meets those rules, on the wheel whose furthest edge
   moves least, with no spacer.
 - No set changes the rake by more than `--rake`. None changes the step between the rims, or which
   tire is wider.

@@ -45,7 +45,7 @@ pub fn choices(catalog: Catalog, brief: Brief) -> List<Suggestion> {
     }
 
     size = listed.tire.size
-    if seen.has(size) or not brief.needed.accepts(listed.tire.ratings) { continue }
+    if seen.has(size) or not brief.accepts(listed.tire) { continue }
     seen.add(size)
     if brief.wants_rim(size.rim) and on_best_wheel(catalog, brief, tire_at) is some(choice) {
       found.push(choice)

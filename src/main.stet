@@ -252,7 +252,9 @@ fn compare(current: Setup, new: Setup, options: Compare) -> Answer {
     .filter(limit => not car.keeps(limit, current.fitment, new.fitment))
     .map(limit => report.broken_limit(limit, car, current.fitment, new.fitment))
 
-  objections = broken_limits + report.shortfalls(needed, new.tire.ratings)
+  objections = broken_limits
+    + report.shortfalls(needed, new.tire.ratings)
+    + report.wrong_service(current.tire.service, new.tire.service)
   Answer { text: "{comparison}\n{report.verdict(car, objections)}", fits: objections.is_empty() }
 }
 

@@ -6,7 +6,7 @@ import ./fitment { Edge, Fitment, Spacer }
 import ./ratings { Requirement, Table, Tables }
 import ./search { Brief, Catalog, Shortlist, Suggestion }
 import ./sets { Axles, MatchedSet }
-import ./tires { Ratings, Tire }
+import ./tires { Ratings, Service, Tire }
 import ./units { MarkedInches, Millimeters, exact }
 import ./wheels { Wheel }
 
@@ -122,6 +122,14 @@ pub fn shortfalls(needed: Requirement, offered: Ratings?) -> List<Text> {
 
 fn shortfall(kind: Str, table: Table, offered: Str, needed: Str) -> Text {
   "the {kind} {offered} {if table.has(offered) { "is below {needed}" } else { "isn't in the table" }}"
+}
+
+// Gives a reason if the offered tire isn't made for the current one's job.
+pub fn wrong_service(current: Service, offered: Service) -> List<Text> {
+  claim result.is_empty() == tires.is_made_for(current, offered)
+
+  if offered.may_replace(current) { return [] }
+  ["the tire is {if offered == :trailer { "for trailers only" } else { "a temporary spare" }}"]
 }
 
 pub fn alternatives(catalog: Catalog, brief: Brief, found: Shortlist) -> Text {

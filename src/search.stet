@@ -24,6 +24,12 @@ pub data Brief {
 
 pub fn Brief.wants_rim(self, rim: MarkedInches) -> Bool { (@rim else rim) == rim }
 
+pub fn Brief.accepts(self, tire: Tire) -> Bool {
+  claim result == is_suitable(self, tire)
+
+  tire.service.may_replace(@current_service) and @needed.accepts(tire.ratings)
+}
+
 // Returns the pair on the spacer, if that brings its offset closer to the current wheel's and it
 // keeps to the limits there. Otherwise it returns it bare, or none if it breaks a limit that way.
 fn Brief.fit(self, bare: Fitment) -> Fitment? {
@@ -134,7 +140,7 @@ fn alternatives_with(catalog: Catalog, brief: Brief, tire_at: Size) -> List<Sugg
   claim result.size == wheels_that_suit(catalog, brief, catalog.tires[tire_at].tire)
 
   tire = catalog.tires[tire_at].tire
-  if not brief.wants_rim(tire.size.rim) or not brief.needed.accepts(tire.ratings) { return [] }
+  if not brief.wants_rim(tire.size.rim) or not brief.accepts(tire) { return [] }
 
   needs_stronger_tire = not brief.needed.accepts(brief.current_ratings)
   var found = List<Suggestion>()

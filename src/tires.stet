@@ -24,6 +24,12 @@ pub type Service = general | trailer | temporary_spare
 
 pub data Tire { marking: Text, service: Service, size: TireSize, ratings: Ratings? }
 
+pub fn Service.may_replace(self, current: Service) -> Bool {
+  claim result == is_made_for(current, self)
+
+  self == :general or self == current
+}
+
 // A trailer tire or a temporary spare only replaces one of its own kind.
 pub spec fn is_made_for(current: Service, offered: Service) -> Bool {
   (offered != :trailer or current == :trailer)
