@@ -594,6 +594,38 @@ test "a row doesn't name a spacer that its pair would stick out on" with scenari
   })
 }
 
+test "a pair that only fits on the spacer is listed on it, though that's no closer" with scenarios {
+  with_tool(() => {
+    write_file("s/cars.csv", car_columns + "coupe,165,100,700,2,18,82,100\n")
+    write_catalog(
+      ["Tourer 20,255/35R20 100Y", "Sport 19,245/40R19 98Y"],
+      ["Turbine,9Jx20 ET40", "Mesh,8.5Jx19 ET35"],
+    )
+    expect run_command("suggest {stock} {for_coupe} --spacer 10") == printed("""
+      1 alternative for coupe, rated at least 98Y, with changes in millimeters
+        #  tire            wheel                      height  inner edge  outer edge    catalog names
+        1  255/35R20 100Y  9Jx20 ET40 + 10 mm spacer  +7.9    0           10.0 outward  Tourer 20 on Turbine
+      """)
+  })
+}
+
+test "the current size is listed if it only fits on the spacer" with scenarios {
+  with_tool(() => {
+    write_file("s/cars.csv", car_columns + "coupe,155,100,700,2,18,82,100\n")
+    write_catalog(
+      ["Sport 20,245/35R20 98Y", "Sport 19,245/40R19 98Y"],
+      ["Turbine,8.5Jx20 ET38", "Dish,8.5Jx20 ET30", "Mesh,8.5Jx19 ET35"],
+    )
+    expect run_command("suggest {stock} {for_coupe} --spacer 10") == printed("""
+      3 alternatives for coupe, rated at least 98Y, with changes in millimeters
+        #  tire           wheel                        height  inner edge    outer edge    catalog names
+        1  245/35R20 98Y  8.5Jx20 ET30                 +0.9    5.0 outward   5.0 outward   Sport 20 on Dish
+        2  245/35R20 98Y  8.5Jx20 ET38 + 10 mm spacer  +0.9    7.0 outward   7.0 outward   Sport 20 on Turbine
+        3  245/40R19 98Y  8.5Jx19 ET35 + 10 mm spacer  0       10.0 outward  10.0 outward  Sport 19 on Mesh
+      """)
+  })
+}
+
 test "the thinnest and the thickest spacer are named exactly" with scenarios {
   with_tool(() => {
     (given, offset, shown) = each(("0.001", 36, "0.001"), ("100.0000", 135, "100"))
