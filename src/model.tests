@@ -200,7 +200,8 @@ fn Job.falls_short(self) -> Bool {
   @tire.load < (@load else @tire.load) or @tire.speed < (@speed else @tire.speed)
 }
 
-// A pair that doesn't fit on the spacer is still tried bare.
+// A pair that fits only one way goes on that way. Otherwise the closer offset wins, or bare on a
+// tie.
 fn Job.spacer_under(
   self,
   tire: DrawnTire,
@@ -209,7 +210,11 @@ fn Job.spacer_under(
 ) -> DrawnSpacer? {
   extra = 1000 * (wheel.offset_mm() - @wheel().offset_mm())
   is_closer = (extra - thickness(offered)).abs() < extra.abs()
-  if is_closer and @fits(tire, wheel, offered) { offered } else { none }
+  match (@fits(tire, wheel), @fits(tire, wheel, offered)) {
+    (false, true) => offered
+    (true, true) if is_closer => offered
+    else => none
+  }
 }
 
 // The cells of suggest's row for every alternative, best first.

@@ -127,6 +127,19 @@ pub proof fn spacer_loses_no_alternative(brief: Brief, tire: Tire, wheel: Wheel)
   claim is_alternative(brief, tire, wheel)
 }
 
+// A pair that meets the rules either way is an alternative, so `shortlist` counts and ranks it.
+// The one exception is what's already on the car, if that needs neither a spacer nor better tires.
+pub proof fn no_fit_is_overlooked(brief: Brief, tire: Tire, wheel: Wheel) {
+  require meets_rules(brief, tire, wheel, none) or meets_rules(brief, tire, wheel, brief.spacer)
+  require brief.wants_rim(wheel.size.rim), brief.current.spacer is none
+
+  claim is_alternative(brief, tire, wheel)
+    or (tire.size == brief.current.tire
+      and wheel.size == brief.current.wheel
+      and meets_rules(brief, tire, wheel, none)
+      and ratings.is_rated_for(brief.needed, brief.current_ratings))
+}
+
 // Returns the alternatives that have this tire.
 fn alternatives_with(catalog: Catalog, brief: Brief, tire_at: Size) -> List<Suggestion> {
   proved require tire_at < catalog.tires.size
