@@ -1,10 +1,7 @@
 # Notes
 
 ## Open questions
-- Should a pair that fits bare, but sticks out on the spacer, stay in the list? Against ET35, a 10 mm
-  spacer brings an ET41 closer, but with a 265 mm tire it then reaches 101.5 mm outward, and 91.5 mm
-  bare. If the limit is 100, the spacer's ticket alone would drop that pair, and rule 5 says that it
-  mustn't be overlooked. Rule 5 wins for now, so it's listed bare.
+None.
 
 ## Rules that must always hold
 1. A tire is only ever paired with a wheel of exactly its rim diameter. 16.5 inches isn't 16.
@@ -14,7 +11,7 @@
 4. Nothing that I'm offered sticks out of the wheel opening, or changes the tire's height by more
    than my limit, even by less than the printed figures show.
 5. No catalog pair that meets my rules is overlooked or listed twice, and the best comes first. The
-   size that I have is left out only when my tire is already good enough.
+   size that I have is left out only when my tire is already good enough, and it needs no spacer.
 6. The dimensions are what the marking says. One that can't be read is refused, not guessed at.
 7. `compare` holds a pair to the same rules as `suggest`, and its exit code agrees with its verdict.
 8. No set tilts the car by more than my rake limit, changes the step between its rims, or changes
@@ -58,4 +55,3 @@
 - `sets` counts a tire whose ratings can't be judged once, even if both axles want its diameter.
 - `--spacer` is read as `--rim` is, so zeros at the end don't count as decimals. 7.5000 is 7.5.
 - A spacer is named even if it's too thin to change the rounded figures.
-- A wheel that the spacer brings no closer stays bare, even if the pair would only fit on the spacer.

@@ -46,14 +46,15 @@ That puts the ET42 wheel on the spacer:
       2  HL245/35R20 98Y XL   9Jx20 ET42 + 10 mm spacer  +0.9    3.0 outward  3.0 outward  Sport 20 reinforced on Turbine 20 wide
       3  255/30ZR21 (98Y) XL  9Jx21 ET37                 +7.8    7.0 inward   3.0 outward  Concept 21 on Blade 21
 
-A catalog wheel goes on the spacer if that brings its offset closer to the current wheel's. Otherwise
-it goes on bare, also when both ways are equally close. So against ET35, a 10 mm spacer goes under an
-ET44, and not under an ET40 or an ET30. There's one exception: a pair that would break a limit on the
-spacer, but fits bare, is listed bare. Spacers aren't stacked, and the current wheel has none.
+A pair that fits only one way, bare or on the spacer, is listed that way. If it fits both ways, the
+offset that's closer to the current wheel's wins, and bare on a tie. So against ET35, with room either
+way, a 10 mm spacer goes under an ET44, and not under an ET40 or an ET30. Spacers aren't stacked, and
+the current wheel has none.
 
 A wheel on the spacer counts as if its offset were less by the thickness, for the edges shown, the
 car's limits and the order. It's never the current size of wheel, even if it ends up in the same
-place. Each tire and wheel still make one row at most. `compare` and `sets` don't take the option.
+place. So the current sizes are listed if they only fit on the spacer. Each tire and wheel still make
+one row at most. `compare` and `sets` don't take the option.
 
 ## Sets for both axles
 `sets` takes the front tire and wheel, and then the rear ones. `--front` and `--rear` each name a row
@@ -161,9 +162,10 @@ For `suggest` and `compare`:
   on ratings, kinds of tire and limits.
 
 With `--spacer`:
-- A wheel goes on the spacer just when that brings its offset closer and the pair keeps to the limits
-  there. Otherwise it's only tried bare. So if the spacer brings a wheel no closer, a pair that would
-  only fit on it is left out.
+- A pair that meets the rules either bare or on the spacer is an alternative. The exceptions are those
+  above, and the current size is only one of them if it fits bare.
+- A pair goes on the spacer just when it keeps to the limits there, and either breaks one bare or has
+  a closer offset on the spacer.
 - The limits, the order and the edges go by where the spacer puts the wheel.
 - A row names a spacer just when its wheel is on one. Without the option, no wheel is.
 - Each pair that's an alternative without the option is still one with it.

@@ -48,7 +48,7 @@ data Suggest {
   load: Text?,         // the lowest load index that will do, if it isn't the current tire's
   speed: Text?,        // the lowest speed symbol that will do, if it isn't the current tire's
   rim: MarkedInches?,  // list only wheels of this diameter
-  spacer: Spacer?,     // a spacer's thickness, for the wheels that it brings closer
+  spacer: Spacer?,     // a spacer's thickness, for the wheels that need it or that it brings closer
   top: Top = 10,       // how many to list
 }
 

@@ -30,19 +30,23 @@ pub fn Brief.accepts(self, tire: Tire) -> Bool {
   tire.service.may_replace(@current_service) and @needed.accepts(tire.ratings)
 }
 
-// Returns the pair on the spacer, if that brings its offset closer to the current wheel's and it
-// keeps to the limits there. Otherwise it returns it bare, or none if it breaks a limit that way.
+// Returns the pair bare or on the spacer, whichever keeps to the limits, or none if neither does.
+// If both do, the offset that's closer to the current wheel's wins, and bare on a tie.
 fn Brief.fit(self, bare: Fitment) -> Fitment? {
   proved require bare.spacer is none
 
-  if @spacer is some(spacer) {
-    spaced = bare.on_spacer(spacer)
-    now = @current.offset()
-    is_closer = (spaced.offset() - now).abs() < (bare.offset() - now).abs()
-    if is_closer and @car.allows(@current, spaced) { return spaced }
+  spacer = @spacer else return @if_allowed(bare)
+  spaced = bare.on_spacer(spacer)
+  now = @current.offset()
+  if (spaced.offset() - now).abs() < (bare.offset() - now).abs() {
+    @if_allowed(spaced) else @if_allowed(bare)
+  } else {
+    @if_allowed(bare) else @if_allowed(spaced)
   }
+}
 
-  if @car.allows(@current, bare) { bare } else { none }
+fn Brief.if_allowed(self, pair: Fitment) -> Fitment? {
+  if @car.allows(@current, pair) { pair } else { none }
 }
 
 // The tire and the wheel are positions in the catalog.
@@ -86,12 +90,13 @@ pub fn shortlist(catalog: Catalog, brief: Brief, top: Top) -> Shortlist {
     }
   }
 
-  // Nobody is told to fit a spacer that they didn't offer, or one that leaves the wheel no closer.
+  // Nobody is told to fit a spacer that they didn't offer, or one that does them no good.
   claim every suggestion in result.best {
     (pair, now) = (suggestion.fitment, brief.current.offset())
-    pair.spacer is none
-      or (pair.spacer == brief.spacer
-        and (pair.offset() - now).abs() < (pair.wheel.offset - now).abs())
+    is_closer = (pair.offset() - now).abs() < (pair.wheel.offset - now).abs()
+    fits_bare =
+      clearance.is_within_limits(brief.car, brief.current.tire, pair.tire, pair.wheel, none)
+    pair.spacer is none or (pair.spacer == brief.spacer and (is_closer or not fits_bare))
   }
 
   var best = List<Suggestion>(), total: Size = 0
@@ -218,12 +223,14 @@ spec fn is_alternative(brief: Brief, tire: Tire, wheel: Wheel) -> Bool {
     and (brief.rim is none or brief.rim == wheel.size.rim)
 }
 
-// A spacer brings a wheel closer just if the wheel has more than half its thickness of extra
-// offset. A pair that would break a limit on it is still judged bare, so that it isn't overlooked.
+// A pair that fits only one way goes on that way. If it fits both, the spacer has to bring it
+// closer, which it does just if the wheel has more than half its thickness of extra offset.
 spec fn spacer_under(brief: Brief, tire: Tire, wheel: Wheel) -> Spacer? {
+  (car, current) = (brief.car, brief.current)
   if brief.spacer is some(spacer)
-      and 2 * (wheel.size.offset.units - brief.current.offset().units) > spacer.units
-      and clearance.is_within_limits(brief.car, brief.current.tire, tire.size, wheel.size, spacer) {
+      and clearance.is_within_limits(car, current.tire, tire.size, wheel.size, spacer)
+      and (not clearance.is_within_limits(car, current.tire, tire.size, wheel.size, none)
+        or 2 * (wheel.size.offset.units - current.offset().units) > spacer.units) {
     brief.spacer
   } else {
     none

@@ -49,7 +49,7 @@ fn spacers_under(brief: Brief, tire: Str, codes: [Text]) -> List<(Int, Spacer?)>
 
 fn with_spacer(spacer: Spacer) -> Brief { Brief { ..for_coupe(), spacer } }
 
-test "a wheel only goes on the spacer if that brings it strictly closer" {
+test "a wheel that fits both ways only goes on the spacer if that brings it strictly closer" {
   codes: List<Text> = ["8.5Jx20 ET40", "8.5Jx20 ET30", "8.5Jx20 ET40.001", "8.5Jx20 ET35"]
   expect spacers_under(with_spacer(10), "245/35R20 98H", codes)
     == [(3, none), (2, 10), (0, none), (1, none)]
@@ -61,9 +61,12 @@ test "spacers aren't stacked" {
   expect spacers_under(with_spacer(10), "245/35R20 98H", codes) == [(0, 10)]
 }
 
-test "a wheel that the spacer brings no closer isn't put on it to clear the suspension" {
+test "a wheel that the spacer brings no closer is put on it to clear the suspension" {
   brief = Brief { ..with_spacer(10), car: clearance.Car { ..coupe(), inner: 160 } }
-  expect spacers_under(brief, "245/35R20 98H", ["8.5Jx20 ET40", "8.5Jx20 ET41"]) == [(1, 10)]
+
+  // Bare, the third reaches just 160 mm inward, and the last a micrometer further.
+  codes: List<Text> = ["8.5Jx20 ET40", "8.5Jx20 ET41", "8.5Jx20 ET37.5", "8.5Jx20 ET37.501"]
+  expect spacers_under(brief, "245/35R20 98H", codes) == [(2, none), (1, 10), (0, 10), (3, 10)]
 }
 
 test "a pair that would stick out on the spacer is listed bare, if it fits that way" {
