@@ -940,6 +940,23 @@ test "the current sizes are a set when one axle needs a stronger tire" with scen
   })
 }
 
+test "the current tire sizes are a set when new wheels alone would make them fit" with scenarios {
+  with_tool(() => {
+    write_file(
+      "s/cars.csv",
+      car_columns + "coupe,170,85,700,2,18,82,100\ncoupe rear,190,115,700,2,18,82,100\n",
+    )
+    write_catalog(["Sport 19,245/40R19 98Y"], ["Blade,8.5Jx19 ET40", "Mesh,8.5Jx19 ET35"])
+    expect run_command("sets {stock} {stock} --studio s --front coupe --rear 'coupe rear'")
+      == printed("""
+        1 set for coupe and coupe rear, rated at least 98Y and 98Y, with changes in millimeters
+          #  axle   tire           wheel         height  inner edge  outer edge  rake  catalog names
+          1  front  245/40R19 98Y  8.5Jx19 ET40  0       5.0 inward  5.0 inward  0     Sport 19 on Blade
+             rear   245/40R19 98Y  8.5Jx19 ET35  0       0           0                 Sport 19 on Mesh
+        """)
+  })
+}
+
 test "each axle shows the first tire that meets its own ratings" with scenarios {
   with_gt_studio(() => {
     expect run_sets("--speed v --rear-load 96", rear: gt_front) == printed("""

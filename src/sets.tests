@@ -70,6 +70,22 @@ test "the current sizes are left out on other wheels too" {
   expect shortlist(catalog, car_on("245/40R19 98H", "275/35R19 98H"), 10).total == 0
 }
 
+test "the current sizes are a set if either axle's wheel breaks a limit, by however little" {
+  // The current pair reaches 157.5 mm inward and 87.5 mm outward, on a rim of 88.12% of its width.
+  brief = roomy("245/40R19 98H", "8.5Jx19 ET35")
+  exact = Car { ..brief.car, inner: 157.5, outer: 87.5, max_rim_width: 88.13 }
+  (car, total) = each(
+    (exact, 0),
+    (Car { ..brief.car, inner: 157.499 }, 1),
+    (Car { ..brief.car, outer: 87.499 }, 1),
+    (Car { ..exact, max_rim_width: 88.12 }, 1),
+  )
+
+  (front, rear) = each((Brief { ..brief, car }, brief), (brief, Brief { ..brief, car }))
+  catalog = catalog_of(["245/40R19 98H"], ["8.5Jx19 ET34", "8.5Jx19 ET36", "8Jx19 ET35"])
+  expect shortlist(catalog, Axles { front, rear, max_rake: 0 }, 10).total == total
+}
+
 test "larger front rims come first, and then the least change over both axles" {
   sizes: List<Text> = ["245/45R18", "245/41R19", "245/30R21", "245/35R20"]
   expect matched(car_on("245/40R19 98H", "245/40R19 98H"), sizes.first_items(2)) == [(1, 1), (0, 0)]
