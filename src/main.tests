@@ -1011,7 +1011,7 @@ test "sets refuses bad input as suggest does" with scenarios {
 }
 
 test "sets prints what a plain model does" (drawn: SetsJob) with scenarios {
-  job = each(drawn, drawn.roomy())
+  job = each(drawn, drawn.roomy(), drawn.stocked_with_each_offset())
   with_tool(() => {
     write_studio(job.front)
     write_file("s/cars.csv", car_columns + job.rear.car_row("b") + job.front.car_row("a"))

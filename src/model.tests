@@ -279,6 +279,13 @@ pub fn SetsJob.roomy(self) -> SetsJob {
   }
 }
 
+// This one has each axle's current tire on every offset, in openings that only take some of them.
+pub fn SetsJob.stocked_with_each_offset(self) -> SetsJob {
+  (front, rear) = (@front.stocked_with_each_offset(), @rear.stocked_with_each_offset())
+  (tires, wheels) = (front.tires + rear.tires, front.wheels + rear.wheels)
+  SetsJob { ..self, front: Job { ..front, tires, wheels }, rear }
+}
+
 pub fn SetsJob.options(self) -> Text {
   var options = @front.listing_options()
   if @front.load is some(load) { options.add(" --front-load {loads[load]}") }
@@ -287,6 +294,9 @@ pub fn SetsJob.options(self) -> Text {
   if @rake is some(rake) { options.add(" --rake {F64(rakes[rake]) / 1000.0}") }
   options
 }
+
+// The current pair meets both the required ratings and the limits.
+fn Job.is_fine_now(self) -> Bool { @fits(@tire, @wheel()) }
 
 fn DrawnTire.size(self) -> (Int, Int, Int) { (@millimeters(), @height(), @rim) }
 
@@ -315,7 +325,7 @@ pub fn SetsJob.listing(self) -> List<List<Text>> {
       rake = (behind.height() - ahead.height()) / 2 - (rear.tire.height() - front.tire.height()) / 2
       is_current = ahead.size() == front.tire.size() and behind.size() == rear.tire.size()
       if stagger(ahead, behind) != stagger(front.tire, rear.tire) or rake.abs() > limit { continue }
-      if is_current and not front.falls_short() and not rear.falls_short() { continue }
+      if is_current and front.is_fine_now() and rear.is_fine_now() { continue }
       if front.rim is some(rim) and rim != ahead.rim { continue }
       rank = ((front.tire.rim - ahead.rim).sign(), front_change + rear_change, front_at, rear_at)
       ranked.push((rank, front_wheel, rear_wheel, rake))

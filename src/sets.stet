@@ -1,5 +1,7 @@
 // Matches the sizes that the two axles can take, and ranks the sets that they make.
 import ./axle
+import ./clearance
+import ./fitment { Edge }
 import ./ranking { Top, count_better, keep_best }
 import ./ratings
 import ./search { Brief, Catalog, Suggestion }
@@ -216,6 +218,18 @@ pub fn shortlist(catalog: Catalog, axles: Axles, top: Top) -> Shortlist {
   Shortlist { best, total }
 }
 
+// Someone whose wheels stick out may keep their tire sizes, so `shortlist` counts and ranks that
+// set if the catalog has wheels that fit.
+pub proof fn new_wheels_alone_may_do(axles: Axles) {
+  require sticks_out(axles.front) or sticks_out(axles.rear), axles.max_rake >= 0
+
+  claim go_together(axles, axles.front.current.tire, axles.rear.current.tire)
+}
+
+spec fn sticks_out(brief: Brief) -> Bool {
+  Edge.all.any(edge => not (-brief.car.inner <= brief.current.position(edge) <= brief.car.outer))
+}
+
 // A list that has every match of two choices has any two of their sizes that go together.
 proof fn sizes_are_listed(
   axles: Axles,
@@ -280,8 +294,8 @@ spec fn count_partners(axles: Axles, front: Suggestion, rears: [Suggestion]) -> 
   rears.count(rear => go_together(axles, front.fitment.tire, rear.fitment.tire))
 }
 
-// The rules on two sizes, in plain numbers. The current sizes are only left out if both current
-// tires are already good enough.
+// The rules on two sizes, in plain numbers. The current sizes are only left out if neither axle
+// needs a change.
 spec fn go_together(axles: Axles, front: TireSize, rear: TireSize) -> Bool {
   (front_now, rear_now) = (axles.front.current.tire, axles.rear.current.tire)
   (step, step_now) =
@@ -292,8 +306,15 @@ spec fn go_together(axles: Axles, front: TireSize, rear: TireSize) -> Bool {
     and (step - step_now).abs() <= 2 * axles.max_rake.units
     and not (front == front_now
       and rear == rear_now
-      and ratings.is_rated_for(axles.front.needed, axles.front.current_ratings)
-      and ratings.is_rated_for(axles.rear.needed, axles.rear.current_ratings))
+      and is_fine_now(axles.front)
+      and is_fine_now(axles.rear))
+}
+
+// The current tire meets its required ratings, and the current pair keeps to the axle's limits.
+spec fn is_fine_now(brief: Brief) -> Bool {
+  now = brief.current
+  ratings.is_rated_for(brief.needed, brief.current_ratings)
+    and clearance.is_within_limits(brief.car, now.tire, now.tire, now.wheel, now.spacer)
 }
 
 spec fn comes_before(axles: Axles, a: MatchedSet, b: MatchedSet) -> Bool {
