@@ -18,7 +18,8 @@ None.
    which tire is wider.
 9. Each axle of a set keeps its own limits and ratings, on a wheel of exactly its tire's rim diameter.
 10. No set that meets these rules is overlooked or listed twice, and the best comes first. The two
-    tire sizes that I have are left out only when both of my tires are already good enough.
+    tire sizes that I have are left out only when both of my tires are already good enough, and both
+    of my pairs keep to their axles' limits.
 11. A spacer moves a wheel outward, by exactly its thickness.
 12. A row names the spacer just when its figures depend on it.
 13. Without `--spacer`, no wheel is on a spacer.

@@ -85,8 +85,9 @@ Sizes are the same if their width, height and rim diameter are. Each axle shows 
 tire of that size that meets its ratings and the rule on ST and T. Of the wheels within the limits,
 it's on the one whose furthest edge moves least, or the first of those that tie.
 
-One axle may stay as it is. The set of both current tire sizes is left out if both current tires meet
-their required ratings.
+One axle may stay as it is. The set of both current tire sizes is left out just when both current tires
+meet their required ratings and both current pairs keep to their axles' limits. Otherwise it's a set
+like any other, so new wheels alone may make one.
 
 Larger front rims come first, then the same diameter, then smaller ones. Within each group the least
 total change wins, which adds up each axle's change in height and its furthest edge's move, without
@@ -178,7 +179,8 @@ For `sets`:
 - No set changes the rake by more than `--rake`. None changes the step between the rims, or which
   tire is wider.
 - Any two tire sizes that meet these rules count as exactly one set. The exceptions are a front
-  diameter that `--rim` rules out, and the current sizes when both current tires meet their ratings.
+  diameter that `--rim` rules out, and the current sizes when both current tires meet their ratings
+  and both current pairs keep to their limits.
 - The list has the best `--top` sets, in the order described above. Each has a row for the front and
   then one for the rear, with its markings and the way that its edges move.
 

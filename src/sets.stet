@@ -264,9 +264,7 @@ fn sets_with(axles: Axles, front: Suggestion, rears: [Suggestion]) -> List<Match
   claim if rears.all_distinct(rear => rear.tire) { result.all_distinct(set => set.rear.tire) }
   claim result.size == count_partners(axles, front, rears)
 
-  needs_stronger_tire = not axles.front.needed.accepts(axles.front.current_ratings)
-    or not axles.rear.needed.accepts(axles.rear.current_ratings)
-
+  is_change_needed = needs_change(axles.front) or needs_change(axles.rear)
   var found = List<MatchedSet>()
   for rear_at, rear in rears {
     invariant found.size == count_partners(axles, front, rears[..rear_at])
@@ -274,10 +272,17 @@ fn sets_with(axles: Axles, front: Suggestion, rears: [Suggestion]) -> List<Match
     if not axles.are_matched(front.fitment.tire, rear.fitment.tire) { continue }
     is_current = front.fitment.tire == axles.front.current.tire
       and rear.fitment.tire == axles.rear.current.tire
-    if needs_stronger_tire or not is_current { found.push(MatchedSet { front, rear }) }
+    if is_change_needed or not is_current { found.push(MatchedSet { front, rear }) }
   }
 
   found
+}
+
+fn needs_change(brief: Brief) -> Bool {
+  claim result == not is_fine_now(brief)
+
+  not brief.needed.accepts(brief.current_ratings)
+    or not brief.car.allows(brief.current, brief.current)
 }
 
 pub spec fn is_sound(catalog: Catalog, axles: Axles, set: MatchedSet) -> Bool {

@@ -59,13 +59,13 @@ expect RakeLimit.read(each("0", "0.0009", "-0"))?.length == 0
 expect RakeLimit.read(each("1.499", "1.4999", "1.49999999999999999999999"))?.length == 1.499
 expect RakeLimit.read(each("-1", "-0.0001", "1.500x", "1.500.0", "", ".", "wide")) is none
 
-test "the current sizes are left out just when both current tires are good enough" {
+test "on a car that fits, the current sizes are left out just when both tires are good enough" {
   (front, rear) = (each("98H", "95H", "98W", ""), each("100Y", "98U", "101H", ""))
   found = matched(car_on("245/40R19 {front}", "275/35R19 {rear}"), ["245/40R19", "275/35R19"])
   expect found.size == if front == "98H" and rear == "100Y" { 0 } else { 1 }
 }
 
-test "the current sizes are left out on other wheels too" {
+test "on a car that fits, the current sizes are left out on other wheels too" {
   catalog = catalog_of(["245/40R19 98H", "275/35R19 98H"], ["8.5Jx19 ET36"])
   expect shortlist(catalog, car_on("245/40R19 98H", "275/35R19 98H"), 10).total == 0
 }
