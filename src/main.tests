@@ -720,6 +720,18 @@ test "a wheel whose offset has no ET is refused, and not taken for a tire" with 
   })
 }
 
+test "a size that ends in a ply rating is refused, and that isn't taken for its rim"
+    with scenarios {
+  with_tool(() => {
+    size = each("12x16.5-10", "7.50x16-6", "9.00x20-8", "12.4x28-8")
+    decoded = run_command("decode {size}")
+    expect decoded.exit_code == 2 and decoded.stdout == "" and decoded.stderr.contains(size)
+    write_file("s/tires.csv", "name,marking\nLoader,{size} 98Y\n")
+    listed = run_command("suggest {stock} {for_coupe}")
+    expect listed.exit_code == 2 and listed.stderr.contains("tires.csv: line 2: \"{size} 98Y\"")
+  })
+}
+
 test "a file without its header is refused, and isn't taken for an empty one" with scenarios {
   with_tool(() => {
     command = "suggest {stock} {for_coupe}"
