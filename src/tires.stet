@@ -47,7 +47,7 @@ fn metric_size(width: MarkedWidth, percent: SidewallPercent, rim: MarkedInches) 
 }
 
 fn inch_size(height: MarkedInches, width: MarkedInches, rim: MarkedInches) -> TireSize {
-  claim fails == (height <= rim)
+  claim fails == (height <= rim or width > height)
   claim if succeeds {
     result.height == units.millimeters(height)
       and result.width == units.millimeters(width)

@@ -161,6 +161,20 @@ test "no size in inches or centimeters is taken for a metric one" (
 // With the rim, that reaches a tire 58 inches tall.
 type RoadInches = Int where 1 <= it <= 17
 
+// Sellers write the width, the rim's diameter and the ply rating, which gives no height.
+test "no size with a ply rating is taken for one with a height" (
+  width: MarkedInches,
+  rim: MarkedInches,
+  plies: Plies,
+) {
+  // One that's at least as wide as its rim can't be told from a size such as 18x9.50-8.
+  if width < rim {
+    expect parse("{width}x{rim}{each("-", " - ")}{plies}{each("", " 120N")}") fails _
+  }
+}
+
+type Plies = Int where 2 <= it <= 40
+
 test "no wheel is taken for a tire, however its offset is written" (
   rim: MarkedInches,
   width: MarkedInches,
