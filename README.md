@@ -105,6 +105,8 @@ which with `--rim` counts those of either axle's wanted diameter.
 These are refused, since they're probably in another notation:
 - An inch-based size whose dash has a space before it and none after it. `17x9 -12` may be a wheel,
   which has to be written `17x9 ET-12`. `18x9.50-8` and `31x10.50 - 15` are tires.
+- An inch-based tire that would be wider than it's tall. `12x16.5-10` and `7.50x16-6` end in a ply
+  rating, and give no height. `12x12-6` is still read, as a tire that's 12 inches tall.
 - A metric size under 60 mm wide. `31/10R15` is in inches, and `24/64-18` in centimeters.
 - A wheel that would be wider than its diameter, however it's written, such as `19Jx8.5` or
   `8.5x19`. That takes in a drag racer's `16Jx15`, but not `15Jx15`.
@@ -140,7 +142,7 @@ tables. The reading, the printed numbers and the layout are only tested, as the 
 
 For any tire and wheel:
 - The width, sidewall, height and edges follow exactly from a marking's numbers.
-- No wheel is wider than its diameter.
+- No wheel is wider than its diameter, and no inch-based tire is wider than it's tall.
 - A tire is only paired with a wheel of exactly its rim diameter.
 - More offset moves each edge inward, by just the amount added. A spacer moves each edge outward, by
   just its thickness.

@@ -14,6 +14,7 @@ pub table Problem  | message: Str {
   unclear_dash     | "it's unclear whether this is a tire or a wheel, so write a wheel's offset with ET, as in 17x9 ET-12"
   bad_inches       | "a size in inches has to be above 0 and below 100, with at most two decimals"
   no_sidewall      | "the tire has to be taller than its rim"
+  wider_than_tall  | "a tire can't be wider than it's tall, and a size that ends in a ply rating doesn't give a height"
   no_height        | "this kind of size doesn't give a height, as 31x10.50R15 and 245/40R19 do"
   bad_ratings      | "after the size, expected a load index and a speed symbol, such as 98Y"
 }

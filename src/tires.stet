@@ -56,6 +56,9 @@ fn inch_size(height: MarkedInches, width: MarkedInches, rim: MarkedInches) -> Ti
   }
 
   if height <= rim { fail Problem.no_sidewall }
+
+  // 12x16.5-10 gives a width, a rim and a ply rating.
+  if width > height { fail Problem.wider_than_tall }
   TireSize { width: units.millimeters(width), height: units.millimeters(height), rim }
 }
 

@@ -89,6 +89,8 @@ test "an inch size gives the height, the width and the rim" {
 
 expect parse("37x12.50R16.5").size.rim == 16.5
 expect parse(each("15x10.50R15", "10.50x31R15")) fails Problem.no_sidewall
+expect parse(each("12x16.5-10", "7.50x16-6", "12x12.01R6")) fails Problem.wider_than_tall
+expect parse("12x12-6").size == TireSize { width: 304.8, height: 304.8, rim: 6 }
 expect parse(each("7.50R16", "6.00-16", "185R14C")) fails Problem.no_height
 expect parse(each("31x10.50", "31xR15", "8.5Jx19 ET35")) fails Problem.not_a_tire
 expect parse(each("100x10.50R15", "31x0R15", "31x10.505R15")) fails Problem.bad_inches
@@ -96,7 +98,7 @@ expect parse(each("100x10.50R15", "31x0R15", "31x10.505R15")) fails Problem.bad_
 // No standard has it, but a studio's table may.
 expect parse("245/40R19 98X").ratings == Ratings { load: "98", speed: "X" }
 
-test "any inch size reads back from its marking" (
+test "any inch size reads back from its marking, unless it has no sidewall or is too wide" (
   height: MarkedInches,
   width: MarkedInches,
   rim: MarkedInches,
@@ -104,6 +106,8 @@ test "any inch size reads back from its marking" (
   text = "{height}x{width}R{rim}"
   if height <= rim {
     expect parse(text) fails Problem.no_sidewall
+  } else if width > height {
+    expect parse(text) fails Problem.wider_than_tall
   } else {
     size = parse(text).size
     expect size.height.units == height.units * 254 and size.width.units == width.units * 254
