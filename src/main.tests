@@ -1,4 +1,5 @@
 // These tests run the real main on a simulated machine.
+import sim
 import server/scenarios { CommandResult, run_command, write_file }
 import ./model { DrawnSpacer, DrawnTire, DrawnWheel, Job, SetsJob }
 
@@ -1019,6 +1020,43 @@ test "sets refuses bad input as suggest does" with scenarios {
       == refused(`"van": not in cars.csv, which has: gt front, gt rear`)
     outcome = run_sets(each("--rake -1", "--rake wide", "--top 0", "--rim 0", "--load 94"))
     expect outcome.exit_code == 2 and outcome.stdout == ""
+  })
+}
+
+// The first version of each file only lets the front take the tire, and the second only the rear.
+test "a file that's replaced while sets runs gives the answer of one version" with scenarios {
+  (fits, cramped) = ("170,100,700,2,18,82,100", "100,100,700,2,18,82,100")
+  (file, first, second) = each(
+    ("s/cars.csv", "{car_columns}a,{fits}\nb,{cramped}\n", "{car_columns}a,{cramped}\nb,{fits}\n"),
+    ("s/loads.csv", "rating,kg\n95,1\n100,1\n98,1\n", "rating,kg\n98,1\n100,1\n95,1\n"),
+    ("s/speeds.csv", "rating,kmh\nH,1\nY,1\nV,1\n", "rating,kmh\nV,1\nY,1\nH,1\n"),
+  )
+
+  with_tool(() => {
+    write_file("s/cars.csv", "{car_columns}a,{fits}\nb,{fits}\n")
+    write_catalog(["Sport 20,245/35R20 100Y"], ["Turbine,8.5Jx20 ET35"])
+    operands = "'245/40R19 95H' '8.5Jx19 ET35' '245/40R19 98V' '8.5Jx19 ET35'"
+    command = "sets {operands} --studio s --front a --rear b"
+    expect run_command(command).exit_code == 0
+
+    // It's replaced before each of the command's file operations in turn, until there are no more.
+    for operation in 1..1000 {
+      write_file(file, first)
+      (outcome, replaced) = sim.pause_at_file_operation(
+        operation,
+        1m,
+        () => run_command(command),
+        _ => write_file(file, second),
+      )
+
+      expect outcome == printed("No sets for a and b, rated at least 95H and 98V.", exit_code: 1)
+      if replaced is none {
+        expect operation > 5  // It reads five files.
+        return
+      }
+    }
+
+    panic("the command never ran out of file operations")
   })
 }
 
