@@ -18,6 +18,10 @@ import ./tires { Tire }
 import ./units { MarkedInches }
 import ./wheels { Wheel }
 
+// No file is read twice, so an answer never mixes two versions of one that's being replaced.
+claim before studio.each_record(_, file, _) { studio.each_record(name: file) never called }
+claim never uses files except [studio.each_record]
+
 // Decodes tire and wheel markings, and proposes other sizes. Put quotes around a marking that has a
 // space in it.
 type Command =
