@@ -24,6 +24,7 @@ None.
 12. A row names the spacer just when its figures depend on it.
 13. Without `--spacer`, no wheel is on a spacer.
 14. I'm never offered a trailer tire or a temporary spare, unless it replaces one of its own kind.
+15. An answer never mixes two versions of one of my files.
 
 ## Other rules
 - A size that gives no height, such as 7.50R16 or 185R14, is refused. So is a rim diameter in

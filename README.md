@@ -130,6 +130,9 @@ It holds five CSV files, each with a header. example/ has a set, with made-up ca
 | `min_rim_inches` | The smallest rim diameter that clears the brakes |
 | `min_rim_width_percent`, `max_rim_width_percent` | The rim's width, as a share of the tire's |
 
+A command reads each file once, so one that's replaced meanwhile counts as its old version or its new
+one. The files are read in turn, so if several are replaced, it may get some old and some new.
+
 Sizes are nominal, so leave room in the limits for rim flanges, bulge, steering and suspension
 travel. Bolt patterns and center bores aren't in these markings, and aren't checked.
 
@@ -191,6 +194,7 @@ For every command:
   exits with 101 if it can't be written.
 - Having answered, it exits with 1 if the new pair breaks a rule or there's no alternative or set, and
   otherwise with 0. If it refuses a marking, a file, a car or a rating, it exits with 2.
+- It reads no file twice, so both axles of a set go by the same version of the limits and tables.
 - The program's own code never overflows or indexes out of range.
 
 These are only tested:

@@ -4,7 +4,7 @@ must only panic explicitly
 import cli
 import io
 import system
-import ./clearance { Limit }
+import ./clearance { Car, Limit }
 import ./fitment { Fitment, Spacer }
 import ./marking
 import ./ranking { Top }
@@ -140,27 +140,22 @@ spec fn is_read_from(setup: Setup, tire_marking: Str, wheel_code: Str) -> Bool {
     and wheel == setup.wheel
 }
 
-// `load_option` is what the command calls the option that gave `load`.
-fn read_brief(
-  folder: Path,
-  current: Setup,
-  car_name: Str,
-  load: Text?,
-  speed: Text?,
-  load_option: Str = "--load",
-) -> Brief {
+fn read_brief(folder: Path, current: Setup, car_name: Str, load: Text?, speed: Text?) -> Brief {
   claim if succeeds {
     is_brief_for(result, folder, current, car_name, load, speed)
       and result.rim is none
       and result.spacer is none
   }
 
-  car = studio.read_car(folder, car_name)
-  needed = requirement(studio.read_tables(folder), current.tire, load, speed, load_option)
+  car = studio.find_car(studio.read_cars(folder), car_name)
+  current.brief(car, requirement(studio.read_tables(folder), current.tire, load, speed, "--load"))
+}
+
+fn Setup.brief(self, take car: Car, take needed: Requirement) -> Brief {
   Brief {
-    current: current.fitment,
-    current_service: current.tire.service,
-    current_ratings: current.tire.ratings,
+    current: @fitment,
+    current_service: @tire.service,
+    current_ratings: @tire.ratings,
     car,
     needed,
   }
@@ -180,14 +175,17 @@ spec fn is_brief_for(
     and brief.current_service == current.tire.service
     and brief.current_ratings == current.tire.ratings
     and brief.car.name == car_name
-    and any studio.read_car(from, _) returned car { from == folder and car == brief.car }
+    and any studio.read_cars(from) returned cars {
+      from == folder and cars.get(car_name) == brief.car
+    }
     and any studio.read_tables(from) returned tables {
       from == folder and tables == brief.needed.tables
     }
     and has_chosen_ratings(brief.needed, current.tire, load, speed)
 }
 
-// Each rating is the current tire's, unless an option names another.
+// Each rating is the current tire's, unless an option names another. `load_option` is what the
+// command calls the option that gave `load`.
 fn requirement(
   take tables: Tables,
   current: Tire,
@@ -333,16 +331,15 @@ fn suggest_sets(front: Setup, rear: Setup, options: Sets) -> Answer {
   }
 
   folder = options.studio.path()
+  cars = studio.read_cars(folder)
+  front_car = studio.find_car(cars, options.front)
+  tables = studio.read_tables(folder)
+  front_needs = requirement(tables, front.tire, options.front_load, options.speed, "--front-load")
+  rear_car = studio.find_car(cars, options.rear)
+  rear_needs = requirement(tables, rear.tire, options.rear_load, options.speed, "--rear-load")
   var axles = Axles {
-    front: read_brief(
-      folder,
-      front,
-      options.front,
-      options.front_load,
-      options.speed,
-      "--front-load",
-    ),
-    rear: read_brief(folder, rear, options.rear, options.rear_load, options.speed, "--rear-load"),
+    front: front.brief(front_car, front_needs),
+    rear: rear.brief(rear_car, rear_needs),
     max_rake: options.rake.length,
   }
 

@@ -39,8 +39,11 @@ fn add_rating(edit table: Table, rating: Str, capacity: Capacity) {
   }
 }
 
-pub fn read_car(folder: Path, name: Str) -> Car {
-  claim if succeeds { result.name == name }
+// Returns each car under its name.
+pub fn read_cars(folder: Path) -> Map<Text, Car> {
+  claim if succeeds {
+    every name, car in result { car.name == name }
+  }
 
   var cars = Map<Text, Car>()
   each_record<Car>(folder, "cars.csv", car => {
@@ -52,6 +55,12 @@ pub fn read_car(folder: Path, name: Str) -> Car {
 
     cars[car.name] = car
   })
+
+  cars
+}
+
+pub fn find_car(cars: Map<Text, Car>, name: Str) -> Car {
+  claim if succeeds { cars.get(name) == result }
 
   cars.get(name)
     else fail Refusal.of_value(name, "not in cars.csv, which has: {cars.keys().join(", ")}")
@@ -74,6 +83,9 @@ pub fn read_catalog(folder: Path) -> Catalog {
 
 // Passes on each row of a file, and adds the file's name and the line to any refusal.
 fn each_record<T: csv.Csv + Owned>(folder: Path, name: Str, handle: fn(T) fails Refusal) {
+  claim io.read_text.calls.size <= 1
+  claim never uses files except [io.read_text]
+
   text = io.read_text("{folder}/{name}") catch e { fail Refusal { message: e.unquoted() } }
   var reader = csv.named_reader(text, ',') catch e { fail Refusal(name, "{e}") }
 
