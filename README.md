@@ -133,6 +133,12 @@ It holds five CSV files, each with a header. example/ has a set, with made-up ca
 A command reads each file once, so one that's replaced meanwhile counts as its old version or its new
 one. The files are read in turn, so if several are replaced, it may get some old and some new.
 
+A file that's cut short can't always be told from a whole one. If `15x8 ET-19` is cut to `15x8 ET-1`,
+it's read as that wheel, and any later rows are lost with no warning.
+
+A studio's file can't be a link that leads outside its folder, and the command exits with 2 if it
+needs one that does. The folder itself may be a link.
+
 Sizes are nominal, so leave room in the limits for rim flanges, bulge, steering and suspension
 travel. Bolt patterns and center bores aren't in these markings, and aren't checked.
 
