@@ -219,6 +219,6 @@ The tests run `compare`, `suggest` and `sets` against a plain model, on generate
 and test/readme.sh runs this page's examples.
 
 The time grows with the number of tires times the number of wheels. On one machine, 10,000 of each
-took 0.1 s, or 3 s when they made 16 million alternatives. 100,000 of each took 12 s and 35 MB.
+took 0.1 s, or 3 s when they made 16 million alternatives. 100,000 of each took 12 s and 37 MB.
 For `sets` it grows with the number of tire sizes, times the wheels and times itself. 10,000 tires and
 10,000 wheels took 5 s and 13 MB when each tire had a size of its own, and they made 50 million sets.
