@@ -7,12 +7,13 @@ import system
 import ./clearance { Car, Limit }
 import ./fitment { Fitment, Spacer }
 import ./marking
+import ./rake_limit { RakeLimit }
 import ./ranking { Top }
 import ./ratings { Requirement, Table, Tables }
 import ./refusal { Refusal }
 import ./report
 import ./search { Brief }
-import ./sets { Axles, RakeLimit }
+import ./sets { Axles }
 import ./studio
 import ./tires { Tire }
 import ./units { MarkedInches }

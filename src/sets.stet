@@ -8,31 +8,6 @@ import ./search { Brief, Catalog, Suggestion }
 import ./tires { TireSize }
 import ./units { MarkedInches, Millimeters }
 
-// The value of --rake.
-pub data RakeLimit { length: Millimeters } where length >= 0
-
-pub RakeLimit is Shown, FromText {
-  misfit = "must be a number of millimeters that isn't negative"
-
-  fn text(self) -> Text { units.exact(@length) }
-
-  // A rake is a whole number of micrometers, so digits past the third place never decide anything.
-  // A negative number keeps them, or -0.0001 would pass for 0.
-  fn read(text: Str) -> RakeLimit? {
-    (whole, fraction) = text.cut('.')
-    number = if fraction is some(places)
-        and places.bytes.all(byte => byte.is_digit())
-        and not whole.starts_with("-") {
-      "{whole}.{places.first_bytes(3)}"
-    } else {
-      Text(text)
-    }
-
-    length = try Millimeters.read(number)
-    if length >= 0 { RakeLimit { length } } else { none }
-  }
-}
-
 // What a set is judged against. The rake may change by `max_rake` either way.
 pub data Axles { front: Brief, rear: Brief, max_rake: Millimeters }
 

@@ -55,10 +55,6 @@ test "the rake may change by just its limit, either way" {
   expect matched(car_on("{front} 98H", "{rear} 98H", 1.499), sizes) == []
 }
 
-expect RakeLimit.read(each("0", "0.0009", "-0"))?.length == 0
-expect RakeLimit.read(each("1.499", "1.4999", "1.49999999999999999999999"))?.length == 1.499
-expect RakeLimit.read(each("-1", "-0.0001", "1.500x", "1.500.0", "", ".", "wide")) is none
-
 test "on a car that fits, the current sizes are left out just when both tires are good enough" {
   (front, rear) = (each("98H", "95H", "98W", ""), each("100Y", "98U", "101H", ""))
   found = matched(car_on("245/40R19 {front}", "275/35R19 {rear}"), ["245/40R19", "275/35R19"])
