@@ -17,11 +17,7 @@ pub fn choices(catalog: Catalog, brief: Brief) -> List<Suggestion> {
   }
 
   // No size is overlooked that compare would accept on some wheel.
-  claim every other: Suggestion {
-    if is_acceptable(catalog, brief, other) {
-      any choice in result { choice.fitment.tire == other.fitment.tire }
-    }
-  }
+  claim has_every_size(catalog, brief, result)
 
   var found = List<Suggestion>(), seen = Set<TireSize>()
   for tire_at, listed in catalog.tires {
@@ -94,6 +90,14 @@ fn on_best_wheel(catalog: Catalog, brief: Brief, tire_at: Size) -> Suggestion? {
   }
 
   best
+}
+
+pub spec fn has_every_size(catalog: Catalog, brief: Brief, pairs: [Suggestion]) -> Bool {
+  every other: Suggestion {
+    if is_acceptable(catalog, brief, other) {
+      any pair in pairs { pair.fitment.tire == other.fitment.tire }
+    }
+  }
 }
 
 // The pair is acceptable, with the first suitable tire of its size, on its best wheel.

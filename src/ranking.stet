@@ -1,6 +1,75 @@
 // Keeps the best few of a search's finds. Each has a key of its own, and the lower key is better.
 pub type Top = Int where it >= 1
 
+// The finds that may yet be among the best `top`. Once enough have been kept to fill the list,
+// `cutoff` is the key of its last. Most finds are worse than that, and needn't be sorted.
+pub data Contenders<T: Equal + Copy, K: Ordered + Copy + Owned> {
+  kept: List<T> = [],
+  cutoff: K? = none,
+}
+
+pub fn Contenders.add(edit self, take found: List<T>, top: Top, key: pure fn(T) -> K) {
+  proved require @is_consistent(top, key), found.all_distinct(key)
+  proved require every new in found {
+    every each in @kept { key(each) != key(new) }
+  }
+
+  claim @is_consistent(top, key)
+  claim min(top, old @kept.size + old found.size) <= @kept.size <= old @kept.size + old found.size
+  claim every each in @kept { (old @kept).has(each) or (old found).has(each) }
+  claim every other: T {
+    if (old found).has(other) or (old self).accounts_for(other, top, key) {
+      @accounts_for(other, top, key)
+    }
+  }
+
+  if @cutoff is some(last) { found = found.filter(each => key(each) <= last) }
+  spec earlier = @kept
+  @kept.append(found)
+
+  // Each find that was dropped still has at least as many better ones.
+  prove every other: T {
+    count_better(@kept, other, key) >= count_better(earlier, other, key)
+  }
+
+  // Waiting until half can go keeps a long list from being sorted again for each batch.
+  if @kept.size / 2 >= top {
+    keep_best(edit @kept, top, key)
+    @cutoff = key(@kept[top - 1])
+  }
+}
+
+// Returns the best `top`, best first.
+pub fn Contenders.winners(take self, top: Top, key: pure fn(T) -> K) -> List<T> {
+  proved require @is_consistent(top, key)
+
+  claim result.size == min(top, old @kept.size)
+  claim result.all_distinct(key) and every each in result { (old @kept).has(each) }
+  claim is_best_first(result, key)
+
+  // A find is only left off if the list is full of better ones.
+  claim every other: T {
+    if (old self).accounts_for(other, top, key) {
+      result.has(other) or (result.size == top and every each in result { key(each) < key(other) })
+    }
+  }
+
+  keep_best(edit @kept, top, key)
+  @kept
+}
+
+// No two have the same key, and whatever misses the cutoff has enough better ones to fill the list.
+pub spec fn Contenders.is_consistent(self, top: Top, key: fn(T) -> K) -> Bool {
+  @kept.all_distinct(key) and (@cutoff is none or @kept.size >= top) and every other: T {
+    if @cutoff is some(last) and key(other) > last { count_better(@kept, other, key) >= top }
+  }
+}
+
+// The find is still here, or else enough better ones are to fill the list.
+pub spec fn Contenders.accounts_for(self, other: T, top: Top, key: fn(T) -> K) -> Bool {
+  @kept.has(other) or count_better(@kept, other, key) >= top
+}
+
 // Sorts them, best first, and drops all but the first `top`.
 pub fn keep_best<T: Equal + Copy, K: Ordered>(edit found: List<T>, top: Top, key: pure fn(T) -> K) {
   proved require found.all_distinct(key)

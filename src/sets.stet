@@ -2,7 +2,7 @@
 import ./axle
 import ./clearance
 import ./fitment { Edge }
-import ./ranking { Top, count_better, keep_best }
+import ./ranking { Contenders, Top }
 import ./ratings
 import ./search { Brief, Catalog, Suggestion }
 import ./tires { TireSize }
@@ -53,144 +53,33 @@ pub fn shortlist(catalog: Catalog, axles: Axles, top: Top) -> Shortlist {
   }
 
   // Whatever two pairs someone matches by hand, a list with room to spare has their tire sizes.
-  claim every by_hand: MatchedSet {
-    if result.best.size < top
-        and axle.is_acceptable(catalog, axles.front, by_hand.front)
-        and axle.is_acceptable(catalog, axles.rear, by_hand.rear)
-        and go_together(axles, by_hand.front.fitment.tire, by_hand.rear.fitment.tire) {
-      any set in result.best { sizes(set) == sizes(by_hand) }
-    }
-  }
+  claim if result.best.size < top { has_every_match(catalog, axles, result.best) }
 
   (fronts, rears) = (axle.choices(catalog, axles.front), axle.choices(catalog, axles.rear))
-  var best = List<MatchedSet>(), total: Size = 0
-  var cutoff: Rank? = none  // The last of a full list. Most sets are worse, and needn't be sorted.
+  var best = Contenders<MatchedSet, Rank> {}, total: Size = 0
   for front_at, front in fronts {
     invariant total == fronts[..front_at].sum(each => count_partners(axles, each, rears))
-    invariant min(top, total) <= best.size <= total and (cutoff is none or best.size >= top)
-    invariant every kept in best {
-      is_sound(catalog, axles, kept) and fronts[..front_at].has(kept.front)
+    invariant min(top, total) <= best.kept.size <= total
+    invariant best.is_consistent(top, set => axles.rank(set))
+    invariant every set in best.kept {
+      is_sound(catalog, axles, set) and fronts[..front_at].has(set.front)
     }
 
-    invariant best.all_distinct(set => axles.rank(set))
-
-    // Each set so far is still here, or else enough better ones are to fill the list.
     invariant every other: MatchedSet {
       if is_sound(catalog, axles, other) and fronts[..front_at].has(other.front) {
-        best.has(other) or count_better(best, other, set => axles.rank(set)) >= top
+        best.accounts_for(other, top, set => axles.rank(set))
       }
     }
 
-    // Whatever misses the cutoff has enough better ones too.
-    invariant every other: MatchedSet {
-      if cutoff is some(last) and axles.rank(other) > last {
-        count_better(best, other, set => axles.rank(set)) >= top
-      }
-    }
-
-    var found = sets_with(axles, front, rears)
+    found = sets_with(axles, front, rears)
     total = Size.of(total + found.size) else panic("finding 2^56 sets would take years")
-    prove every other: MatchedSet {
-      if is_sound(catalog, axles, other) and other.front == front { found.has(other) }
-    }
-
-    prove found.all_distinct(set => set.rear.tire)
-    if cutoff is some(last) { found = found.filter(set => axles.rank(set) <= last) }
-    prove every other: MatchedSet {
-      if is_sound(catalog, axles, other) and other.front == front {
-        found.has(other) or count_better(best, other, set => axles.rank(set)) >= top
-      }
-    }
-
-    // The new sets differ in their rear tires, and have a later front tire than any that's kept.
-    prove found.all_distinct(set => set.rear.tire)
-    prove found.all_distinct(set => axles.rank(set))
-    prove every kept in best { kept.front.tire < front.tire }
-    prove every set in found { set.front == front }
-    spec earlier = best
-    best.append(found)
-    prove best.all_distinct(set => axles.rank(set))
-
-    // Adding sets leaves each of the dropped ones with at least as many better ones.
-    prove every other: MatchedSet {
-      count_better(best, other, set => axles.rank(set))
-        >= count_better(earlier, other, set => axles.rank(set))
-    }
-
-    prove every other: MatchedSet {
-      if is_sound(catalog, axles, other) and fronts[..front_at + 1].has(other.front) {
-        best.has(other) or count_better(best, other, set => axles.rank(set)) >= top
-      }
-    }
-
-    if best.size / 2 >= top {
-      keep_best(edit best, top, set => axles.rank(set))
-      cutoff = axles.rank(best[top - 1])
-    }
+    best.add(found, top, set => axles.rank(set))
   }
 
-  // Every front has now been tried, so the invariant covers every set.
-  prove every other: MatchedSet {
-    if is_sound(catalog, axles, other) { fronts.has(other.front) }
-  }
-
-  prove every other: MatchedSet {
-    if is_sound(catalog, axles, other) {
-      best.has(other) or count_better(best, other, set => axles.rank(set)) >= top
-    }
-  }
-
-  keep_best(edit best, top, set => axles.rank(set))
-  prove every other: MatchedSet {
-    if is_sound(catalog, axles, other) {
-      best.has(other) or count_better(best, other, set => axles.rank(set)) == top
-    }
-  }
-
-  prove every other: MatchedSet {
-    if is_sound(catalog, axles, other) and not best.has(other) {
-      best.size == top and every listed in best { axles.rank(listed) < axles.rank(other) }
-    }
-  }
-
-  // Only one tire and wheel stand for each size, so two sets of the same sizes are the same set.
-  prove every a in best {
-    every b in best {
-      if a.front.fitment.tire == b.front.fitment.tire
-          and a.rear.fitment.tire == b.rear.fitment.tire {
-        a.front.tire == b.front.tire and a.rear.tire == b.rear.tire
-      }
-    }
-  }
-
-  prove every a in best {
-    every b in best {
-      if a.front.tire == b.front.tire and a.rear.tire == b.rear.tire { a == b }
-    }
-  }
-
-  // A list with room has every match of two choices, and each acceptable size has a choice.
-  prove every front in fronts {
-    every rear in rears {
-      if best.size < top and go_together(axles, front.fitment.tire, rear.fitment.tire) {
-        is_sound(catalog, axles, MatchedSet { front, rear })
-          and best.has(MatchedSet { front, rear })
-      }
-    }
-  }
-
-  prove every by_hand: MatchedSet {
-    if best.size < top
-        and axle.is_acceptable(catalog, axles.front, by_hand.front)
-        and axle.is_acceptable(catalog, axles.rear, by_hand.rear)
-        and go_together(axles, by_hand.front.fitment.tire, by_hand.rear.fitment.tire) {
-      any set in best { sizes(set) == sizes(by_hand) }
-    }
-  } by {
-    sizes_are_listed(axles, fronts, rears, best, by_hand)
-  }
-
-  Shortlist { best, total }
+  listed = best.winners(top, set => axles.rank(set))
+  proof sizes_differ(catalog, axles, listed)
+  proof choices_make_every_match(catalog, axles, fronts, rears, listed)
+  Shortlist { best: listed, total }
 }
 
 // Someone whose wheels stick out may keep their tire sizes, so `shortlist` counts and ranks that
@@ -205,26 +94,35 @@ spec fn sticks_out(brief: Brief) -> Bool {
   Edge.all.any(edge => not (-brief.car.inner <= brief.current.position(edge) <= brief.car.outer))
 }
 
-// A list that has every match of two choices has any two of their sizes that go together.
-proof fn sizes_are_listed(
+// Only one tire stands for each size, so sets of different tires have different sizes.
+proof fn sizes_differ(catalog: Catalog, axles: Axles, listed: [MatchedSet]) {
+  require every set in listed { is_sound(catalog, axles, set) }
+  require listed.all_distinct(set => (set.front.tire, set.rear.tire))
+
+  claim listed.all_distinct(set => sizes(set))
+}
+
+// Each acceptable size has a choice, so a list that has every match of two choices lacks no sizes.
+proof fn choices_make_every_match(
+  catalog: Catalog,
   axles: Axles,
   fronts: [Suggestion],
   rears: [Suggestion],
   listed: [MatchedSet],
-  wanted: MatchedSet,
 ) {
-  require any front in fronts { front.fitment.tire == wanted.front.fitment.tire }
-  require any rear in rears { rear.fitment.tire == wanted.rear.fitment.tire }
-  require go_together(axles, wanted.front.fitment.tire, wanted.rear.fitment.tire)
-  require every front in fronts {
+  require axle.has_every_size(catalog, axles.front, fronts)
+  require axle.has_every_size(catalog, axles.rear, rears)
+  require every front in fronts { axle.is_choice(catalog, axles.front, front) }
+  require every rear in rears { axle.is_choice(catalog, axles.rear, rear) }
+
+  claim if has_every_set(catalog, axles, listed) { has_every_match(catalog, axles, listed) }
+
+  prove every front in fronts {
     every rear in rears {
-      if go_together(axles, front.fitment.tire, rear.fitment.tire) {
-        listed.has(MatchedSet { front, rear })
-      }
+      is_sound(catalog, axles, MatchedSet { front, rear })
+        == go_together(axles, front.fitment.tire, rear.fitment.tire)
     }
   }
-
-  claim any set in listed { sizes(set) == sizes(wanted) }
 }
 
 // Returns the sets that have this front.
@@ -264,6 +162,23 @@ pub spec fn is_sound(catalog: Catalog, axles: Axles, set: MatchedSet) -> Bool {
   axle.is_choice(catalog, axles.front, set.front)
     and axle.is_choice(catalog, axles.rear, set.rear)
     and go_together(axles, set.front.fitment.tire, set.rear.fitment.tire)
+}
+
+spec fn has_every_set(catalog: Catalog, axles: Axles, listed: [MatchedSet]) -> Bool {
+  every set: MatchedSet {
+    if is_sound(catalog, axles, set) { listed.has(set) }
+  }
+}
+
+// The list has the tire sizes of any two acceptable pairs that go together.
+spec fn has_every_match(catalog: Catalog, axles: Axles, listed: [MatchedSet]) -> Bool {
+  every by_hand: MatchedSet {
+    if axle.is_acceptable(catalog, axles.front, by_hand.front)
+        and axle.is_acceptable(catalog, axles.rear, by_hand.rear)
+        and go_together(axles, by_hand.front.fitment.tire, by_hand.rear.fitment.tire) {
+      any set in listed { sizes(set) == sizes(by_hand) }
+    }
+  }
 }
 
 spec fn sizes(set: MatchedSet) -> (TireSize, TireSize) {
