@@ -1,14 +1,16 @@
 // Finds the tire sizes that one axle can take, and the catalog pair that stands for each in a set.
+import ./catalog { Catalog, CatalogPair }
 import ./clearance
 import ./fitment { Fitment, Spacer }
-import ./search { Brief, Catalog, Suggestion }
+import ./rules { Brief }
+import ./search
 import ./tires { TireSize }
 import ./wheels { WheelSize }
 
 // Returns one pair for each size, in the order of the tires. The current size is like any other.
-pub fn choices(catalog: Catalog, brief: Brief) -> List<Suggestion> {
+pub fn choices(catalog: Catalog, brief: Brief) -> List<CatalogPair> {
   claim every choice in result { is_choice(catalog, brief, choice) }
-  claim every other: Suggestion {
+  claim every other: CatalogPair {
     if is_choice(catalog, brief, other) { result.has(other) }
   }
 
@@ -19,14 +21,14 @@ pub fn choices(catalog: Catalog, brief: Brief) -> List<Suggestion> {
   // No size is overlooked that compare would accept on some wheel.
   claim has_every_size(catalog, brief, result)
 
-  var found = List<Suggestion>(), seen = Set<TireSize>()
+  var found = List<CatalogPair>(), seen = Set<TireSize>()
   for tire_at, listed in catalog.tires {
     invariant every size: TireSize {
       seen.has(size) == is_stocked_before(catalog, brief, size, tire_at)
     }
 
     invariant every choice in found { choice.tire < tire_at and is_choice(catalog, brief, choice) }
-    invariant every other: Suggestion {
+    invariant every other: CatalogPair {
       if other.tire < tire_at and is_choice(catalog, brief, other) { found.has(other) }
     }
 
@@ -34,7 +36,7 @@ pub fn choices(catalog: Catalog, brief: Brief) -> List<Suggestion> {
       every i in 0..j { found[i].tire < found[j].tire }
     }
 
-    invariant every other: Suggestion {
+    invariant every other: CatalogPair {
       if seen.has(other.fitment.tire) and is_acceptable(catalog, brief, other) {
         any choice in found { choice.fitment.tire == other.fitment.tire }
       }
@@ -52,7 +54,7 @@ pub fn choices(catalog: Catalog, brief: Brief) -> List<Suggestion> {
 }
 
 // Of the wheels that keep this tire within the limits, picks the first whose edges stay closest.
-fn on_best_wheel(catalog: Catalog, brief: Brief, tire_at: Size) -> Suggestion? {
+fn on_best_wheel(catalog: Catalog, brief: Brief, tire_at: Size) -> CatalogPair? {
   proved require tire_at < catalog.tires.size
 
   claim if result is some(choice) {
@@ -66,7 +68,7 @@ fn on_best_wheel(catalog: Catalog, brief: Brief, tire_at: Size) -> Suggestion? {
   }
 
   size = catalog.tires[tire_at].tire.size
-  var best: Suggestion? = none
+  var best: CatalogPair? = none
   for wheel_at, listed in catalog.wheels {
     invariant if best is some(kept) {
       kept.tire == tire_at
@@ -85,15 +87,15 @@ fn on_best_wheel(catalog: Catalog, brief: Brief, tire_at: Size) -> Suggestion? {
     is_closer = best is not some(kept)
       or search.rank(brief.current, pair) < search.rank(brief.current, kept.fitment)
     if is_closer and brief.car.allows(brief.current, pair) {
-      best = Suggestion { tire: tire_at, wheel: wheel_at, fitment: pair }
+      best = CatalogPair { tire: tire_at, wheel: wheel_at, fitment: pair }
     }
   }
 
   best
 }
 
-pub spec fn has_every_size(catalog: Catalog, brief: Brief, pairs: [Suggestion]) -> Bool {
-  every other: Suggestion {
+pub spec fn has_every_size(catalog: Catalog, brief: Brief, pairs: [CatalogPair]) -> Bool {
+  every other: CatalogPair {
     if is_acceptable(catalog, brief, other) {
       any pair in pairs { pair.fitment.tire == other.fitment.tire }
     }
@@ -101,16 +103,16 @@ pub spec fn has_every_size(catalog: Catalog, brief: Brief, pairs: [Suggestion]) 
 }
 
 // The pair is acceptable, with the first suitable tire of its size, on its best wheel.
-pub spec fn is_choice(catalog: Catalog, brief: Brief, pair: Suggestion) -> Bool {
+pub spec fn is_choice(catalog: Catalog, brief: Brief, pair: CatalogPair) -> Bool {
   is_acceptable(catalog, brief, pair)
     and not is_stocked_before(catalog, brief, pair.fitment.tire, pair.tire)
     and has_best_wheel(catalog, brief, pair)
 }
 
 // The pair is from the catalog, compare would accept it, and --rim doesn't rule it out.
-pub spec fn is_acceptable(catalog: Catalog, brief: Brief, pair: Suggestion) -> Bool {
+pub spec fn is_acceptable(catalog: Catalog, brief: Brief, pair: CatalogPair) -> Bool {
   is_from(catalog, pair)
-    and search.meets_rules(
+    and rules.meets_rules(
       brief,
       catalog.tires[pair.tire].tire,
       catalog.wheels[pair.wheel].wheel,
@@ -119,7 +121,7 @@ pub spec fn is_acceptable(catalog: Catalog, brief: Brief, pair: Suggestion) -> B
     and (brief.rim is none or brief.rim == pair.fitment.wheel.rim)
 }
 
-spec fn is_from(catalog: Catalog, pair: Suggestion) -> Bool {
+spec fn is_from(catalog: Catalog, pair: CatalogPair) -> Bool {
   catalog.tires.get(pair.tire)?.tire.size == pair.fitment.tire
     and catalog.wheels.get(pair.wheel)?.wheel.size == pair.fitment.wheel
     and pair.fitment.spacer is none
@@ -128,11 +130,11 @@ spec fn is_from(catalog: Catalog, pair: Suggestion) -> Bool {
 // An earlier tire has this size and is suitable.
 spec fn is_stocked_before(catalog: Catalog, brief: Brief, size: TireSize, tire_at: Int) -> Bool {
   any at, listed in catalog.tires {
-    at < tire_at and listed.tire.size == size and search.is_suitable(brief, listed.tire)
+    at < tire_at and listed.tire.size == size and rules.is_suitable(brief, listed.tire)
   }
 }
 
-spec fn has_best_wheel(catalog: Catalog, brief: Brief, pair: Suggestion) -> Bool {
+spec fn has_best_wheel(catalog: Catalog, brief: Brief, pair: CatalogPair) -> Bool {
   holds(brief, pair.fitment.tire, pair.fitment.wheel) and every at, listed in catalog.wheels {
     if holds(brief, pair.fitment.tire, listed.wheel.size) {
       is_no_worse(brief, pair, at, listed.wheel.size)
@@ -147,7 +149,7 @@ spec fn holds(brief: Brief, tire: TireSize, wheel: WheelSize) -> Bool {
 }
 
 // On the other wheel, the furthest edge would move more, or as much with that wheel no earlier.
-spec fn is_no_worse(brief: Brief, pair: Suggestion, other_at: Int, other: WheelSize) -> Bool {
+spec fn is_no_worse(brief: Brief, pair: CatalogPair, other_at: Int, other: WheelSize) -> Bool {
   own_move = furthest_move(brief.current, pair.fitment.tire, pair.fitment.wheel, none)
   other_move = furthest_move(brief.current, pair.fitment.tire, other, none)
   own_move < other_move or (own_move == other_move and pair.wheel <= other_at)

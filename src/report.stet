@@ -1,10 +1,12 @@
 // Words and lays out all that the commands print.
 import printf
 import unicode
+import ./catalog { Catalog, CatalogPair }
 import ./clearance { Car, Limit }
 import ./fitment { Edge, Fitment, Spacer }
 import ./ratings { Requirement, Table, Tables }
-import ./search { Brief, Catalog, Shortlist, Suggestion }
+import ./rules { Brief }
+import ./search { Shortlist }
 import ./sets { Axles, MatchedSet }
 import ./tires { Ratings, Service, Tire }
 import ./units { MarkedInches, Millimeters, exact }
@@ -149,13 +151,11 @@ pub fn alternatives(catalog: Catalog, brief: Brief, found: Shortlist) -> Text {
   var rows: List<List<Text>> = [
     ["#", "tire", "wheel", "height", "inner edge", "outer edge", "catalog names"],
   ]
-  for at, suggestion in found.best {
+  for at, pair in found.best {
     invariant rows.size == at + 1
     invariant every i in 0..at { shows(rows[i + 1], catalog, brief.current, found.best[i]) }
 
-    rows.push(
-      ["{at + 1}"] + pair_cells(catalog, brief.current, suggestion) + [names(catalog, suggestion)]
-    )
+    rows.push(["{at + 1}"] + pair_cells(catalog, brief.current, pair) + [names(catalog, pair)])
   }
 
   count = found.total.with_noun("alternative", "alternatives")
@@ -209,14 +209,14 @@ fn listing_title(listed: Size, total: Size, subject: Str) -> Text {
 }
 
 // The tire, the wheel, and the changes in the height and in the inner and outer edges.
-fn pair_cells(catalog: Catalog, current: Fitment, suggestion: Suggestion) -> List<Text> {
-  proved require is_in(catalog, suggestion)
+fn pair_cells(catalog: Catalog, current: Fitment, pair: CatalogPair) -> List<Text> {
+  proved require is_in(catalog, pair)
 
-  (inner, outer) = clearance.overall_movement(current, suggestion.fitment)
+  (inner, outer) = clearance.overall_movement(current, pair.fitment)
   [
-    catalog.tires[suggestion.tire].tire.marking,
-    wheel_cell(catalog.wheels[suggestion.wheel].wheel.code, suggestion.fitment.spacer),
-    signed(suggestion.fitment.tire.height - current.tire.height),
+    catalog.tires[pair.tire].tire.marking,
+    wheel_cell(catalog.wheels[pair.wheel].wheel.code, pair.fitment.spacer),
+    signed(pair.fitment.tire.height - current.tire.height),
     sideways(inner),
     sideways(outer),
   ]
@@ -237,23 +237,23 @@ spec fn names_wheel(text: Str, code: Str, spacer: Spacer?) -> Bool {
   }
 }
 
-fn names(catalog: Catalog, suggestion: Suggestion) -> Text {
-  proved require is_in(catalog, suggestion)
+fn names(catalog: Catalog, pair: CatalogPair) -> Text {
+  proved require is_in(catalog, pair)
 
-  "{catalog.tires[suggestion.tire].name} on {catalog.wheels[suggestion.wheel].name}"
+  "{catalog.tires[pair.tire].name} on {catalog.wheels[pair.wheel].name}"
 }
 
-spec fn is_in(catalog: Catalog, suggestion: Suggestion) -> Bool {
-  suggestion.tire < catalog.tires.size and suggestion.wheel < catalog.wheels.size
+spec fn is_in(catalog: Catalog, pair: CatalogPair) -> Bool {
+  pair.tire < catalog.tires.size and pair.wheel < catalog.wheels.size
 }
 
 // The row has the pair's markings and any spacer, and the way that its inner and outer edges move.
-spec fn shows(row: [Text], catalog: Catalog, current: Fitment, suggestion: Suggestion) -> Bool {
-  (inner, outer) = clearance.overall_movement(current, suggestion.fitment)
+spec fn shows(row: [Text], catalog: Catalog, current: Fitment, pair: CatalogPair) -> Bool {
+  (inner, outer) = clearance.overall_movement(current, pair.fitment)
   row.size == 7
-    and catalog.tires.get(suggestion.tire)?.tire.marking == row[1]
-    and catalog.wheels.get(suggestion.wheel) is some(listed)
-    and names_wheel(row[2], listed.wheel.code, suggestion.fitment.spacer)
+    and catalog.tires.get(pair.tire)?.tire.marking == row[1]
+    and catalog.wheels.get(pair.wheel) is some(listed)
+    and names_wheel(row[2], listed.wheel.code, pair.fitment.spacer)
     and names_direction(row[4], inner)
     and names_direction(row[5], outer)
 }

@@ -1,8 +1,9 @@
 // Helpers that the tests of several modules share.
+import ./catalog { Catalog, CatalogTire, CatalogWheel }
 import ./clearance { Car }
 import ./fitment { Fitment }
-import ./ratings { Capacity, Requirement, Row, Table, Tables }
-import ./search { Brief, Catalog, CatalogTire, CatalogWheel }
+import ./ratings { Requirement, Row, Table, Tables }
+import ./rules { Brief }
 import ./tires { Ratings }
 import ./wheels
 

@@ -1,59 +1,16 @@
 // Finds and ranks the pairs in a catalog that could replace the current tire and wheel.
-import ./clearance { Car }
+import ./catalog { Catalog, CatalogPair }
+import ./clearance
 import ./fitment { Edge, Fitment, Spacer }
 import ./ranking { Top, count_better, keep_best }
-import ./ratings { Requirement }
-import ./tires { Ratings, Service, Tire }
-import ./units { MarkedInches, Millimeters }
+import ./ratings
+import ./rules { Brief }
+import ./tires { Tire }
+import ./units { Millimeters }
 import ./wheels { Wheel }
 
-pub data CatalogTire { name: Text, tire: Tire }
-pub data CatalogWheel { name: Text, wheel: Wheel }
-pub data Catalog { tires: List<CatalogTire>, wheels: List<CatalogWheel> }
-
-// What an alternative is judged against.
-pub data Brief {
-  current: Fitment,
-  current_service: Service,
-  current_ratings: Ratings?,
-  car: Car,
-  needed: Requirement,
-  rim: MarkedInches? = none,  // the only diameter that's wanted, or none for any
-  spacer: Spacer? = none,     // the spacer that a catalog wheel may go on
-}
-
-pub fn Brief.wants_rim(self, rim: MarkedInches) -> Bool { (@rim else rim) == rim }
-
-pub fn Brief.accepts(self, tire: Tire) -> Bool {
-  claim result == is_suitable(self, tire)
-
-  tire.service.may_replace(@current_service) and @needed.accepts(tire.ratings)
-}
-
-// Returns the pair bare or on the spacer, whichever keeps to the limits, or none if neither does.
-// If both do, the offset that's closer to the current wheel's wins, and bare on a tie.
-fn Brief.fit(self, bare: Fitment) -> Fitment? {
-  proved require bare.spacer is none
-
-  spacer = @spacer else return @if_allowed(bare)
-  spaced = bare.on_spacer(spacer)
-  now = @current.offset()
-  if (spaced.offset() - now).abs() < (bare.offset() - now).abs() {
-    @if_allowed(spaced) else @if_allowed(bare)
-  } else {
-    @if_allowed(bare) else @if_allowed(spaced)
-  }
-}
-
-fn Brief.if_allowed(self, pair: Fitment) -> Fitment? {
-  if @car.allows(@current, pair) { pair } else { none }
-}
-
-// The tire and the wheel are positions in the catalog.
-pub data Suggestion { tire: Size, wheel: Size, fitment: Fitment }
-
 // The best few alternatives, and how many there are in all.
-pub data Shortlist { best: List<Suggestion>, total: Size }
+pub data Shortlist { best: List<CatalogPair>, total: Size }
 
 // There may be as many alternatives as tires times wheels, so it drops the worse ones as it goes.
 pub fn shortlist(catalog: Catalog, brief: Brief, top: Top) -> Shortlist {
@@ -65,7 +22,7 @@ pub fn shortlist(catalog: Catalog, brief: Brief, top: Top) -> Shortlist {
   claim is_best_first(brief.current, result.best)
 
   // An alternative is only left off if the list is full of better ones.
-  claim every other: Suggestion {
+  claim every other: CatalogPair {
     if is_sound(catalog, brief, other) {
       result.best.has(other)
         or (result.best.size == top
@@ -86,7 +43,7 @@ pub fn shortlist(catalog: Catalog, brief: Brief, top: Top) -> Shortlist {
   // Someone whose tire is too weak is never told that there's nothing, if compare accepts a pair.
   claim if result.best.is_empty() and brief.rim is none {
     ratings.is_rated_for(brief.needed, brief.current_ratings) or every tire in catalog.tires {
-      every wheel in catalog.wheels { not meets_rules(brief, tire.tire, wheel.wheel, none) }
+      every wheel in catalog.wheels { not rules.meets_rules(brief, tire.tire, wheel.wheel, none) }
     }
   }
 
@@ -99,13 +56,13 @@ pub fn shortlist(catalog: Catalog, brief: Brief, top: Top) -> Shortlist {
     pair.spacer is none or (pair.spacer == brief.spacer and (is_closer or not fits_bare))
   }
 
-  var best = List<Suggestion>(), total: Size = 0
+  var best = List<CatalogPair>(), total: Size = 0
   for tire_at in 0..catalog.tires.size {
     invariant every kept in best { kept.tire < tire_at and is_sound(catalog, brief, kept) }
     invariant min(top, total) <= best.size <= total
 
     // Each alternative so far is still here, or else enough better ones are to fill the list.
-    invariant every other: Suggestion {
+    invariant every other: CatalogPair {
       if other.tire < tire_at and is_sound(catalog, brief, other) {
         best.has(other) or count_better(best, other, each => sort_key(brief.current, each)) >= top
       }
@@ -135,22 +92,23 @@ pub proof fn spacer_loses_no_alternative(brief: Brief, tire: Tire, wheel: Wheel)
 // A pair that meets the rules either way is an alternative, so `shortlist` counts and ranks it.
 // The one exception is what's already on the car, if that needs neither a spacer nor better tires.
 pub proof fn no_fit_is_overlooked(brief: Brief, tire: Tire, wheel: Wheel) {
-  require meets_rules(brief, tire, wheel, none) or meets_rules(brief, tire, wheel, brief.spacer)
+  require rules.meets_rules(brief, tire, wheel, none)
+    or rules.meets_rules(brief, tire, wheel, brief.spacer)
   require brief.wants_rim(wheel.size.rim), brief.current.spacer is none
 
   claim is_alternative(brief, tire, wheel)
     or (tire.size == brief.current.tire
       and wheel.size == brief.current.wheel
-      and meets_rules(brief, tire, wheel, none)
+      and rules.meets_rules(brief, tire, wheel, none)
       and ratings.is_rated_for(brief.needed, brief.current_ratings))
 }
 
 // Returns the alternatives that have this tire.
-fn alternatives_with(catalog: Catalog, brief: Brief, tire_at: Size) -> List<Suggestion> {
+fn alternatives_with(catalog: Catalog, brief: Brief, tire_at: Size) -> List<CatalogPair> {
   proved require tire_at < catalog.tires.size
 
   claim every each in result { each.tire == tire_at and is_sound(catalog, brief, each) }
-  claim every other: Suggestion {
+  claim every other: CatalogPair {
     if other.tire == tire_at and is_sound(catalog, brief, other) { result.has(other) }
   }
 
@@ -161,7 +119,7 @@ fn alternatives_with(catalog: Catalog, brief: Brief, tire_at: Size) -> List<Sugg
   if not brief.wants_rim(tire.size.rim) or not brief.accepts(tire) { return [] }
 
   needs_stronger_tire = not brief.needed.accepts(brief.current_ratings)
-  var found = List<Suggestion>()
+  var found = List<CatalogPair>()
   for wheel_at, listed in catalog.wheels {
     invariant every each in found { each.wheel < wheel_at }
     invariant found.size
@@ -170,18 +128,18 @@ fn alternatives_with(catalog: Catalog, brief: Brief, tire_at: Size) -> List<Sugg
     bare = fitment.mount(tire.size, listed.wheel.size) else continue
     pair = brief.fit(bare) else continue
     if pair != brief.current or needs_stronger_tire {
-      found.push(Suggestion { tire: tire_at, wheel: wheel_at, fitment: pair })
+      found.push(CatalogPair { tire: tire_at, wheel: wheel_at, fitment: pair })
     }
   }
 
   found
 }
 
-fn sort_key(current: Fitment, found: Suggestion) -> ((Int, Millimeters, Millimeters), Size, Size) {
+fn sort_key(current: Fitment, found: CatalogPair) -> ((Int, Millimeters, Millimeters), Size, Size) {
   (rank(current, found.fitment), found.tire, found.wheel)
 }
 
-spec fn is_best_first(current: Fitment, found: [Suggestion]) -> Bool {
+spec fn is_best_first(current: Fitment, found: [CatalogPair]) -> Bool {
   every j in 0..found.size {
     every i in 0..j { comes_before(current, found[i], found[j]) }
   }
@@ -191,7 +149,7 @@ spec fn wheels_that_suit(catalog: Catalog, brief: Brief, tire: Tire) -> Int {
   catalog.wheels.count(listed => is_alternative(brief, tire, listed.wheel))
 }
 
-spec fn is_each_pair_once(found: [Suggestion]) -> Bool {
+spec fn is_each_pair_once(found: [CatalogPair]) -> Bool {
   found.all_distinct(suggestion => (suggestion.tire, suggestion.wheel))
 }
 
@@ -203,7 +161,7 @@ pub spec fn has_alternative(catalog: Catalog, brief: Brief) -> Bool {
   }
 }
 
-spec fn is_sound(catalog: Catalog, brief: Brief, suggestion: Suggestion) -> Bool {
+spec fn is_sound(catalog: Catalog, brief: Brief, suggestion: CatalogPair) -> Bool {
   catalog.tires.get(suggestion.tire) is some(listed_tire)
     and catalog.wheels.get(suggestion.wheel) is some(listed_wheel)
     and suggestion.fitment.tire == listed_tire.tire.size
@@ -218,7 +176,7 @@ spec fn is_alternative(brief: Brief, tire: Tire, wheel: Wheel) -> Bool {
   is_current_size = tire.size == brief.current.tire
     and wheel.size == brief.current.wheel
     and spacer == brief.current.spacer
-  meets_rules(brief, tire, wheel, spacer)
+  rules.meets_rules(brief, tire, wheel, spacer)
     and not (is_current_size and ratings.is_rated_for(brief.needed, brief.current_ratings))
     and (brief.rim is none or brief.rim == wheel.size.rim)
 }
@@ -237,26 +195,13 @@ spec fn spacer_under(brief: Brief, tire: Tire, wheel: Wheel) -> Spacer? {
   }
 }
 
-// The rules that every suggestion keeps. compare's verdict is proved against these too.
-pub spec fn meets_rules(brief: Brief, tire: Tire, wheel: Wheel, spacer: Spacer?) -> Bool {
-  tire.size.rim == wheel.size.rim
-    and is_suitable(brief, tire)
-    and clearance.is_within_limits(brief.car, brief.current.tire, tire.size, wheel.size, spacer)
-}
-
-// The rules on a tire that don't depend on its size.
-pub spec fn is_suitable(brief: Brief, tire: Tire) -> Bool {
-  ratings.is_rated_for(brief.needed, tire.ratings)
-    and tires.is_made_for(brief.current_service, tire.service)
-}
-
 // The better rank comes first. Ties are in the order of the tires, and then of the wheels.
-spec fn comes_before(current: Fitment, a: Suggestion, b: Suggestion) -> Bool {
+spec fn comes_before(current: Fitment, a: CatalogPair, b: CatalogPair) -> Bool {
   (rank_a, rank_b) = (rank(current, a.fitment), rank(current, b.fitment))
   rank_a < rank_b or (rank_a == rank_b and is_earlier_in_catalog(a, b))
 }
 
-spec fn is_earlier_in_catalog(a: Suggestion, b: Suggestion) -> Bool {
+spec fn is_earlier_in_catalog(a: CatalogPair, b: CatalogPair) -> Bool {
   a.tire < b.tire or (a.tire == b.tire and a.wheel < b.wheel)
 }
 

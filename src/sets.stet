@@ -1,10 +1,12 @@
 // Matches the sizes that the two axles can take, and ranks the sets that they make.
 import ./axle
+import ./catalog { Catalog, CatalogPair }
 import ./clearance
 import ./fitment { Edge }
 import ./ranking { Contenders, Top }
 import ./ratings
-import ./search { Brief, Catalog, Suggestion }
+import ./rules { Brief }
+import ./search
 import ./tires { TireSize }
 import ./units { MarkedInches, Millimeters }
 
@@ -17,7 +19,7 @@ pub fn Axles.wants_rim(self, rim: MarkedInches) -> Bool {
   rim == wanted or rim - wanted == @rear.current.tire.rim - @front.current.tire.rim
 }
 
-pub data MatchedSet { front: Suggestion, rear: Suggestion }
+pub data MatchedSet { front: CatalogPair, rear: CatalogPair }
 
 // The best few sets, and how many there are in all.
 pub data Shortlist { best: List<MatchedSet>, total: Size }
@@ -106,8 +108,8 @@ proof fn sizes_differ(catalog: Catalog, axles: Axles, listed: [MatchedSet]) {
 proof fn choices_make_every_match(
   catalog: Catalog,
   axles: Axles,
-  fronts: [Suggestion],
-  rears: [Suggestion],
+  fronts: [CatalogPair],
+  rears: [CatalogPair],
   listed: [MatchedSet],
 ) {
   require axle.has_every_size(catalog, axles.front, fronts)
@@ -126,7 +128,7 @@ proof fn choices_make_every_match(
 }
 
 // Returns the sets that have this front.
-fn sets_with(axles: Axles, front: Suggestion, rears: [Suggestion]) -> List<MatchedSet> {
+fn sets_with(axles: Axles, front: CatalogPair, rears: [CatalogPair]) -> List<MatchedSet> {
   claim every set: MatchedSet {
     result.has(set)
       == (set.front == front
@@ -185,7 +187,7 @@ spec fn sizes(set: MatchedSet) -> (TireSize, TireSize) {
   (set.front.fitment.tire, set.rear.fitment.tire)
 }
 
-spec fn count_partners(axles: Axles, front: Suggestion, rears: [Suggestion]) -> Int {
+spec fn count_partners(axles: Axles, front: CatalogPair, rears: [CatalogPair]) -> Int {
   rears.count(rear => go_together(axles, front.fitment.tire, rear.fitment.tire))
 }
 
@@ -226,12 +228,12 @@ spec fn total_change(axles: Axles, set: MatchedSet) -> Int {
   change(axles.front, set.front) + change(axles.rear, set.rear)
 }
 
-spec fn change(brief: Brief, pair: Suggestion) -> Int {
+spec fn change(brief: Brief, pair: CatalogPair) -> Int {
   height_change(brief, pair).abs()
     + axle.furthest_move(brief.current, pair.fitment.tire, pair.fitment.wheel, pair.fitment.spacer)
 }
 
-spec fn height_change(brief: Brief, pair: Suggestion) -> Int {
+spec fn height_change(brief: Brief, pair: CatalogPair) -> Int {
   pair.fitment.tire.height.units - brief.current.tire.height.units
 }
 

@@ -1,10 +1,10 @@
 // Reads the CSV files in a studio's folder.
 import csv
 import io
+import ./catalog { Catalog, CatalogTire, CatalogWheel }
 import ./clearance { Car }
 import ./ratings { Capacity, Row, Table, Tables }
 import ./refusal { Refusal }
-import ./search { Catalog, CatalogTire, CatalogWheel }
 import ./tires
 import ./wheels
 
