@@ -280,7 +280,7 @@ spec fn answers_compare(answer: Answer, current: Setup, new: Setup, options: Com
 
 fn suggest(current: Setup, options: Suggest) -> Answer {
   // It searches the studio's whole catalog, for just what the options ask.
-  claim before search.shortlist(catalog, brief, top) {
+  claim before search.best_alternatives(catalog, brief, top) {
     is_brief_for(brief, options.studio.path(), current, options.car, options.load, options.speed)
       and brief.rim == options.rim
       and brief.spacer == options.spacer
@@ -292,7 +292,7 @@ fn suggest(current: Setup, options: Suggest) -> Answer {
 
   // The answer begins with the listing of what was found, and fits just if there's an alternative.
   claim if succeeds {
-    any search.shortlist(catalog, brief, _) returned found {
+    any search.best_alternatives(catalog, brief, _) returned found {
       result.text.starts_with(report.alternatives(catalog, brief, found))
         and result.fits == search.has_alternative(catalog, brief)
     }
@@ -303,7 +303,7 @@ fn suggest(current: Setup, options: Suggest) -> Answer {
   brief.rim = options.rim
   brief.spacer = options.spacer
   catalog = studio.read_catalog(folder)
-  found = search.shortlist(catalog, brief, options.top)
+  found = search.best_alternatives(catalog, brief, options.top)
   Answer {
     text: report.alternatives(catalog, brief, found)
       + report.unjudged_tires(catalog, brief.needed, rim => brief.wants_rim(rim)),
@@ -313,7 +313,7 @@ fn suggest(current: Setup, options: Suggest) -> Answer {
 
 fn suggest_sets(front: Setup, rear: Setup, options: Sets) -> Answer {
   // It searches the studio's whole catalog, with each axle's own limits and ratings.
-  claim before sets.shortlist(catalog, axles, top) {
+  claim before sets.best_sets(catalog, axles, top) {
     from = options.studio.path()
     is_brief_for(axles.front, from, front, options.front, options.front_load, options.speed)
       and is_brief_for(axles.rear, from, rear, options.rear, options.rear_load, options.speed)
@@ -326,7 +326,7 @@ fn suggest_sets(front: Setup, rear: Setup, options: Sets) -> Answer {
 
   // The answer begins with the listing of what was found, and fits just if there's a set.
   claim if succeeds {
-    any sets.shortlist(catalog, axles, _) returned found {
+    any sets.best_sets(catalog, axles, _) returned found {
       result.text.starts_with(report.matched_sets(catalog, axles, found))
         and result.fits == (found.total > 0)
     }
@@ -347,7 +347,7 @@ fn suggest_sets(front: Setup, rear: Setup, options: Sets) -> Answer {
 
   axles.front.rim = options.rim
   catalog = studio.read_catalog(folder)
-  found = sets.shortlist(catalog, axles, options.top)
+  found = sets.best_sets(catalog, axles, options.top)
 
   // Both axles have the same rating tables, so they can judge the same tires.
   unjudged = report.unjudged_tires(catalog, axles.front.needed, rim => axles.wants_rim(rim))

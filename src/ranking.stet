@@ -1,6 +1,9 @@
 // Keeps the best few of a search's finds. Each has a key of its own, and the lower key is better.
 pub type Top = Int where it >= 1
 
+// The best few finds, and how many there are in all.
+pub data Shortlist<T> { best: List<T>, total: Size }
+
 // The finds that may yet be among the best `top`. Once enough have been kept to fill the list,
 // `cutoff` is the key of its last. Most finds are worse than that, and needn't be sorted.
 pub data Contenders<T: Equal + Copy, K: Ordered + Copy + Owned> {
@@ -137,7 +140,7 @@ pub spec fn count_better<T: Exact, K: Ordered + Exact>(
   found.count(each => key(each) < key(other))
 }
 
-pub spec fn is_best_first<T: Exact, K: Ordered + Exact>(found: [T], key: fn(T) -> K) -> Bool {
+spec fn is_best_first<T: Exact, K: Ordered + Exact>(found: [T], key: fn(T) -> K) -> Bool {
   every j in 0..found.size {
     every i in 0..j { key(found[i]) < key(found[j]) }
   }

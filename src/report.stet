@@ -4,9 +4,9 @@ import unicode
 import ./catalog { Catalog, CatalogPair }
 import ./clearance { Car, Limit }
 import ./fitment { Edge, Fitment, Spacer }
+import ./ranking { Shortlist }
 import ./ratings { Requirement, Table, Tables }
 import ./rules { Brief }
-import ./search { Shortlist }
 import ./sets { Axles, MatchedSet }
 import ./tires { Ratings, Service, Tire }
 import ./units { MarkedInches, Millimeters, exact }
@@ -134,7 +134,7 @@ pub fn wrong_service(current: Service, offered: Service) -> List<Text> {
   ["the tire is {if offered == :trailer { "for trailers only" } else { "a temporary spare" }}"]
 }
 
-pub fn alternatives(catalog: Catalog, brief: Brief, found: Shortlist) -> Text {
+pub fn alternatives(catalog: Catalog, brief: Brief, found: Shortlist<CatalogPair>) -> Text {
   proved require found.best.all(each => is_in(catalog, each))
 
   // Below its header, the table has just the shortlist's pairs, in their order.
@@ -162,7 +162,7 @@ pub fn alternatives(catalog: Catalog, brief: Brief, found: Shortlist) -> Text {
   section(listing_title(found.best.size, found.total, "{count} {wanted}"), rows)
 }
 
-pub fn matched_sets(catalog: Catalog, axles: Axles, found: sets.Shortlist) -> Text {
+pub fn matched_sets(catalog: Catalog, axles: Axles, found: Shortlist<MatchedSet>) -> Text {
   proved require found.best.all(set => is_in(catalog, set.front) and is_in(catalog, set.rear))
 
   // Below its header, the table has just the shortlist's sets, in their order, each front first.

@@ -2,31 +2,32 @@
 import ./catalog { Catalog, CatalogPair }
 import ./clearance
 import ./fitment { Edge, Fitment, Spacer }
-import ./ranking { Top, count_better, keep_best }
+import ./ranking { Shortlist, Top, count_better, keep_best }
 import ./ratings
 import ./rules { Brief }
 import ./tires { Tire }
 import ./units { Millimeters }
 import ./wheels { Wheel }
 
-// The best few alternatives, and how many there are in all.
-pub data Shortlist { best: List<CatalogPair>, total: Size }
-
 // There may be as many alternatives as tires times wheels, so it drops the worse ones as it goes.
-pub fn shortlist(catalog: Catalog, brief: Brief, top: Top) -> Shortlist {
+pub fn best_alternatives(catalog: Catalog, brief: Brief, top: Top) -> Shortlist<CatalogPair> {
   // Each suggestion is a pair from the catalog that meets every rule, and none is listed twice.
-  claim every suggestion in result.best { is_sound(catalog, brief, suggestion) }
+  claim every suggestion in result.best { is_suggestion(catalog, brief, suggestion) }
   claim is_each_pair_once(result.best)
 
   // There's only one order that they can be in.
-  claim is_best_first(brief.current, result.best)
+  claim every j in 0..result.best.size {
+    every i in 0..j {
+      pair_comes_before(brief.current, result.best[i], result.best[j])
+    }
+  }
 
   // An alternative is only left off if the list is full of better ones.
   claim every other: CatalogPair {
-    if is_sound(catalog, brief, other) {
+    if is_suggestion(catalog, brief, other) {
       result.best.has(other)
         or (result.best.size == top
-          and result.best.all(listed => comes_before(brief.current, listed, other)))
+          and result.best.all(listed => pair_comes_before(brief.current, listed, other)))
     }
   }
 
@@ -58,13 +59,13 @@ pub fn shortlist(catalog: Catalog, brief: Brief, top: Top) -> Shortlist {
 
   var best = List<CatalogPair>(), total: Size = 0
   for tire_at in 0..catalog.tires.size {
-    invariant every kept in best { kept.tire < tire_at and is_sound(catalog, brief, kept) }
+    invariant every kept in best { kept.tire < tire_at and is_suggestion(catalog, brief, kept) }
     invariant min(top, total) <= best.size <= total
 
     // Each alternative so far is still here, or else enough better ones are to fill the list.
     invariant every other: CatalogPair {
-      if other.tire < tire_at and is_sound(catalog, brief, other) {
-        best.has(other) or count_better(best, other, each => sort_key(brief.current, each)) >= top
+      if other.tire < tire_at and is_suggestion(catalog, brief, other) {
+        best.has(other) or count_better(best, other, each => pair_key(brief.current, each)) >= top
       }
     }
 
@@ -74,23 +75,25 @@ pub fn shortlist(catalog: Catalog, brief: Brief, top: Top) -> Shortlist {
 
     // Waiting until half can go keeps a long list from being sorted again for each tire.
     if best.size / 2 >= top {
-      keep_best(edit best, top, each => sort_key(brief.current, each))
+      keep_best(edit best, top, each => pair_key(brief.current, each))
     }
   }
 
-  keep_best(edit best, top, each => sort_key(brief.current, each))
+  keep_best(edit best, top, each => pair_key(brief.current, each))
   Shortlist { best, total }
 }
 
-// Offering a spacer never costs an alternative, so `shortlist` still counts and ranks each one.
+// Offering a spacer never costs an alternative, so `best_alternatives` still counts and ranks each
+// one.
 pub proof fn spacer_loses_no_alternative(brief: Brief, tire: Tire, wheel: Wheel) {
   require is_alternative(Brief { ..brief, spacer: none }, tire, wheel), brief.current.spacer is none
 
   claim is_alternative(brief, tire, wheel)
 }
 
-// A pair that meets the rules either way is an alternative, so `shortlist` counts and ranks it.
-// The one exception is what's already on the car, if that needs neither a spacer nor better tires.
+// A pair that meets the rules either way is an alternative, so `best_alternatives` counts and ranks
+// it. The one exception is what's already on the car, if that needs neither a spacer nor better
+// tires.
 pub proof fn no_fit_is_overlooked(brief: Brief, tire: Tire, wheel: Wheel) {
   require rules.meets_rules(brief, tire, wheel, none)
     or rules.meets_rules(brief, tire, wheel, brief.spacer)
@@ -107,9 +110,9 @@ pub proof fn no_fit_is_overlooked(brief: Brief, tire: Tire, wheel: Wheel) {
 fn alternatives_with(catalog: Catalog, brief: Brief, tire_at: Size) -> List<CatalogPair> {
   proved require tire_at < catalog.tires.size
 
-  claim every each in result { each.tire == tire_at and is_sound(catalog, brief, each) }
+  claim every each in result { each.tire == tire_at and is_suggestion(catalog, brief, each) }
   claim every other: CatalogPair {
-    if other.tire == tire_at and is_sound(catalog, brief, other) { result.has(other) }
+    if other.tire == tire_at and is_suggestion(catalog, brief, other) { result.has(other) }
   }
 
   claim is_each_pair_once(result)
@@ -135,14 +138,8 @@ fn alternatives_with(catalog: Catalog, brief: Brief, tire_at: Size) -> List<Cata
   found
 }
 
-fn sort_key(current: Fitment, found: CatalogPair) -> ((Int, Millimeters, Millimeters), Size, Size) {
+fn pair_key(current: Fitment, found: CatalogPair) -> ((Int, Millimeters, Millimeters), Size, Size) {
   (rank(current, found.fitment), found.tire, found.wheel)
-}
-
-spec fn is_best_first(current: Fitment, found: [CatalogPair]) -> Bool {
-  every j in 0..found.size {
-    every i in 0..j { comes_before(current, found[i], found[j]) }
-  }
 }
 
 spec fn wheels_that_suit(catalog: Catalog, brief: Brief, tire: Tire) -> Int {
@@ -161,7 +158,8 @@ pub spec fn has_alternative(catalog: Catalog, brief: Brief) -> Bool {
   }
 }
 
-spec fn is_sound(catalog: Catalog, brief: Brief, suggestion: CatalogPair) -> Bool {
+// The pair is from the catalog, is an alternative, and is on the spacer just if it should be.
+spec fn is_suggestion(catalog: Catalog, brief: Brief, suggestion: CatalogPair) -> Bool {
   catalog.tires.get(suggestion.tire) is some(listed_tire)
     and catalog.wheels.get(suggestion.wheel) is some(listed_wheel)
     and suggestion.fitment.tire == listed_tire.tire.size
@@ -196,7 +194,7 @@ spec fn spacer_under(brief: Brief, tire: Tire, wheel: Wheel) -> Spacer? {
 }
 
 // The better rank comes first. Ties are in the order of the tires, and then of the wheels.
-spec fn comes_before(current: Fitment, a: CatalogPair, b: CatalogPair) -> Bool {
+spec fn pair_comes_before(current: Fitment, a: CatalogPair, b: CatalogPair) -> Bool {
   (rank_a, rank_b) = (rank(current, a.fitment), rank(current, b.fitment))
   rank_a < rank_b or (rank_a == rank_b and is_earlier_in_catalog(a, b))
 }

@@ -3,10 +3,10 @@ import ./samples { catalog_of, coupe, for_coupe }
 
 // Searches for the sample coupe, and returns the positions of each tire and wheel that's suggested.
 fn search(markings: [Text], codes: [Text]) -> List<(Int, Int)> {
-  positions(shortlist(catalog_of(markings, codes), for_coupe(), Int.max_value()))
+  positions(best_alternatives(catalog_of(markings, codes), for_coupe(), Int.max_value()))
 }
 
-fn positions(found: Shortlist) -> List<(Int, Int)> {
+fn positions(found: Shortlist<CatalogPair>) -> List<(Int, Int)> {
   found.best.map(suggestion => (Int(suggestion.tire), Int(suggestion.wheel)))
 }
 
@@ -22,12 +22,12 @@ test "the current size is an alternative if either rating is too low, unknown or
   brief = Brief { ..for_coupe(), current_ratings: tires.parse("245/40R19 {marked}").ratings }
   markings: List<Text> = ["245/40R19 {marked}", "245/40R19 98H", "245/35R20 98H"]
   catalog = catalog_of(markings, ["8.5Jx19 ET36", "19x8.5 ET35", "8.5Jx20 ET35"])
-  expect positions(shortlist(catalog, brief, 10)) == [(2, 2), (1, 1), (1, 0)]
+  expect positions(best_alternatives(catalog, brief, 10)) == [(2, 2), (1, 1), (1, 0)]
 
   // It's held to the limits and to --rim, like any other pair.
   cramped = clearance.Car { ..coupe(), inner: 157 }
-  expect shortlist(catalog, Brief { ..brief, car: cramped }, 10).total == 0
-  expect positions(shortlist(catalog, Brief { ..brief, rim: 20 }, 10)) == [(2, 2)]
+  expect best_alternatives(catalog, Brief { ..brief, car: cramped }, 10).total == 0
+  expect positions(best_alternatives(catalog, Brief { ..brief, rim: 20 }, 10)) == [(2, 2)]
 }
 
 test "larger rims come first, then the closest height, and then the least movement" {
@@ -43,7 +43,7 @@ test "ties stay in the catalog's order" {
 
 // Returns the position of each wheel that's suggested for one tire, and the spacer under it.
 fn spacers_under(brief: Brief, tire: Str, codes: [Text]) -> List<(Int, Spacer?)> {
-  shortlist(catalog_of([Text(tire)], codes), brief, Int.max_value()).best
+  best_alternatives(catalog_of([Text(tire)], codes), brief, Int.max_value()).best
     .map(suggestion => (Int(suggestion.wheel), suggestion.fitment.spacer))
 }
 
@@ -91,14 +91,17 @@ test "a spacer may put a wheel further out than any code could say" {
   expect spacers_under(brief, "245/40R19 98H", ["8.5Jx19 ET-949.998"]) == [(0, 100)]
 }
 
-fn shortlist_within(bytes: Int, catalog: Catalog, top: Top) -> Shortlist {
+fn search_within(bytes: Int, catalog: Catalog, top: Top) -> Shortlist<CatalogPair> {
   brief = for_coupe()
-  tasks.isolated(limits: tasks.Limits { memory: bytes }, () => shortlist(catalog, brief, top))
+  tasks.isolated(
+    limits: tasks.Limits { memory: bytes },
+    () => best_alternatives(catalog, brief, top),
+  )
 }
 
 test "the best two of 250,000 alternatives are found in a megabyte" {
   catalog = catalog_of(List.filled(500, "245/35R20 98H"), List.filled(500, "8.5Jx20 ET35"))
-  found = shortlist_within(1 << 20, catalog, 2)
+  found = search_within(1 << 20, catalog, 2)
   expect found.total == 250_000 and positions(found) == [(0, 0), (0, 1)]
 }
 
@@ -115,7 +118,7 @@ test "memory grows with the catalog and the list, and not with the number of alt
   markings = List.filled_by(tire_count, at => "{250 + trend * at / 40}/35R20 98H")
   codes = List.filled_by(wheel_count, at => "8.5Jx20 ET{38 + trend * at / 60}")
   bytes = 65_536 + 512 * (tire_count + wheel_count + top)
-  found = shortlist_within(bytes, catalog_of(markings, codes), top)
+  found = search_within(bytes, catalog_of(markings, codes), top)
   expect found.total == tire_count * wheel_count and found.best.size == min(top, found.total)
 }
 
@@ -189,6 +192,6 @@ test "the search agrees with a plain model" (
   expected = model(drawn_tires, drawn_wheels)
   expect search(markings, codes) == expected
 
-  found = shortlist(catalog_of(markings, codes), for_coupe(), top)
+  found = best_alternatives(catalog_of(markings, codes), for_coupe(), top)
   expect found.total == expected.size and positions(found) == expected.first_items(top)
 }

@@ -3,7 +3,7 @@ import ./axle
 import ./catalog { Catalog, CatalogPair }
 import ./clearance
 import ./fitment { Edge }
-import ./ranking { Contenders, Top }
+import ./ranking { Contenders, Shortlist, Top }
 import ./ratings
 import ./rules { Brief }
 import ./search
@@ -21,26 +21,23 @@ pub fn Axles.wants_rim(self, rim: MarkedInches) -> Bool {
 
 pub data MatchedSet { front: CatalogPair, rear: CatalogPair }
 
-// The best few sets, and how many there are in all.
-pub data Shortlist { best: List<MatchedSet>, total: Size }
-
 // There may be as many sets as tires times tires, so it drops the worse ones as it goes.
-pub fn shortlist(catalog: Catalog, axles: Axles, top: Top) -> Shortlist {
+pub fn best_sets(catalog: Catalog, axles: Axles, top: Top) -> Shortlist<MatchedSet> {
   // Each set meets every rule, and no two have the same tire sizes.
-  claim every set in result.best { is_sound(catalog, axles, set) }
+  claim every set in result.best { is_set(catalog, axles, set) }
   claim result.best.all_distinct(set => sizes(set))
 
   // There's only one order that they can be in.
   claim every j in 0..result.best.size {
-    every i in 0..j { comes_before(axles, result.best[i], result.best[j]) }
+    every i in 0..j { set_comes_before(axles, result.best[i], result.best[j]) }
   }
 
   // A set is only left off if the list is full of better ones.
   claim every other: MatchedSet {
-    if is_sound(catalog, axles, other) {
+    if is_set(catalog, axles, other) {
       result.best.has(other)
         or (result.best.size == top
-          and result.best.all(listed => comes_before(axles, listed, other)))
+          and result.best.all(listed => set_comes_before(axles, listed, other)))
     }
   }
 
@@ -58,33 +55,33 @@ pub fn shortlist(catalog: Catalog, axles: Axles, top: Top) -> Shortlist {
   claim if result.best.size < top { has_every_match(catalog, axles, result.best) }
 
   (fronts, rears) = (axle.choices(catalog, axles.front), axle.choices(catalog, axles.rear))
-  var best = Contenders<MatchedSet, Rank> {}, total: Size = 0
+  var best = Contenders<MatchedSet, SetKey> {}, total: Size = 0
   for front_at, front in fronts {
     invariant total == fronts[..front_at].sum(each => count_partners(axles, each, rears))
     invariant min(top, total) <= best.kept.size <= total
-    invariant best.is_consistent(top, set => axles.rank(set))
+    invariant best.is_consistent(top, set => axles.set_key(set))
     invariant every set in best.kept {
-      is_sound(catalog, axles, set) and fronts[..front_at].has(set.front)
+      is_set(catalog, axles, set) and fronts[..front_at].has(set.front)
     }
 
     invariant every other: MatchedSet {
-      if is_sound(catalog, axles, other) and fronts[..front_at].has(other.front) {
-        best.accounts_for(other, top, set => axles.rank(set))
+      if is_set(catalog, axles, other) and fronts[..front_at].has(other.front) {
+        best.accounts_for(other, top, set => axles.set_key(set))
       }
     }
 
     found = sets_with(axles, front, rears)
     total = Size.of(total + found.size) else panic("finding 2^56 sets would take years")
-    best.add(found, top, set => axles.rank(set))
+    best.add(found, top, set => axles.set_key(set))
   }
 
-  listed = best.winners(top, set => axles.rank(set))
+  listed = best.winners(top, set => axles.set_key(set))
   proof sizes_differ(catalog, axles, listed)
   proof choices_make_every_match(catalog, axles, fronts, rears, listed)
   Shortlist { best: listed, total }
 }
 
-// Someone whose wheels stick out may keep their tire sizes, so `shortlist` counts and ranks that
+// Someone whose wheels stick out may keep their tire sizes, so `best_sets` counts and ranks that
 // set if the catalog has wheels that fit.
 pub proof fn new_wheels_alone_may_do(axles: Axles) {
   require sticks_out(axles.front) or sticks_out(axles.rear), axles.max_rake >= 0
@@ -98,7 +95,7 @@ spec fn sticks_out(brief: Brief) -> Bool {
 
 // Only one tire stands for each size, so sets of different tires have different sizes.
 proof fn sizes_differ(catalog: Catalog, axles: Axles, listed: [MatchedSet]) {
-  require every set in listed { is_sound(catalog, axles, set) }
+  require every set in listed { is_set(catalog, axles, set) }
   require listed.all_distinct(set => (set.front.tire, set.rear.tire))
 
   claim listed.all_distinct(set => sizes(set))
@@ -121,7 +118,7 @@ proof fn choices_make_every_match(
 
   prove every front in fronts {
     every rear in rears {
-      is_sound(catalog, axles, MatchedSet { front, rear })
+      is_set(catalog, axles, MatchedSet { front, rear })
         == go_together(axles, front.fitment.tire, rear.fitment.tire)
     }
   }
@@ -160,7 +157,8 @@ fn needs_change(brief: Brief) -> Bool {
     or not brief.car.allows(brief.current, brief.current)
 }
 
-pub spec fn is_sound(catalog: Catalog, axles: Axles, set: MatchedSet) -> Bool {
+// Each axle has its choice for its size, and the two sizes go together.
+spec fn is_set(catalog: Catalog, axles: Axles, set: MatchedSet) -> Bool {
   axle.is_choice(catalog, axles.front, set.front)
     and axle.is_choice(catalog, axles.rear, set.rear)
     and go_together(axles, set.front.fitment.tire, set.rear.fitment.tire)
@@ -168,7 +166,7 @@ pub spec fn is_sound(catalog: Catalog, axles: Axles, set: MatchedSet) -> Bool {
 
 spec fn has_every_set(catalog: Catalog, axles: Axles, listed: [MatchedSet]) -> Bool {
   every set: MatchedSet {
-    if is_sound(catalog, axles, set) { listed.has(set) }
+    if is_set(catalog, axles, set) { listed.has(set) }
   }
 }
 
@@ -214,7 +212,7 @@ spec fn is_fine_now(brief: Brief) -> Bool {
     and clearance.is_within_limits(brief.car, now.tire, now.tire, now.wheel, now.spacer)
 }
 
-spec fn comes_before(axles: Axles, a: MatchedSet, b: MatchedSet) -> Bool {
+spec fn set_comes_before(axles: Axles, a: MatchedSet, b: MatchedSet) -> Bool {
   (rim_group(axles, a), total_change(axles, a), a.front.tire, a.rear.tire)
     < (rim_group(axles, b), total_change(axles, b), b.front.tire, b.rear.tire)
 }
@@ -255,9 +253,9 @@ fn rake(front: TireSize, rear: TireSize) -> Millimeters {
 
 // Lower is better. Larger front rims come before equal ones, and those before smaller ones. Within
 // each group the least total change wins, and then the earlier front tire and the earlier rear one.
-type Rank = (Int, Millimeters, Size, Size)
+type SetKey = (Int, Millimeters, Size, Size)
 
-fn Axles.rank(self, set: MatchedSet) -> Rank {
+fn Axles.set_key(self, set: MatchedSet) -> SetKey {
   claim result.0 == rim_group(self, set) and result.1.units == total_change(self, set)
   claim result.2 == set.front.tire and result.3 == set.rear.tire
 

@@ -24,10 +24,10 @@ const codes: List<Text> = ["8.5Jx18 ET35", "8.5Jx19 ET35", "8.5Jx20 ET35", "8.5J
 
 // Returns the positions of each set's front and rear tires, from a catalog of these sizes.
 fn matched(axles: Axles, sizes: [Text]) -> List<(Int, Int)> {
-  positions(shortlist(catalog_of(sizes.map(size => "{size} 98H"), codes), axles, Int.max_value()))
+  positions(best_sets(catalog_of(sizes.map(size => "{size} 98H"), codes), axles, Int.max_value()))
 }
 
-fn positions(found: Shortlist) -> List<(Int, Int)> {
+fn positions(found: Shortlist<MatchedSet>) -> List<(Int, Int)> {
   found.best.map(set => (Int(set.front.tire), Int(set.rear.tire)))
 }
 
@@ -63,7 +63,7 @@ test "on a car that fits, the current sizes are left out just when both tires ar
 
 test "on a car that fits, the current sizes are left out on other wheels too" {
   catalog = catalog_of(["245/40R19 98H", "275/35R19 98H"], ["8.5Jx19 ET36"])
-  expect shortlist(catalog, car_on("245/40R19 98H", "275/35R19 98H"), 10).total == 0
+  expect best_sets(catalog, car_on("245/40R19 98H", "275/35R19 98H"), 10).total == 0
 }
 
 test "the current sizes are a set if either axle's wheel breaks a limit, by however little" {
@@ -79,7 +79,7 @@ test "the current sizes are a set if either axle's wheel breaks a limit, by howe
 
   (front, rear) = each((Brief { ..brief, car }, brief), (brief, Brief { ..brief, car }))
   catalog = catalog_of(["245/40R19 98H"], ["8.5Jx19 ET34", "8.5Jx19 ET36", "8Jx19 ET35"])
-  expect shortlist(catalog, Axles { front, rear, max_rake: 0 }, 10).total == total
+  expect best_sets(catalog, Axles { front, rear, max_rake: 0 }, 10).total == total
 }
 
 test "larger front rims come first, and then the least change over both axles" {
@@ -105,7 +105,7 @@ test "the best two of 250,000 sets are found in a megabyte" {
   catalog = catalog_of(markings, codes)
   axles = car_on("28x10R19", "28x10R19", 100)
   found =
-    tasks.isolated(limits: tasks.Limits { memory: 1 << 20 }, () => shortlist(catalog, axles, 2))
+    tasks.isolated(limits: tasks.Limits { memory: 1 << 20 }, () => best_sets(catalog, axles, 2))
   expect found.total == 250_000
   expect positions(found) == [(closest, closest), (min(closest, next), max(closest, next))]
 }
