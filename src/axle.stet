@@ -1,9 +1,9 @@
 // Finds the tire sizes that one axle can take, and the catalog pair that stands for each in a set.
 import ./catalog { Catalog, CatalogPair }
 import ./clearance
-import ./fitment { Fitment, Spacer }
+import ./deviations
+import ./fitment
 import ./rules { Brief }
-import ./search
 import ./tires { TireSize }
 import ./wheels { WheelSize }
 
@@ -85,7 +85,7 @@ fn on_best_wheel(catalog: Catalog, brief: Brief, tire_at: Size) -> CatalogPair? 
 
     pair = fitment.mount(size, listed.wheel.size) else continue
     is_closer = best is not some(kept)
-      or search.rank(brief.current, pair) < search.rank(brief.current, kept.fitment)
+      or deviations.measure(brief.current, pair) < deviations.measure(brief.current, kept.fitment)
     if is_closer and brief.car.allows(brief.current, pair) {
       best = CatalogPair { tire: tire_at, wheel: wheel_at, fitment: pair }
     }
@@ -150,21 +150,7 @@ spec fn holds(brief: Brief, tire: TireSize, wheel: WheelSize) -> Bool {
 
 // On the other wheel, the furthest edge would move more, or as much with that wheel no earlier.
 spec fn is_no_worse(brief: Brief, pair: CatalogPair, other_at: Int, other: WheelSize) -> Bool {
-  own_move = furthest_move(brief.current, pair.fitment.tire, pair.fitment.wheel, none)
-  other_move = furthest_move(brief.current, pair.fitment.tire, other, none)
+  own_move = deviations.furthest_move(brief.current, pair.fitment.tire, pair.fitment.wheel, none)
+  other_move = deviations.furthest_move(brief.current, pair.fitment.tire, other, none)
   own_move < other_move or (own_move == other_move and pair.wheel <= other_at)
-}
-
-// How far the furthest of the four edges moves, in micrometers. That's the change in offset, plus
-// half of the larger change in width.
-pub spec fn furthest_move(
-  current: Fitment,
-  tire: TireSize,
-  wheel: WheelSize,
-  spacer: Spacer?,
-) -> Int {
-  tire_growth = tire.width.units - current.tire.width.units
-  rim_growth = (wheel.width.units - current.wheel.width.units) * 254
-  (wheel.offset.units - (spacer?.units else 0) - current.offset().units).abs()
-    + max(tire_growth.abs(), rim_growth.abs()) / 2
 }

@@ -27,8 +27,14 @@ pub fn Contenders.add(edit self, take found: List<T>, top: Top, key: pure fn(T) 
   }
 
   if @cutoff is some(last) { found = found.filter(each => key(each) <= last) }
+  prove found.all_distinct(key)
+  prove every new in found {
+    every each in @kept { key(each) != key(new) }
+  }
+
   spec earlier = @kept
   @kept.append(found)
+  prove @kept.all_distinct(key)
 
   // Each find that was dropped still has at least as many better ones.
   prove every other: T {

@@ -1,7 +1,8 @@
 // Finds and ranks the pairs in a catalog that could replace the current tire and wheel.
 import ./catalog { Catalog, CatalogPair }
 import ./clearance
-import ./fitment { Edge, Fitment, Spacer }
+import ./deviations { Deviation }
+import ./fitment { Fitment, Spacer }
 import ./ranking { Shortlist, Top, count_better, keep_best }
 import ./ratings
 import ./rules { Brief }
@@ -138,8 +139,8 @@ fn alternatives_with(catalog: Catalog, brief: Brief, tire_at: Size) -> List<Cata
   found
 }
 
-fn pair_key(current: Fitment, found: CatalogPair) -> ((Int, Millimeters, Millimeters), Size, Size) {
-  (rank(current, found.fitment), found.tire, found.wheel)
+fn pair_key(current: Fitment, pair: CatalogPair) -> (Deviation, Size, Size) {
+  (deviations.measure(current, pair.fitment), pair.tire, pair.wheel)
 }
 
 spec fn wheels_that_suit(catalog: Catalog, brief: Brief, tire: Tire) -> Int {
@@ -193,41 +194,19 @@ spec fn spacer_under(brief: Brief, tire: Tire, wheel: Wheel) -> Spacer? {
   }
 }
 
-// The better rank comes first. Ties are in the order of the tires, and then of the wheels.
+// The better rim group comes first, then the closer height, and then the closer edges. Ties are in
+// the order of the tires, and then of the wheels.
 spec fn pair_comes_before(current: Fitment, a: CatalogPair, b: CatalogPair) -> Bool {
-  (rank_a, rank_b) = (rank(current, a.fitment), rank(current, b.fitment))
-  rank_a < rank_b or (rank_a == rank_b and is_earlier_in_catalog(a, b))
+  (first, second) = (closeness(current, a), closeness(current, b))
+  first < second or (first == second and is_earlier_in_catalog(a, b))
+}
+
+// This spells the order out, so that the claims don't depend on the order of Deviation's fields.
+spec fn closeness(current: Fitment, pair: CatalogPair) -> (Int, Millimeters, Millimeters) {
+  Deviation { rim_group, height, furthest_move } = deviations.measure(current, pair.fitment)
+  (rim_group, height, furthest_move)
 }
 
 spec fn is_earlier_in_catalog(a: CatalogPair, b: CatalogPair) -> Bool {
   a.tire < b.tire or (a.tire == b.tire and a.wheel < b.wheel)
-}
-
-// Lower is better. Larger rims come before equal ones, and those before smaller ones. Within each
-// group, the closest height wins, and then the least sideways movement of any edge.
-pub fn rank(current: Fitment, new: Fitment) -> (Int, Millimeters, Millimeters) {
-  claim result.0
-    == if new.wheel.rim > current.wheel.rim {
-      -1
-    } else if new.wheel.rim == current.wheel.rim {
-      0
-    } else {
-      1
-    }
-
-  claim result.1
-    == max(new.tire.height - current.tire.height, current.tire.height - new.tire.height)
-  claim every edge: Edge { fitment.movement(current, new, edge).abs() <= result.2 }
-  claim Edge.all.any(edge => fitment.movement(current, new, edge).abs() == result.2)
-
-  group = (current.wheel.rim - new.wheel.rim).units.sign()
-  height_change = (new.tire.height - current.tire.height).abs()
-
-  // Two edges move with their middle, and apart or together by half of the change in width each.
-  tire_growth = new.tire.width - current.tire.width
-  rim_growth = units.millimeters(new.wheel.width) - units.millimeters(current.wheel.width)
-  spread = units.half(max(tire_growth.abs(), rim_growth.abs()))
-  furthest = (new.offset() - current.offset()).abs() + spread
-
-  (group, height_change, furthest)
 }

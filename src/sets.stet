@@ -2,11 +2,11 @@
 import ./axle
 import ./catalog { Catalog, CatalogPair }
 import ./clearance
+import ./deviations
 import ./fitment { Edge }
 import ./ranking { Contenders, Shortlist, Top }
 import ./ratings
 import ./rules { Brief }
-import ./search
 import ./tires { TireSize }
 import ./units { MarkedInches, Millimeters }
 
@@ -227,8 +227,9 @@ spec fn total_change(axles: Axles, set: MatchedSet) -> Int {
 }
 
 spec fn change(brief: Brief, pair: CatalogPair) -> Int {
-  height_change(brief, pair).abs()
-    + axle.furthest_move(brief.current, pair.fitment.tire, pair.fitment.wheel, pair.fitment.spacer)
+  height_change(brief, pair).abs() + deviations.furthest_move(
+    brief.current, pair.fitment.tire, pair.fitment.wheel, pair.fitment.spacer,
+  )
 }
 
 spec fn height_change(brief: Brief, pair: CatalogPair) -> Int {
@@ -251,15 +252,27 @@ fn rake(front: TireSize, rear: TireSize) -> Millimeters {
   units.half(rear.height) - units.half(front.height)
 }
 
-// Lower is better. Larger front rims come before equal ones, and those before smaller ones. Within
-// each group the least total change wins, and then the earlier front tire and the earlier rear one.
-type SetKey = (Int, Millimeters, Size, Size)
+// Lower is better, and the earlier field decides.
+data SetKey {
+  front_rim_group: Int,
+  total_change: Millimeters,  // each axle's change in height and its furthest edge's move
+  front_tire: Size,
+  rear_tire: Size,
+}
+
+SetKey is Ordered
 
 fn Axles.set_key(self, set: MatchedSet) -> SetKey {
-  claim result.0 == rim_group(self, set) and result.1.units == total_change(self, set)
-  claim result.2 == set.front.tire and result.3 == set.rear.tire
+  claim result.front_rim_group == rim_group(self, set)
+  claim result.total_change.units == total_change(self, set)
+  claim result.front_tire == set.front.tire and result.rear_tire == set.rear.tire
 
-  (group, front_height, front_edge) = search.rank(@front.current, set.front.fitment)
-  (_, rear_height, rear_edge) = search.rank(@rear.current, set.rear.fitment)
-  (group, front_height + front_edge + rear_height + rear_edge, set.front.tire, set.rear.tire)
+  front = deviations.measure(@front.current, set.front.fitment)
+  rear = deviations.measure(@rear.current, set.rear.fitment)
+  SetKey {
+    front_rim_group: front.rim_group,
+    total_change: front.height + front.furthest_move + rear.height + rear.furthest_move,
+    front_tire: set.front.tire,
+    rear_tire: set.rear.tire,
+  }
 }
