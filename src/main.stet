@@ -9,9 +9,10 @@ import ./fitment { Fitment, Spacer }
 import ./marking
 import ./rake_limit { RakeLimit }
 import ./ranking { Top }
-import ./ratings { Requirement, Table, Tables }
+import ./ratings { Tables }
 import ./refusal { Refusal }
 import ./report
+import ./requirement { Requirement }
 import ./rules { Brief }
 import ./search
 import ./sets { Axles }
@@ -150,7 +151,10 @@ fn read_brief(folder: Path, current: Setup, car_name: Str, load: Text?, speed: T
   }
 
   car = studio.find_car(studio.read_cars(folder), car_name)
-  current.brief(car, requirement(studio.read_tables(folder), current.tire, load, speed, "--load"))
+  current.brief(
+    car,
+    requirement.choose(studio.read_tables(folder), current.tire, load, speed, "--load"),
+  )
 }
 
 fn Setup.brief(self, take car: Car, take needed: Requirement) -> Brief {
@@ -183,59 +187,7 @@ spec fn is_brief_for(
     and any studio.read_tables(from) returned tables {
       from == folder and tables == brief.needed.tables
     }
-    and has_chosen_ratings(brief.needed, current.tire, load, speed)
-}
-
-// Each rating is the current tire's, unless an option names another. `load_option` is what the
-// command calls the option that gave `load`.
-fn requirement(
-  take tables: Tables,
-  current: Tire,
-  load: Text?,
-  speed: Text?,
-  load_option: Str,
-) -> Requirement {
-  claim if succeeds {
-    result.tables == old tables and has_chosen_ratings(result, current, load, speed)
-  }
-
-  // It's refused just when a rating isn't given either way, or isn't in its table.
-  claim succeeds
-    == (is_listed(load else current.ratings?.load, (old tables).loads)
-      and is_listed(speed else current.ratings?.speed, (old tables).speeds))
-
-  lowest_load =
-    needed_rating(load else current.ratings?.load, tables.loads, load_option, "loads.csv")
-  lowest_speed =
-    needed_rating(speed else current.ratings?.speed, tables.speeds, "--speed", "speeds.csv")
-  Requirement { tables, load: lowest_load, speed: lowest_speed }
-}
-
-spec fn has_chosen_ratings(needed: Requirement, current: Tire, load: Text?, speed: Text?) -> Bool {
-  is_chosen(needed.load, load, current.ratings?.load)
-    and is_chosen(needed.speed, speed, current.ratings?.speed)
-}
-
-spec fn is_chosen(needed: Str, option: Text?, marked: Text?) -> Bool {
-  match (option, marked) {
-    (some(named), _) => needed == named.upper_ascii()
-    (none, some(current)) => needed == current.upper_ascii()
-    (none, none) => false
-  }
-}
-
-spec fn is_listed(rating: Text?, table: Table) -> Bool {
-  rating is some(named) and any row in table.rows { row.rating == named.upper_ascii() }
-}
-
-fn needed_rating(given: Text?, table: Table, option: Str, file: Str) -> Text {
-  named = given else fail Refusal("{option} is needed", "the current tire's marking has no ratings")
-  rating = named.upper_ascii()
-  if not table.has(rating) {
-    fail Refusal.of_value(rating, "the required rating isn't in {file}")
-  }
-
-  rating
+    and requirement.has_chosen_ratings(brief.needed, current.tire, load, speed)
 }
 
 fn compare(current: Setup, new: Setup, options: Compare) -> Answer {
@@ -336,9 +288,11 @@ fn suggest_sets(front: Setup, rear: Setup, options: Sets) -> Answer {
   cars = studio.read_cars(folder)
   front_car = studio.find_car(cars, options.front)
   tables = studio.read_tables(folder)
-  front_needs = requirement(tables, front.tire, options.front_load, options.speed, "--front-load")
+  front_needs =
+    requirement.choose(tables, front.tire, options.front_load, options.speed, "--front-load")
   rear_car = studio.find_car(cars, options.rear)
-  rear_needs = requirement(tables, rear.tire, options.rear_load, options.speed, "--rear-load")
+  rear_needs =
+    requirement.choose(tables, rear.tire, options.rear_load, options.speed, "--rear-load")
   var axles = Axles {
     front: front.brief(front_car, front_needs),
     rear: rear.brief(rear_car, rear_needs),

@@ -1,6 +1,5 @@
 // A table of load indexes or speed symbols, lowest first. Only the order of its rows says which
 // rating is higher. The alphabet doesn't, since H comes between U and V.
-import ./tires { Ratings }
 
 // The capacity is in kilograms for a load, and in km/h for a speed.
 pub data Row { rating: Text, capacity: Capacity }
@@ -60,37 +59,10 @@ pub fn Table.is_at_least(self, offered: Str, needed: Str) -> Bool {
 }
 
 // Both ratings are in the table, and the offered one is on the needed one's row or a later one.
-spec fn is_listed_from(table: Table, offered: Str, needed: Str) -> Bool {
+pub spec fn is_listed_from(table: Table, offered: Str, needed: Str) -> Bool {
   any i in 0..table.rows.size {
     table.rows[i].rating == offered and any j in 0..=i { table.rows[j].rating == needed }
   }
 }
 
 pub data Tables { loads: Table, speeds: Table }
-
-// The lowest ratings that will do, and the tables to judge them by.
-pub data Requirement { tables: Tables, load: Text, speed: Text }
-
-pub fn Requirement.accepts(self, offered: Ratings?) -> Bool {
-  claim result == is_rated_for(self, offered)
-
-  offered is some(marked) and @accepts_load(marked) and @accepts_speed(marked)
-}
-
-pub fn Requirement.can_judge(self, offered: Ratings?) -> Bool {
-  offered is some(marked) and @tables.loads.has(marked.load) and @tables.speeds.has(marked.speed)
-}
-
-pub fn Requirement.accepts_load(self, offered: Ratings) -> Bool {
-  @tables.loads.is_at_least(offered.load, @load)
-}
-
-pub fn Requirement.accepts_speed(self, offered: Ratings) -> Bool {
-  @tables.speeds.is_at_least(offered.speed, @speed)
-}
-
-pub spec fn is_rated_for(needed: Requirement, offered: Ratings?) -> Bool {
-  offered is some(marked)
-    and is_listed_from(needed.tables.loads, marked.load, needed.load)
-    and is_listed_from(needed.tables.speeds, marked.speed, needed.speed)
-}

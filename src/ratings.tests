@@ -1,4 +1,4 @@
-import ./samples { needing, table_of }
+import ./samples { table_of }
 
 test "a row that would muddle the order is refused" {
   var table = Table()
@@ -18,12 +18,4 @@ test "the table's order decides, and not the alphabet or the number" {
   expect table_of(["100", "98"]).is_at_least("98", "100")
   expect not table_of(["100", "98"]).is_at_least("100", "98")
   expect not table_of([]).is_at_least("98", "98")
-}
-
-test "a tire needs both ratings, and the table has to know them" {
-  accepts = ["98H", "100H", "98V", "100/95Y"]
-  marked =
-    each("98H", "100H", "98V", "100/95Y", "95Y", "100U", "95/100Y", "101Y", "98W", "98(Y)", "")
-  expect needing("98", "H").accepts(tires.parse("245/40R19 {marked}").ratings)
-    == accepts.has(marked)
 }

@@ -5,7 +5,8 @@ import ./catalog { Catalog, CatalogPair }
 import ./clearance { Car, Limit }
 import ./fitment { Edge, Fitment, Spacer }
 import ./ranking { Shortlist }
-import ./ratings { Requirement, Table, Tables }
+import ./ratings { Table, Tables }
+import ./requirement { Requirement }
 import ./rules { Brief }
 import ./sets { Axles, MatchedSet }
 import ./tires { Ratings, Service, Tire }
@@ -107,7 +108,7 @@ pub fn broken_limit(limit: Limit, car: Car, current: Fitment, new: Fitment) -> T
 
 // Gives a reason for each rating that falls short.
 pub fn shortfalls(needed: Requirement, offered: Ratings?) -> List<Text> {
-  claim result.is_empty() == ratings.is_rated_for(needed, offered)
+  claim result.is_empty() == requirement.is_rated_for(needed, offered)
 
   marked = offered else return ["the tire has no load index or speed symbol"]
   var reasons = List<Text>()

@@ -1,7 +1,7 @@
 // The rules that compare, suggest and sets all hold a new tire and wheel to.
 import ./clearance { Car }
 import ./fitment { Fitment, Spacer }
-import ./ratings { Requirement }
+import ./requirement { Requirement }
 import ./tires { Ratings, Service, Tire }
 import ./units { MarkedInches }
 import ./wheels { Wheel }
@@ -53,6 +53,6 @@ pub spec fn meets_rules(brief: Brief, tire: Tire, wheel: Wheel, spacer: Spacer?)
 
 // The rules on a tire that don't depend on its size.
 pub spec fn is_suitable(brief: Brief, tire: Tire) -> Bool {
-  ratings.is_rated_for(brief.needed, tire.ratings)
+  requirement.is_rated_for(brief.needed, tire.ratings)
     and tires.is_made_for(brief.current_service, tire.service)
 }

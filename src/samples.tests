@@ -2,7 +2,8 @@
 import ./catalog { Catalog, CatalogTire, CatalogWheel }
 import ./clearance { Car }
 import ./fitment { Fitment }
-import ./ratings { Requirement, Row, Table, Tables }
+import ./ratings { Row, Table, Tables }
+import ./requirement { Requirement }
 import ./rules { Brief }
 import ./tires { Ratings }
 import ./wheels

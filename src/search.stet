@@ -4,7 +4,7 @@ import ./clearance
 import ./deviations { Deviation }
 import ./fitment { Fitment, Spacer }
 import ./ranking { Shortlist, Top, count_better, keep_best }
-import ./ratings
+import ./requirement
 import ./rules { Brief }
 import ./tires { Tire }
 import ./units { Millimeters }
@@ -44,7 +44,7 @@ pub fn best_alternatives(catalog: Catalog, brief: Brief, top: Top) -> Shortlist<
 
   // Someone whose tire is too weak is never told that there's nothing, if compare accepts a pair.
   claim if result.best.is_empty() and brief.rim is none {
-    ratings.is_rated_for(brief.needed, brief.current_ratings) or every tire in catalog.tires {
+    requirement.is_rated_for(brief.needed, brief.current_ratings) or every tire in catalog.tires {
       every wheel in catalog.wheels { not rules.meets_rules(brief, tire.tire, wheel.wheel, none) }
     }
   }
@@ -104,7 +104,7 @@ pub proof fn no_fit_is_overlooked(brief: Brief, tire: Tire, wheel: Wheel) {
     or (tire.size == brief.current.tire
       and wheel.size == brief.current.wheel
       and rules.meets_rules(brief, tire, wheel, none)
-      and ratings.is_rated_for(brief.needed, brief.current_ratings))
+      and requirement.is_rated_for(brief.needed, brief.current_ratings))
 }
 
 // Returns the alternatives that have this tire.
@@ -176,7 +176,7 @@ spec fn is_alternative(brief: Brief, tire: Tire, wheel: Wheel) -> Bool {
     and wheel.size == brief.current.wheel
     and spacer == brief.current.spacer
   rules.meets_rules(brief, tire, wheel, spacer)
-    and not (is_current_size and ratings.is_rated_for(brief.needed, brief.current_ratings))
+    and not (is_current_size and requirement.is_rated_for(brief.needed, brief.current_ratings))
     and (brief.rim is none or brief.rim == wheel.size.rim)
 }
 

@@ -5,7 +5,7 @@ import ./clearance
 import ./deviations
 import ./fitment { Edge }
 import ./ranking { Contenders, Shortlist, Top }
-import ./ratings
+import ./requirement
 import ./rules { Brief }
 import ./tires { TireSize }
 import ./units { MarkedInches, Millimeters }
@@ -208,7 +208,7 @@ spec fn go_together(axles: Axles, front: TireSize, rear: TireSize) -> Bool {
 // The current tire meets its required ratings, and the current pair keeps to the axle's limits.
 spec fn is_fine_now(brief: Brief) -> Bool {
   now = brief.current
-  ratings.is_rated_for(brief.needed, brief.current_ratings)
+  requirement.is_rated_for(brief.needed, brief.current_ratings)
     and clearance.is_within_limits(brief.car, now.tire, now.tire, now.wheel, now.spacer)
 }
 
