@@ -85,8 +85,9 @@ fn on_best_wheel(catalog: Catalog, brief: Brief, tire_at: Size) -> CatalogPair? 
 
     pair = fitment.mount(size, listed.wheel.size) else continue
     is_closer = best is not some(kept)
-      or deviations.measure(brief.current, pair) < deviations.measure(brief.current, kept.fitment)
-    if is_closer and brief.car.allows(brief.current, pair) {
+      or deviations.measure(brief.current.fitment, pair)
+        < deviations.measure(brief.current.fitment, kept.fitment)
+    if is_closer and brief.car.allows(brief.current.fitment, pair) {
       best = CatalogPair { tire: tire_at, wheel: wheel_at, fitment: pair }
     }
   }
@@ -145,12 +146,13 @@ spec fn has_best_wheel(catalog: Catalog, brief: Brief, pair: CatalogPair) -> Boo
 // The wheel takes the tire, and keeps it within the limits.
 spec fn holds(brief: Brief, tire: TireSize, wheel: WheelSize) -> Bool {
   tire.rim == wheel.rim
-    and clearance.is_within_limits(brief.car, brief.current.tire, tire, wheel, none)
+    and clearance.is_within_limits(brief.car, brief.current.tire.size, tire, wheel, none)
 }
 
 // On the other wheel, the furthest edge would move more, or as much with that wheel no earlier.
 spec fn is_no_worse(brief: Brief, pair: CatalogPair, other_at: Int, other: WheelSize) -> Bool {
-  own_move = deviations.furthest_move(brief.current, pair.fitment.tire, pair.fitment.wheel, none)
-  other_move = deviations.furthest_move(brief.current, pair.fitment.tire, other, none)
+  own_move =
+    deviations.furthest_move(brief.current.fitment, pair.fitment.tire, pair.fitment.wheel, none)
+  other_move = deviations.furthest_move(brief.current.fitment, pair.fitment.tire, other, none)
   own_move < other_move or (own_move == other_move and pair.wheel <= other_at)
 }

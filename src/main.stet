@@ -4,22 +4,23 @@ must only panic explicitly
 import cli
 import io
 import system
-import ./clearance { Car, Limit }
-import ./fitment { Fitment, Spacer }
+import ./clearance { Limit }
+import ./fitment { Spacer }
 import ./marking
 import ./rake_limit { RakeLimit }
 import ./ranking { Top }
 import ./ratings { Tables }
 import ./refusal { Refusal }
 import ./report
-import ./requirement { Requirement }
+import ./requirement
 import ./rules { Brief }
 import ./search
 import ./sets { Axles }
+import ./setup { Setup }
 import ./studio
-import ./tires { Tire }
+import ./tires
 import ./units { MarkedInches }
-import ./wheels { Wheel }
+import ./wheels
 
 // No file is read twice, so an answer never mixes two versions of one that's being replaced.
 claim before studio.each_record(_, file, _) { studio.each_record(name: file) never called }
@@ -119,30 +120,6 @@ fn describe(text: Str, tables: Tables?) -> Text {
   }
 }
 
-// A tire and a wheel that the command line names.
-type Setup { tire: Tire, wheel: Wheel, fitment: Fitment }
-  claim @fitment.tire == @tire.size and @fitment.wheel == @wheel.size and @fitment.spacer is none
-
-fn read_setup(tire_marking: Str, wheel_code: Str) -> Setup {
-  claim if succeeds { is_read_from(result, tire_marking, wheel_code) }
-
-  tire = tires.parse(tire_marking) catch e { fail Refusal.of_value(tire_marking, e.message) }
-  wheel = wheels.parse(wheel_code) catch e { fail Refusal.of_value(wheel_code, e.message) }
-  pair = fitment.mount(tire.size, wheel.size) else fail Refusal(
-    "{tire.marking} can't go on {wheel.code}",
-    "it needs a rim of {units.exact(tire.size.rim)} inches, not {units.exact(wheel.size.rim)}",
-  )
-
-  Setup { tire, wheel, fitment: pair }
-}
-
-spec fn is_read_from(setup: Setup, tire_marking: Str, wheel_code: Str) -> Bool {
-  tires.parse(tire_marking) returns tire
-    and tire == setup.tire
-    and wheels.parse(wheel_code) returns wheel
-    and wheel == setup.wheel
-}
-
 fn read_brief(folder: Path, current: Setup, car_name: Str, load: Text?, speed: Text?) -> Brief {
   claim if succeeds {
     is_brief_for(result, folder, current, car_name, load, speed)
@@ -151,24 +128,12 @@ fn read_brief(folder: Path, current: Setup, car_name: Str, load: Text?, speed: T
   }
 
   car = studio.find_car(studio.read_cars(folder), car_name)
-  current.brief(
-    car,
-    requirement.choose(studio.read_tables(folder), current.tire, load, speed, "--load"),
-  )
+  needed = requirement.choose(studio.read_tables(folder), current.tire, load, speed, "--load")
+  Brief { current, car, needed }
 }
 
-fn Setup.brief(self, take car: Car, take needed: Requirement) -> Brief {
-  Brief {
-    current: @fitment,
-    current_service: @tire.service,
-    current_ratings: @tire.ratings,
-    car,
-    needed,
-  }
-}
-
-// The brief has the current pair, its tire's service and ratings, the named car's limits, the
-// folder's tables and the right required ratings.
+// The brief has the current pair, the named car's limits, the folder's tables and the right
+// required ratings.
 spec fn is_brief_for(
   brief: Brief,
   folder: Path,
@@ -177,9 +142,7 @@ spec fn is_brief_for(
   load: Text?,
   speed: Text?,
 ) -> Bool {
-  brief.current == current.fitment
-    and brief.current_service == current.tire.service
-    and brief.current_ratings == current.tire.ratings
+  brief.current == current
     and brief.car.name == car_name
     and any studio.read_cars(from) returned cars {
       from == folder and cars.get(car_name) == brief.car
@@ -294,8 +257,8 @@ fn suggest_sets(front: Setup, rear: Setup, options: Sets) -> Answer {
   rear_needs =
     requirement.choose(tables, rear.tire, options.rear_load, options.speed, "--rear-load")
   var axles = Axles {
-    front: front.brief(front_car, front_needs),
-    rear: rear.brief(rear_car, rear_needs),
+    front: Brief { current: front, car: front_car, needed: front_needs },
+    rear: Brief { current: rear, car: rear_car, needed: rear_needs },
     max_rake: options.rake.length,
   }
 
@@ -318,19 +281,19 @@ fn run(command: Command) -> Answer {
       :decode(_, _) => result.fits
       :compare(tire, wheel, new_tire, new_wheel, options) => {
         any compare(current, new, passed) returned answer {
-          is_read_from(current, tire, wheel)
-            and is_read_from(new, new_tire, new_wheel)
+          setup.is_read_from(current, tire, wheel)
+            and setup.is_read_from(new, new_tire, new_wheel)
             and passed == options
             and result == answer
         }
       }
       :suggest(tire, wheel, options) => any suggest(current, passed) returned answer {
-        is_read_from(current, tire, wheel) and passed == options and result == answer
+        setup.is_read_from(current, tire, wheel) and passed == options and result == answer
       }
       :sets(front_tire, front_wheel, rear_tire, rear_wheel, options) => {
         any suggest_sets(front, rear, passed) returned answer {
-          is_read_from(front, front_tire, front_wheel)
-            and is_read_from(rear, rear_tire, rear_wheel)
+          setup.is_read_from(front, front_tire, front_wheel)
+            and setup.is_read_from(rear, rear_tire, rear_wheel)
             and passed == options
             and result == answer
         }
@@ -341,11 +304,15 @@ fn run(command: Command) -> Answer {
   match command {
     :decode(markings, options) => Answer { text: decode(markings, options) }
     :compare(tire, wheel, new_tire, new_wheel, options) => {
-      compare(read_setup(tire, wheel), read_setup(new_tire, new_wheel), options)
+      compare(setup.parse(tire, wheel), setup.parse(new_tire, new_wheel), options)
     }
-    :suggest(tire, wheel, options) => suggest(read_setup(tire, wheel), options)
+    :suggest(tire, wheel, options) => suggest(setup.parse(tire, wheel), options)
     :sets(front_tire, front_wheel, rear_tire, rear_wheel, options) => {
-      suggest_sets(read_setup(front_tire, front_wheel), read_setup(rear_tire, rear_wheel), options)
+      suggest_sets(
+        setup.parse(front_tire, front_wheel),
+        setup.parse(rear_tire, rear_wheel),
+        options,
+      )
     }
   }
 }

@@ -141,7 +141,7 @@ pub fn alternatives(catalog: Catalog, brief: Brief, found: Shortlist<CatalogPair
   // Below its header, the table has just the shortlist's pairs, in their order.
   claim found.best.is_empty() or any section(_, rows) returned text {
     result == text and rows.size == found.best.size + 1 and every at in 0..found.best.size {
-      shows(rows[at + 1], catalog, brief.current, found.best[at])
+      shows(rows[at + 1], catalog, brief.current.fitment, found.best[at])
     }
   }
 
@@ -154,9 +154,13 @@ pub fn alternatives(catalog: Catalog, brief: Brief, found: Shortlist<CatalogPair
   ]
   for at, pair in found.best {
     invariant rows.size == at + 1
-    invariant every i in 0..at { shows(rows[i + 1], catalog, brief.current, found.best[i]) }
+    invariant every i in 0..at {
+      shows(rows[i + 1], catalog, brief.current.fitment, found.best[i])
+    }
 
-    rows.push(["{at + 1}"] + pair_cells(catalog, brief.current, pair) + [names(catalog, pair)])
+    rows.push(
+      ["{at + 1}"] + pair_cells(catalog, brief.current.fitment, pair) + [names(catalog, pair)]
+    )
   }
 
   count = found.total.with_noun("alternative", "alternatives")
@@ -190,11 +194,13 @@ pub fn matched_sets(catalog: Catalog, axles: Axles, found: Shortlist<MatchedSet>
     rake = signed(axles.rake_change(set.front.fitment.tire, set.rear.fitment.tire))
     rows.push(
       ["{at + 1}", "front"]
-        + pair_cells(catalog, front.current, set.front)
+        + pair_cells(catalog, front.current.fitment, set.front)
         + [rake, names(catalog, set.front)]
     )
     rows.push(
-      ["", "rear"] + pair_cells(catalog, rear.current, set.rear) + ["", names(catalog, set.rear)]
+      ["", "rear"]
+        + pair_cells(catalog, rear.current.fitment, set.rear)
+        + ["", names(catalog, set.rear)]
     )
   }
 
@@ -270,10 +276,10 @@ spec fn shows_set(
 ) -> Bool {
   upper.size == 9
     and upper[1] == "front"
-    and shows(upper[1..8], catalog, axles.front.current, set.front)
+    and shows(upper[1..8], catalog, axles.front.current.fitment, set.front)
     and lower.size == 9
     and lower[1] == "rear"
-    and shows(lower[1..8], catalog, axles.rear.current, set.rear)
+    and shows(lower[1..8], catalog, axles.rear.current.fitment, set.rear)
 }
 
 // Points out tires that can never be suggested, since a gap in the studio's files may be the cause.

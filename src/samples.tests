@@ -5,7 +5,8 @@ import ./fitment { Fitment }
 import ./ratings { Row, Table, Tables }
 import ./requirement { Requirement }
 import ./rules { Brief }
-import ./tires { Ratings }
+import ./setup
+import ./tires
 import ./wheels
 
 pub fn mounted(tire: Str, wheel: Str) -> Fitment {
@@ -38,13 +39,8 @@ pub fn needing(load: Str, speed: Str) -> Requirement {
 }
 
 pub fn for_coupe() -> Brief {
-  Brief {
-    current: mounted("245/40R19", "8.5Jx19 ET35"),
-    current_service: :general,
-    current_ratings: Ratings { load: "98", speed: "H" },
-    car: coupe(),
-    needed: needing("98", "H"),
-  }
+  current = setup.parse("245/40R19 98H", "8.5Jx19 ET35")
+  Brief { current, car: coupe(), needed: needing("98", "H") }
 }
 
 pub fn catalog_of(markings: [Text], codes: [Text]) -> Catalog {

@@ -19,7 +19,7 @@ pub fn best_alternatives(catalog: Catalog, brief: Brief, top: Top) -> Shortlist<
   // There's only one order that they can be in.
   claim every j in 0..result.best.size {
     every i in 0..j {
-      pair_comes_before(brief.current, result.best[i], result.best[j])
+      pair_comes_before(brief.current.fitment, result.best[i], result.best[j])
     }
   }
 
@@ -28,7 +28,7 @@ pub fn best_alternatives(catalog: Catalog, brief: Brief, top: Top) -> Shortlist<
     if is_suggestion(catalog, brief, other) {
       result.best.has(other)
         or (result.best.size == top
-          and result.best.all(listed => pair_comes_before(brief.current, listed, other)))
+          and result.best.all(listed => pair_comes_before(brief.current.fitment, listed, other)))
     }
   }
 
@@ -39,22 +39,23 @@ pub fn best_alternatives(catalog: Catalog, brief: Brief, top: Top) -> Shortlist<
   // Nobody is offered a trailer tire or a temporary spare, unless that's what they have.
   claim every suggestion in result.best {
     catalog.tires.get(suggestion.tire) is some(listed)
-      and (listed.tire.service == :general or listed.tire.service == brief.current_service)
+      and (listed.tire.service == :general or listed.tire.service == brief.current.tire.service)
   }
 
   // Someone whose tire is too weak is never told that there's nothing, if compare accepts a pair.
   claim if result.best.is_empty() and brief.rim is none {
-    requirement.is_rated_for(brief.needed, brief.current_ratings) or every tire in catalog.tires {
-      every wheel in catalog.wheels { not rules.meets_rules(brief, tire.tire, wheel.wheel, none) }
-    }
+    requirement.is_rated_for(brief.needed, brief.current.tire.ratings)
+      or every tire in catalog.tires {
+        every wheel in catalog.wheels { not rules.meets_rules(brief, tire.tire, wheel.wheel, none) }
+      }
   }
 
   // Nobody is told to fit a spacer that they didn't offer, or one that does them no good.
   claim every suggestion in result.best {
-    (pair, now) = (suggestion.fitment, brief.current.offset())
+    (pair, now) = (suggestion.fitment, brief.current.fitment.offset())
     is_closer = (pair.offset() - now).abs() < (pair.wheel.offset - now).abs()
     fits_bare =
-      clearance.is_within_limits(brief.car, brief.current.tire, pair.tire, pair.wheel, none)
+      clearance.is_within_limits(brief.car, brief.current.tire.size, pair.tire, pair.wheel, none)
     pair.spacer is none or (pair.spacer == brief.spacer and (is_closer or not fits_bare))
   }
 
@@ -66,7 +67,8 @@ pub fn best_alternatives(catalog: Catalog, brief: Brief, top: Top) -> Shortlist<
     // Each alternative so far is still here, or else enough better ones are to fill the list.
     invariant every other: CatalogPair {
       if other.tire < tire_at and is_suggestion(catalog, brief, other) {
-        best.has(other) or count_better(best, other, each => pair_key(brief.current, each)) >= top
+        best.has(other)
+          or count_better(best, other, each => pair_key(brief.current.fitment, each)) >= top
       }
     }
 
@@ -76,18 +78,18 @@ pub fn best_alternatives(catalog: Catalog, brief: Brief, top: Top) -> Shortlist<
 
     // Waiting until half can go keeps a long list from being sorted again for each tire.
     if best.size / 2 >= top {
-      keep_best(edit best, top, each => pair_key(brief.current, each))
+      keep_best(edit best, top, each => pair_key(brief.current.fitment, each))
     }
   }
 
-  keep_best(edit best, top, each => pair_key(brief.current, each))
+  keep_best(edit best, top, each => pair_key(brief.current.fitment, each))
   Shortlist { best, total }
 }
 
 // Offering a spacer never costs an alternative, so `best_alternatives` still counts and ranks each
 // one.
 pub proof fn spacer_loses_no_alternative(brief: Brief, tire: Tire, wheel: Wheel) {
-  require is_alternative(Brief { ..brief, spacer: none }, tire, wheel), brief.current.spacer is none
+  require is_alternative(Brief { ..brief, spacer: none }, tire, wheel)
 
   claim is_alternative(brief, tire, wheel)
 }
@@ -98,13 +100,13 @@ pub proof fn spacer_loses_no_alternative(brief: Brief, tire: Tire, wheel: Wheel)
 pub proof fn no_fit_is_overlooked(brief: Brief, tire: Tire, wheel: Wheel) {
   require rules.meets_rules(brief, tire, wheel, none)
     or rules.meets_rules(brief, tire, wheel, brief.spacer)
-  require brief.wants_rim(wheel.size.rim), brief.current.spacer is none
+  require brief.wants_rim(wheel.size.rim)
 
   claim is_alternative(brief, tire, wheel)
-    or (tire.size == brief.current.tire
-      and wheel.size == brief.current.wheel
+    or (tire.size == brief.current.tire.size
+      and wheel.size == brief.current.wheel.size
       and rules.meets_rules(brief, tire, wheel, none)
-      and requirement.is_rated_for(brief.needed, brief.current_ratings))
+      and requirement.is_rated_for(brief.needed, brief.current.tire.ratings))
 }
 
 // Returns the alternatives that have this tire.
@@ -122,7 +124,7 @@ fn alternatives_with(catalog: Catalog, brief: Brief, tire_at: Size) -> List<Cata
   tire = catalog.tires[tire_at].tire
   if not brief.wants_rim(tire.size.rim) or not brief.accepts(tire) { return [] }
 
-  needs_stronger_tire = not brief.needed.accepts(brief.current_ratings)
+  needs_stronger_tire = not brief.needed.accepts(brief.current.tire.ratings)
   var found = List<CatalogPair>()
   for wheel_at, listed in catalog.wheels {
     invariant every each in found { each.wheel < wheel_at }
@@ -131,7 +133,7 @@ fn alternatives_with(catalog: Catalog, brief: Brief, tire_at: Size) -> List<Cata
 
     bare = fitment.mount(tire.size, listed.wheel.size) else continue
     pair = brief.fit(bare) else continue
-    if pair != brief.current or needs_stronger_tire {
+    if pair != brief.current.fitment or needs_stronger_tire {
       found.push(CatalogPair { tire: tire_at, wheel: wheel_at, fitment: pair })
     }
   }
@@ -172,18 +174,18 @@ spec fn is_suggestion(catalog: Catalog, brief: Brief, suggestion: CatalogPair) -
 // The current size is only left out if the current tire is already good enough.
 spec fn is_alternative(brief: Brief, tire: Tire, wheel: Wheel) -> Bool {
   spacer = spacer_under(brief, tire, wheel)
-  is_current_size = tire.size == brief.current.tire
-    and wheel.size == brief.current.wheel
-    and spacer == brief.current.spacer
+  is_current_size = tire.size == brief.current.tire.size
+    and wheel.size == brief.current.wheel.size
+    and spacer is none
   rules.meets_rules(brief, tire, wheel, spacer)
-    and not (is_current_size and requirement.is_rated_for(brief.needed, brief.current_ratings))
+    and not (is_current_size and requirement.is_rated_for(brief.needed, brief.current.tire.ratings))
     and (brief.rim is none or brief.rim == wheel.size.rim)
 }
 
 // A pair that fits only one way goes on that way. If it fits both, the spacer has to bring it
 // closer, which it does just if the wheel has more than half its thickness of extra offset.
 spec fn spacer_under(brief: Brief, tire: Tire, wheel: Wheel) -> Spacer? {
-  (car, current) = (brief.car, brief.current)
+  (car, current) = (brief.car, brief.current.fitment)
   if brief.spacer is some(spacer)
       and clearance.is_within_limits(car, current.tire, tire.size, wheel.size, spacer)
       and (not clearance.is_within_limits(car, current.tire, tire.size, wheel.size, none)

@@ -1,5 +1,6 @@
 import tasks
 import ./samples { catalog_of, coupe, for_coupe }
+import ./setup
 
 // Searches for the sample coupe, and returns the positions of each tire and wheel that's suggested.
 fn search(markings: [Text], codes: [Text]) -> List<(Int, Int)> {
@@ -19,7 +20,7 @@ test "with a tire that's good enough, its size is only an alternative on another
 
 test "the current size is an alternative if either rating is too low, unknown or unmarked" {
   marked = each("95H", "98U", "100U", "95Y", "95/100H", "101H", "98W", "")
-  brief = Brief { ..for_coupe(), current_ratings: tires.parse("245/40R19 {marked}").ratings }
+  brief = Brief { ..for_coupe(), current: setup.parse("245/40R19 {marked}", "8.5Jx19 ET35") }
   markings: List<Text> = ["245/40R19 {marked}", "245/40R19 98H", "245/35R20 98H"]
   catalog = catalog_of(markings, ["8.5Jx19 ET36", "19x8.5 ET35", "8.5Jx20 ET35"])
   expect positions(best_alternatives(catalog, brief, 10)) == [(2, 2), (1, 1), (1, 0)]
@@ -84,7 +85,7 @@ test "a wheel on a spacer isn't the current size, even in the same place" {
 test "a spacer may put a wheel further out than any code could say" {
   brief = Brief {
     ..with_spacer(100),
-    current: samples.mounted("245/40R19", "8.5Jx19 ET-999.999"),
+    current: setup.parse("245/40R19 98H", "8.5Jx19 ET-999.999"),
     car: clearance.Car { ..coupe(), outer: 2000 },
   }
 

@@ -16,7 +16,7 @@ pub data Axles { front: Brief, rear: Brief, max_rake: Millimeters }
 // Either axle may take a tire of this diameter. The rear's follows from the one wanted in front.
 pub fn Axles.wants_rim(self, rim: MarkedInches) -> Bool {
   wanted = @front.rim else return true
-  rim == wanted or rim - wanted == @rear.current.tire.rim - @front.current.tire.rim
+  rim == wanted or rim - wanted == @rear.current.tire.size.rim - @front.current.tire.size.rim
 }
 
 pub data MatchedSet { front: CatalogPair, rear: CatalogPair }
@@ -86,11 +86,13 @@ pub fn best_sets(catalog: Catalog, axles: Axles, top: Top) -> Shortlist<MatchedS
 pub proof fn new_wheels_alone_may_do(axles: Axles) {
   require sticks_out(axles.front) or sticks_out(axles.rear), axles.max_rake >= 0
 
-  claim go_together(axles, axles.front.current.tire, axles.rear.current.tire)
+  claim go_together(axles, axles.front.current.tire.size, axles.rear.current.tire.size)
 }
 
 spec fn sticks_out(brief: Brief) -> Bool {
-  Edge.all.any(edge => not (-brief.car.inner <= brief.current.position(edge) <= brief.car.outer))
+  Edge.all.any(
+    edge => not (-brief.car.inner <= brief.current.fitment.position(edge) <= brief.car.outer)
+  )
 }
 
 // Only one tire stands for each size, so sets of different tires have different sizes.
@@ -142,8 +144,8 @@ fn sets_with(axles: Axles, front: CatalogPair, rears: [CatalogPair]) -> List<Mat
     invariant found.size == count_partners(axles, front, rears[..rear_at])
 
     if not axles.are_matched(front.fitment.tire, rear.fitment.tire) { continue }
-    is_current = front.fitment.tire == axles.front.current.tire
-      and rear.fitment.tire == axles.rear.current.tire
+    is_current = front.fitment.tire == axles.front.current.tire.size
+      and rear.fitment.tire == axles.rear.current.tire.size
     if is_change_needed or not is_current { found.push(MatchedSet { front, rear }) }
   }
 
@@ -153,8 +155,8 @@ fn sets_with(axles: Axles, front: CatalogPair, rears: [CatalogPair]) -> List<Mat
 fn needs_change(brief: Brief) -> Bool {
   claim result == not is_fine_now(brief)
 
-  not brief.needed.accepts(brief.current_ratings)
-    or not brief.car.allows(brief.current, brief.current)
+  not brief.needed.accepts(brief.current.tire.ratings)
+    or not brief.car.allows(brief.current.fitment, brief.current.fitment)
 }
 
 // Each axle has its choice for its size, and the two sizes go together.
@@ -192,7 +194,7 @@ spec fn count_partners(axles: Axles, front: CatalogPair, rears: [CatalogPair]) -
 // The rules on two sizes, in plain numbers. The current sizes are only left out if neither axle
 // needs a change.
 spec fn go_together(axles: Axles, front: TireSize, rear: TireSize) -> Bool {
-  (front_now, rear_now) = (axles.front.current.tire, axles.rear.current.tire)
+  (front_now, rear_now) = (axles.front.current.tire.size, axles.rear.current.tire.size)
   (step, step_now) =
     (rear.height.units - front.height.units, rear_now.height.units - front_now.height.units)
   rear.rim.units - front.rim.units == rear_now.rim.units - front_now.rim.units
@@ -207,8 +209,8 @@ spec fn go_together(axles: Axles, front: TireSize, rear: TireSize) -> Bool {
 
 // The current tire meets its required ratings, and the current pair keeps to the axle's limits.
 spec fn is_fine_now(brief: Brief) -> Bool {
-  now = brief.current
-  requirement.is_rated_for(brief.needed, brief.current_ratings)
+  now = brief.current.fitment
+  requirement.is_rated_for(brief.needed, brief.current.tire.ratings)
     and clearance.is_within_limits(brief.car, now.tire, now.tire, now.wheel, now.spacer)
 }
 
@@ -218,7 +220,7 @@ spec fn set_comes_before(axles: Axles, a: MatchedSet, b: MatchedSet) -> Bool {
 }
 
 spec fn rim_group(axles: Axles, set: MatchedSet) -> Int {
-  (rim, rim_now) = (set.front.fitment.wheel.rim, axles.front.current.wheel.rim)
+  (rim, rim_now) = (set.front.fitment.wheel.rim, axles.front.current.wheel.size.rim)
   if rim > rim_now { -1 } else if rim == rim_now { 0 } else { 1 }
 }
 
@@ -228,16 +230,16 @@ spec fn total_change(axles: Axles, set: MatchedSet) -> Int {
 
 spec fn change(brief: Brief, pair: CatalogPair) -> Int {
   height_change(brief, pair).abs() + deviations.furthest_move(
-    brief.current, pair.fitment.tire, pair.fitment.wheel, pair.fitment.spacer,
+    brief.current.fitment, pair.fitment.tire, pair.fitment.wheel, pair.fitment.spacer,
   )
 }
 
 spec fn height_change(brief: Brief, pair: CatalogPair) -> Int {
-  pair.fitment.tire.height.units - brief.current.tire.height.units
+  pair.fitment.tire.height.units - brief.current.tire.size.height.units
 }
 
 fn Axles.are_matched(self, front: TireSize, rear: TireSize) -> Bool {
-  (front_now, rear_now) = (@front.current.tire, @rear.current.tire)
+  (front_now, rear_now) = (@front.current.tire.size, @rear.current.tire.size)
   rear.rim - front.rim == rear_now.rim - front_now.rim
     and (rear.width - front.width).units.sign() == (rear_now.width - front_now.width).units.sign()
     and @rake_change(front, rear).abs() <= @max_rake
@@ -245,7 +247,7 @@ fn Axles.are_matched(self, front: TireSize, rear: TireSize) -> Bool {
 
 // This is positive if the rear rises against the front.
 pub fn Axles.rake_change(self, front: TireSize, rear: TireSize) -> Millimeters {
-  rake(front, rear) - rake(@front.current.tire, @rear.current.tire)
+  rake(front, rear) - rake(@front.current.tire.size, @rear.current.tire.size)
 }
 
 fn rake(front: TireSize, rear: TireSize) -> Millimeters {
@@ -267,8 +269,8 @@ fn Axles.set_key(self, set: MatchedSet) -> SetKey {
   claim result.total_change.units == total_change(self, set)
   claim result.front_tire == set.front.tire and result.rear_tire == set.rear.tire
 
-  front = deviations.measure(@front.current, set.front.fitment)
-  rear = deviations.measure(@rear.current, set.rear.fitment)
+  front = deviations.measure(@front.current.fitment, set.front.fitment)
+  rear = deviations.measure(@rear.current.fitment, set.rear.fitment)
   SetKey {
     front_rim_group: front.rim_group,
     total_change: front.height + front.furthest_move + rear.height + rear.furthest_move,

@@ -1,13 +1,12 @@
 import tasks
 import ./clearance { Car }
-import ./samples { catalog_of, coupe, mounted, needing }
+import ./samples { catalog_of, coupe, needing }
+import ./setup
 
 // Nearly anything fits this axle, so that only the rules on matching count. It needs 98H.
 fn roomy(tire: Str, wheel: Str) -> Brief {
   Brief {
-    current: mounted(tire, wheel),
-    current_service: :general,
-    current_ratings: tires.parse(tire).ratings,
+    current: setup.parse(tire, wheel),
     car: Car { ..coupe(), inner: 250, outer: 250, height_change: 20, min_rim_width: 50 },
     needed: needing("98", "H"),
   }
