@@ -5,13 +5,15 @@ import ./deviations
 import ./fitment
 import ./rules { Brief }
 import ./tires { TireSize }
+import ./units { MarkedInches }
 import ./wheels { WheelSize }
 
 // Returns one pair for each size, in the order of the tires. The current size is like any other.
-pub fn choices(catalog: Catalog, brief: Brief) -> List<CatalogPair> {
-  claim every choice in result { is_choice(catalog, brief, choice) }
+// Given a `rim`, it leaves out the sizes of other diameters.
+pub fn choices(catalog: Catalog, brief: Brief, rim: MarkedInches? = none) -> List<CatalogPair> {
+  claim every choice in result { is_choice(catalog, brief, choice) and is_wanted(choice, rim) }
   claim every other: CatalogPair {
-    if is_choice(catalog, brief, other) { result.has(other) }
+    if is_choice(catalog, brief, other) and is_wanted(other, rim) { result.has(other) }
   }
 
   claim every j in 0..result.size {
@@ -19,7 +21,7 @@ pub fn choices(catalog: Catalog, brief: Brief) -> List<CatalogPair> {
   }
 
   // No size is overlooked that compare would accept on some wheel.
-  claim has_every_size(catalog, brief, result)
+  claim has_every_size(catalog, brief, result, rim)
 
   var found = List<CatalogPair>(), seen = Set<TireSize>()
   for tire_at, listed in catalog.tires {
@@ -27,9 +29,14 @@ pub fn choices(catalog: Catalog, brief: Brief) -> List<CatalogPair> {
       seen.has(size) == is_stocked_before(catalog, brief, size, tire_at)
     }
 
-    invariant every choice in found { choice.tire < tire_at and is_choice(catalog, brief, choice) }
+    invariant every choice in found {
+      choice.tire < tire_at and is_choice(catalog, brief, choice) and is_wanted(choice, rim)
+    }
+
     invariant every other: CatalogPair {
-      if other.tire < tire_at and is_choice(catalog, brief, other) { found.has(other) }
+      if other.tire < tire_at and is_choice(catalog, brief, other) and is_wanted(other, rim) {
+        found.has(other)
+      }
     }
 
     invariant every j in 0..found.size {
@@ -37,7 +44,9 @@ pub fn choices(catalog: Catalog, brief: Brief) -> List<CatalogPair> {
     }
 
     invariant every other: CatalogPair {
-      if seen.has(other.fitment.tire) and is_acceptable(catalog, brief, other) {
+      if seen.has(other.fitment.tire)
+          and is_acceptable(catalog, brief, other)
+          and is_wanted(other, rim) {
         any choice in found { choice.fitment.tire == other.fitment.tire }
       }
     }
@@ -45,9 +54,8 @@ pub fn choices(catalog: Catalog, brief: Brief) -> List<CatalogPair> {
     size = listed.tire.size
     if seen.has(size) or not brief.accepts(listed.tire) { continue }
     seen.add(size)
-    if brief.wants_rim(size.rim) and on_best_wheel(catalog, brief, tire_at) is some(choice) {
-      found.push(choice)
-    }
+    if rim is some(wanted) and size.rim != wanted { continue }
+    if on_best_wheel(catalog, brief, tire_at) is some(choice) { found.push(choice) }
   }
 
   found
@@ -87,7 +95,7 @@ fn on_best_wheel(catalog: Catalog, brief: Brief, tire_at: Size) -> CatalogPair? 
     is_closer = best is not some(kept)
       or deviations.measure(brief.current.fitment, pair)
         < deviations.measure(brief.current.fitment, kept.fitment)
-    if is_closer and brief.car.allows(brief.current.fitment, pair) {
+    if is_closer and brief.allows(pair) {
       best = CatalogPair { tire: tire_at, wheel: wheel_at, fitment: pair }
     }
   }
@@ -95,9 +103,14 @@ fn on_best_wheel(catalog: Catalog, brief: Brief, tire_at: Size) -> CatalogPair? 
   best
 }
 
-pub spec fn has_every_size(catalog: Catalog, brief: Brief, pairs: [CatalogPair]) -> Bool {
+pub spec fn has_every_size(
+  catalog: Catalog,
+  brief: Brief,
+  pairs: [CatalogPair],
+  rim: MarkedInches?,
+) -> Bool {
   every other: CatalogPair {
-    if is_acceptable(catalog, brief, other) {
+    if is_acceptable(catalog, brief, other) and is_wanted(other, rim) {
       any pair in pairs { pair.fitment.tire == other.fitment.tire }
     }
   }
@@ -110,7 +123,7 @@ pub spec fn is_choice(catalog: Catalog, brief: Brief, pair: CatalogPair) -> Bool
     and has_best_wheel(catalog, brief, pair)
 }
 
-// The pair is from the catalog, compare would accept it, and --rim doesn't rule it out.
+// The pair is from the catalog, and compare would accept it.
 pub spec fn is_acceptable(catalog: Catalog, brief: Brief, pair: CatalogPair) -> Bool {
   is_from(catalog, pair)
     and rules.meets_rules(
@@ -119,7 +132,10 @@ pub spec fn is_acceptable(catalog: Catalog, brief: Brief, pair: CatalogPair) -> 
       catalog.wheels[pair.wheel].wheel,
       none,
     )
-    and (brief.rim is none or brief.rim == pair.fitment.wheel.rim)
+}
+
+pub spec fn is_wanted(pair: CatalogPair, rim: MarkedInches?) -> Bool {
+  rim is none or rim == pair.fitment.wheel.rim
 }
 
 spec fn is_from(catalog: Catalog, pair: CatalogPair) -> Bool {

@@ -1,8 +1,8 @@
-import ./samples { catalog_of, for_coupe }
+import ./samples { catalog_of, coupe_brief }
 
 // Returns the positions of each tire and wheel that's chosen for the sample coupe.
 fn chosen(markings: [Text], codes: [Text]) -> List<(Int, Int)> {
-  choices(catalog_of(markings, codes), for_coupe())
+  choices(catalog_of(markings, codes), coupe_brief())
     .map(choice => (Int(choice.tire), Int(choice.wheel)))
 }
 

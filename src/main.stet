@@ -1,4 +1,5 @@
-// The command line. The other modules do the work.
+// The command line. Each command reads what it's given, and puts its answer together from what the
+// other modules decide.
 must only panic explicitly
 
 import cli
@@ -14,7 +15,7 @@ import ./refusal { Refusal }
 import ./report
 import ./requirement
 import ./rules { Brief }
-import ./search
+import ./search { Query }
 import ./sets { Axles }
 import ./setup { Setup }
 import ./studio
@@ -121,11 +122,7 @@ fn describe(text: Str, tables: Tables?) -> Text {
 }
 
 fn read_brief(folder: Path, current: Setup, car_name: Str, load: Text?, speed: Text?) -> Brief {
-  claim if succeeds {
-    is_brief_for(result, folder, current, car_name, load, speed)
-      and result.rim is none
-      and result.spacer is none
-  }
+  claim if succeeds { is_brief_for(result, folder, current, car_name, load, speed) }
 
   car = studio.find_car(studio.read_cars(folder), car_name)
   needed = requirement.choose(studio.read_tables(folder), current.tire, load, speed, "--load")
@@ -195,33 +192,31 @@ spec fn answers_compare(answer: Answer, current: Setup, new: Setup, options: Com
 
 fn suggest(current: Setup, options: Suggest) -> Answer {
   // It searches the studio's whole catalog, for just what the options ask.
-  claim before search.best_alternatives(catalog, brief, top) {
-    is_brief_for(brief, options.studio.path(), current, options.car, options.load, options.speed)
-      and brief.rim == options.rim
-      and brief.spacer == options.spacer
+  claim before search.best_alternatives(catalog, query, top) {
+    from = options.studio.path()
+    is_brief_for(query.brief, from, current, options.car, options.load, options.speed)
+      and query.rim == options.rim
+      and query.spacer == options.spacer
       and top == options.top
-      and any studio.read_catalog(from) returned read {
-        from == options.studio.path() and read == catalog
-      }
+      and any studio.read_catalog(source) returned read { source == from and read == catalog }
   }
 
   // The answer begins with the listing of what was found, and fits just if there's an alternative.
   claim if succeeds {
-    any search.best_alternatives(catalog, brief, _) returned found {
-      result.text.starts_with(report.alternatives(catalog, brief, found))
-        and result.fits == search.has_alternative(catalog, brief)
+    any search.best_alternatives(catalog, query, _) returned found {
+      result.text.starts_with(report.alternatives(catalog, query.brief, found))
+        and result.fits == search.has_alternative(catalog, query)
     }
   }
 
   folder = options.studio.path()
-  var brief = read_brief(folder, current, options.car, options.load, options.speed)
-  brief.rim = options.rim
-  brief.spacer = options.spacer
+  brief = read_brief(folder, current, options.car, options.load, options.speed)
+  query = Query { brief, rim: options.rim, spacer: options.spacer }
   catalog = studio.read_catalog(folder)
-  found = search.best_alternatives(catalog, brief, options.top)
+  found = search.best_alternatives(catalog, query, options.top)
   Answer {
-    text: report.alternatives(catalog, brief, found)
-      + report.unjudged_tires(catalog, brief.needed, rim => brief.wants_rim(rim)),
+    text: report.alternatives(catalog, query.brief, found)
+      + report.unjudged_tires(catalog, query.brief.needed, rim => query.wants_rim(rim)),
     fits: not found.best.is_empty(),
   }
 }
@@ -229,14 +224,11 @@ fn suggest(current: Setup, options: Suggest) -> Answer {
 fn suggest_sets(front: Setup, rear: Setup, options: Sets) -> Answer {
   // It searches the studio's whole catalog, with each axle's own limits and ratings.
   claim before sets.best_sets(catalog, axles, top) {
-    from = options.studio.path()
-    is_brief_for(axles.front, from, front, options.front, options.front_load, options.speed)
-      and is_brief_for(axles.rear, from, rear, options.rear, options.rear_load, options.speed)
-      and axles.front.rim == options.rim
-      and axles.rear.rim is none
-      and axles.max_rake == options.rake.length
+    are_axles_for(axles, front, rear, options)
       and top == options.top
-      and any studio.read_catalog(source) returned read { source == from and read == catalog }
+      and any studio.read_catalog(from) returned read {
+        from == options.studio.path() and read == catalog
+      }
   }
 
   // The answer begins with the listing of what was found, and fits just if there's a set.
@@ -247,6 +239,23 @@ fn suggest_sets(front: Setup, rear: Setup, options: Sets) -> Answer {
     }
   }
 
+  axles = read_axles(front, rear, options)
+  catalog = studio.read_catalog(options.studio.path())
+  found = sets.best_sets(catalog, axles, options.top)
+
+  // Both axles have the same rating tables, so they can judge the same tires.
+  unjudged = report.unjudged_tires(catalog, axles.front.needed, rim => axles.wants_rim(rim))
+  Answer {
+    text: report.matched_sets(catalog, axles, found) + unjudged,
+    fits: not found.best.is_empty(),
+  }
+}
+
+// This can't call read_brief for each axle, since that would read cars.csv and the tables twice.
+// Its steps are in read_brief's order, front first, which decides the mistake that's reported.
+fn read_axles(front: Setup, rear: Setup, options: Sets) -> Axles {
+  claim if succeeds { are_axles_for(result, front, rear, options) }
+
   folder = options.studio.path()
   cars = studio.read_cars(folder)
   front_car = studio.find_car(cars, options.front)
@@ -256,22 +265,20 @@ fn suggest_sets(front: Setup, rear: Setup, options: Sets) -> Answer {
   rear_car = studio.find_car(cars, options.rear)
   rear_needs =
     requirement.choose(tables, rear.tire, options.rear_load, options.speed, "--rear-load")
-  var axles = Axles {
+  Axles {
     front: Brief { current: front, car: front_car, needed: front_needs },
     rear: Brief { current: rear, car: rear_car, needed: rear_needs },
     max_rake: options.rake.length,
+    front_rim: options.rim,
   }
+}
 
-  axles.front.rim = options.rim
-  catalog = studio.read_catalog(folder)
-  found = sets.best_sets(catalog, axles, options.top)
-
-  // Both axles have the same rating tables, so they can judge the same tires.
-  unjudged = report.unjudged_tires(catalog, axles.front.needed, rim => axles.wants_rim(rim))
-  Answer {
-    text: report.matched_sets(catalog, axles, found) + unjudged,
-    fits: not found.best.is_empty(),
-  }
+spec fn are_axles_for(axles: Axles, front: Setup, rear: Setup, options: Sets) -> Bool {
+  folder = options.studio.path()
+  is_brief_for(axles.front, folder, front, options.front, options.front_load, options.speed)
+    and is_brief_for(axles.rear, folder, rear, options.rear, options.rear_load, options.speed)
+    and axles.max_rake == options.rake.length
+    and axles.front_rim == options.rim
 }
 
 fn run(command: Command) -> Answer {

@@ -38,7 +38,7 @@ pub fn needing(load: Str, speed: Str) -> Requirement {
   Requirement { tables, load, speed }
 }
 
-pub fn for_coupe() -> Brief {
+pub fn coupe_brief() -> Brief {
   current = setup.parse("245/40R19 98H", "8.5Jx19 ET35")
   Brief { current, car: coupe(), needed: needing("98", "H") }
 }

@@ -7,133 +7,148 @@ import ./ranking { Shortlist, Top, count_better, keep_best }
 import ./requirement
 import ./rules { Brief }
 import ./tires { Tire }
-import ./units { Millimeters }
+import ./units { MarkedInches, Millimeters }
 import ./wheels { Wheel }
 
+// What suggest is asked for.
+pub data Query {
+  brief: Brief,
+  rim: MarkedInches? = none,  // the only diameter that's wanted, or none for any
+  spacer: Spacer? = none,     // the spacer that a catalog wheel may go on
+}
+
+pub fn Query.wants_rim(self, rim: MarkedInches) -> Bool { (@rim else rim) == rim }
+
 // There may be as many alternatives as tires times wheels, so it drops the worse ones as it goes.
-pub fn best_alternatives(catalog: Catalog, brief: Brief, top: Top) -> Shortlist<CatalogPair> {
+pub fn best_alternatives(catalog: Catalog, query: Query, top: Top) -> Shortlist<CatalogPair> {
   // Each suggestion is a pair from the catalog that meets every rule, and none is listed twice.
-  claim every suggestion in result.best { is_suggestion(catalog, brief, suggestion) }
+  claim every suggestion in result.best { is_suggestion(catalog, query, suggestion) }
   claim is_each_pair_once(result.best)
 
   // There's only one order that they can be in.
   claim every j in 0..result.best.size {
     every i in 0..j {
-      pair_comes_before(brief.current.fitment, result.best[i], result.best[j])
+      pair_comes_before(query.brief.current.fitment, result.best[i], result.best[j])
     }
   }
 
   // An alternative is only left off if the list is full of better ones.
   claim every other: CatalogPair {
-    if is_suggestion(catalog, brief, other) {
+    if is_suggestion(catalog, query, other) {
       result.best.has(other)
         or (result.best.size == top
-          and result.best.all(listed => pair_comes_before(brief.current.fitment, listed, other)))
+          and result.best.all(
+            listed => pair_comes_before(query.brief.current.fitment, listed, other)
+          ))
     }
   }
 
-  claim result.total == catalog.tires.sum(listed => wheels_that_suit(catalog, brief, listed.tire))
+  claim result.total == catalog.tires.sum(listed => wheels_that_suit(catalog, query, listed.tire))
   claim result.best.size == min(top, result.total)
-  claim result.best.is_empty() == not has_alternative(catalog, brief)
+  claim result.best.is_empty() == not has_alternative(catalog, query)
 
   // Nobody is offered a trailer tire or a temporary spare, unless that's what they have.
   claim every suggestion in result.best {
     catalog.tires.get(suggestion.tire) is some(listed)
-      and (listed.tire.service == :general or listed.tire.service == brief.current.tire.service)
+      and (listed.tire.service == :general
+        or listed.tire.service == query.brief.current.tire.service)
   }
 
   // Someone whose tire is too weak is never told that there's nothing, if compare accepts a pair.
-  claim if result.best.is_empty() and brief.rim is none {
-    requirement.is_rated_for(brief.needed, brief.current.tire.ratings)
+  claim if result.best.is_empty() and query.rim is none {
+    requirement.is_rated_for(query.brief.needed, query.brief.current.tire.ratings)
       or every tire in catalog.tires {
-        every wheel in catalog.wheels { not rules.meets_rules(brief, tire.tire, wheel.wheel, none) }
+        every wheel in catalog.wheels {
+          not rules.meets_rules(query.brief, tire.tire, wheel.wheel, none)
+        }
       }
   }
 
   // Nobody is told to fit a spacer that they didn't offer, or one that does them no good.
   claim every suggestion in result.best {
-    (pair, now) = (suggestion.fitment, brief.current.fitment.offset())
+    (pair, now) = (suggestion.fitment, query.brief.current.fitment.offset())
     is_closer = (pair.offset() - now).abs() < (pair.wheel.offset - now).abs()
-    fits_bare =
-      clearance.is_within_limits(brief.car, brief.current.tire.size, pair.tire, pair.wheel, none)
-    pair.spacer is none or (pair.spacer == brief.spacer and (is_closer or not fits_bare))
+    fits_bare = clearance.is_within_limits(
+      query.brief.car, query.brief.current.tire.size, pair.tire, pair.wheel, none,
+    )
+    pair.spacer is none or (pair.spacer == query.spacer and (is_closer or not fits_bare))
   }
 
   var best = List<CatalogPair>(), total: Size = 0
   for tire_at in 0..catalog.tires.size {
-    invariant every kept in best { kept.tire < tire_at and is_suggestion(catalog, brief, kept) }
+    invariant every kept in best { kept.tire < tire_at and is_suggestion(catalog, query, kept) }
     invariant min(top, total) <= best.size <= total
 
     // Each alternative so far is still here, or else enough better ones are to fill the list.
     invariant every other: CatalogPair {
-      if other.tire < tire_at and is_suggestion(catalog, brief, other) {
+      if other.tire < tire_at and is_suggestion(catalog, query, other) {
         best.has(other)
-          or count_better(best, other, each => pair_key(brief.current.fitment, each)) >= top
+          or count_better(best, other, each => pair_key(query.brief.current.fitment, each)) >= top
       }
     }
 
-    found = alternatives_with(catalog, brief, tire_at)
+    found = alternatives_with(catalog, query, tire_at)
     total = Size.of(total + found.size) else panic("finding 2^56 pairs would take years")
     best.append(found)
 
     // Waiting until half can go keeps a long list from being sorted again for each tire.
     if best.size / 2 >= top {
-      keep_best(edit best, top, each => pair_key(brief.current.fitment, each))
+      keep_best(edit best, top, each => pair_key(query.brief.current.fitment, each))
     }
   }
 
-  keep_best(edit best, top, each => pair_key(brief.current.fitment, each))
+  keep_best(edit best, top, each => pair_key(query.brief.current.fitment, each))
   Shortlist { best, total }
 }
 
 // Offering a spacer never costs an alternative, so `best_alternatives` still counts and ranks each
 // one.
-pub proof fn spacer_loses_no_alternative(brief: Brief, tire: Tire, wheel: Wheel) {
-  require is_alternative(Brief { ..brief, spacer: none }, tire, wheel)
+pub proof fn spacer_loses_no_alternative(query: Query, tire: Tire, wheel: Wheel) {
+  require is_alternative(Query { ..query, spacer: none }, tire, wheel)
 
-  claim is_alternative(brief, tire, wheel)
+  claim is_alternative(query, tire, wheel)
 }
 
 // A pair that meets the rules either way is an alternative, so `best_alternatives` counts and ranks
 // it. The one exception is what's already on the car, if that needs neither a spacer nor better
 // tires.
-pub proof fn no_fit_is_overlooked(brief: Brief, tire: Tire, wheel: Wheel) {
-  require rules.meets_rules(brief, tire, wheel, none)
-    or rules.meets_rules(brief, tire, wheel, brief.spacer)
-  require brief.wants_rim(wheel.size.rim)
+pub proof fn no_fit_is_overlooked(query: Query, tire: Tire, wheel: Wheel) {
+  require rules.meets_rules(query.brief, tire, wheel, none)
+    or rules.meets_rules(query.brief, tire, wheel, query.spacer)
+  require query.wants_rim(wheel.size.rim)
 
-  claim is_alternative(brief, tire, wheel)
-    or (tire.size == brief.current.tire.size
-      and wheel.size == brief.current.wheel.size
-      and rules.meets_rules(brief, tire, wheel, none)
-      and requirement.is_rated_for(brief.needed, brief.current.tire.ratings))
+  claim is_alternative(query, tire, wheel)
+    or (tire.size == query.brief.current.tire.size
+      and wheel.size == query.brief.current.wheel.size
+      and rules.meets_rules(query.brief, tire, wheel, none)
+      and requirement.is_rated_for(query.brief.needed, query.brief.current.tire.ratings))
 }
 
 // Returns the alternatives that have this tire.
-fn alternatives_with(catalog: Catalog, brief: Brief, tire_at: Size) -> List<CatalogPair> {
+fn alternatives_with(catalog: Catalog, query: Query, tire_at: Size) -> List<CatalogPair> {
   proved require tire_at < catalog.tires.size
 
-  claim every each in result { each.tire == tire_at and is_suggestion(catalog, brief, each) }
+  claim every each in result { each.tire == tire_at and is_suggestion(catalog, query, each) }
   claim every other: CatalogPair {
-    if other.tire == tire_at and is_suggestion(catalog, brief, other) { result.has(other) }
+    if other.tire == tire_at and is_suggestion(catalog, query, other) { result.has(other) }
   }
 
   claim is_each_pair_once(result)
-  claim result.size == wheels_that_suit(catalog, brief, catalog.tires[tire_at].tire)
+  claim result.size == wheels_that_suit(catalog, query, catalog.tires[tire_at].tire)
 
   tire = catalog.tires[tire_at].tire
-  if not brief.wants_rim(tire.size.rim) or not brief.accepts(tire) { return [] }
+  if not query.wants_rim(tire.size.rim) or not query.brief.accepts(tire) { return [] }
 
-  needs_stronger_tire = not brief.needed.accepts(brief.current.tire.ratings)
+  needs_stronger_tire = not query.brief.needed.accepts(query.brief.current.tire.ratings)
   var found = List<CatalogPair>()
   for wheel_at, listed in catalog.wheels {
     invariant every each in found { each.wheel < wheel_at }
     invariant found.size
-      == catalog.wheels[..wheel_at].count(each => is_alternative(brief, tire, each.wheel))
+      == catalog.wheels[..wheel_at].count(each => is_alternative(query, tire, each.wheel))
 
     bare = fitment.mount(tire.size, listed.wheel.size) else continue
-    pair = brief.fit(bare) else continue
-    if pair != brief.current.fitment or needs_stronger_tire {
+    pair = query.fit(bare) else continue
+    if pair != query.brief.current.fitment or needs_stronger_tire {
       found.push(CatalogPair { tire: tire_at, wheel: wheel_at, fitment: pair })
     }
   }
@@ -141,56 +156,76 @@ fn alternatives_with(catalog: Catalog, brief: Brief, tire_at: Size) -> List<Cata
   found
 }
 
+// Returns the pair bare or on the spacer, whichever keeps to the limits, or none if neither does.
+// If both do, the offset that's closer to the current wheel's wins, and bare on a tie.
+fn Query.fit(self, bare: Fitment) -> Fitment? {
+  proved require bare.spacer is none
+
+  spacer = @spacer else return @if_allowed(bare)
+  spaced = bare.on_spacer(spacer)
+  now = @brief.current.fitment.offset()
+  if (spaced.offset() - now).abs() < (bare.offset() - now).abs() {
+    @if_allowed(spaced) else @if_allowed(bare)
+  } else {
+    @if_allowed(bare) else @if_allowed(spaced)
+  }
+}
+
+fn Query.if_allowed(self, pair: Fitment) -> Fitment? {
+  if @brief.allows(pair) { pair } else { none }
+}
+
 fn pair_key(current: Fitment, pair: CatalogPair) -> (Deviation, Size, Size) {
   (deviations.measure(current, pair.fitment), pair.tire, pair.wheel)
 }
 
-spec fn wheels_that_suit(catalog: Catalog, brief: Brief, tire: Tire) -> Int {
-  catalog.wheels.count(listed => is_alternative(brief, tire, listed.wheel))
+spec fn wheels_that_suit(catalog: Catalog, query: Query, tire: Tire) -> Int {
+  catalog.wheels.count(listed => is_alternative(query, tire, listed.wheel))
 }
 
 spec fn is_each_pair_once(found: [CatalogPair]) -> Bool {
   found.all_distinct(suggestion => (suggestion.tire, suggestion.wheel))
 }
 
-pub spec fn has_alternative(catalog: Catalog, brief: Brief) -> Bool {
+pub spec fn has_alternative(catalog: Catalog, query: Query) -> Bool {
   any listed_tire in catalog.tires {
     any listed_wheel in catalog.wheels {
-      is_alternative(brief, listed_tire.tire, listed_wheel.wheel)
+      is_alternative(query, listed_tire.tire, listed_wheel.wheel)
     }
   }
 }
 
 // The pair is from the catalog, is an alternative, and is on the spacer just if it should be.
-spec fn is_suggestion(catalog: Catalog, brief: Brief, suggestion: CatalogPair) -> Bool {
+spec fn is_suggestion(catalog: Catalog, query: Query, suggestion: CatalogPair) -> Bool {
   catalog.tires.get(suggestion.tire) is some(listed_tire)
     and catalog.wheels.get(suggestion.wheel) is some(listed_wheel)
     and suggestion.fitment.tire == listed_tire.tire.size
     and suggestion.fitment.wheel == listed_wheel.wheel.size
-    and suggestion.fitment.spacer == spacer_under(brief, listed_tire.tire, listed_wheel.wheel)
-    and is_alternative(brief, listed_tire.tire, listed_wheel.wheel)
+    and suggestion.fitment.spacer == spacer_under(query, listed_tire.tire, listed_wheel.wheel)
+    and is_alternative(query, listed_tire.tire, listed_wheel.wheel)
 }
 
 // The current size is only left out if the current tire is already good enough.
-spec fn is_alternative(brief: Brief, tire: Tire, wheel: Wheel) -> Bool {
-  spacer = spacer_under(brief, tire, wheel)
-  is_current_size = tire.size == brief.current.tire.size
-    and wheel.size == brief.current.wheel.size
+spec fn is_alternative(query: Query, tire: Tire, wheel: Wheel) -> Bool {
+  spacer = spacer_under(query, tire, wheel)
+  is_current_size = tire.size == query.brief.current.tire.size
+    and wheel.size == query.brief.current.wheel.size
     and spacer is none
-  rules.meets_rules(brief, tire, wheel, spacer)
-    and not (is_current_size and requirement.is_rated_for(brief.needed, brief.current.tire.ratings))
-    and (brief.rim is none or brief.rim == wheel.size.rim)
+  rules.meets_rules(query.brief, tire, wheel, spacer)
+    and not (is_current_size
+      and requirement.is_rated_for(query.brief.needed, query.brief.current.tire.ratings))
+    and (query.rim is none or query.rim == wheel.size.rim)
 }
 
 // A pair that fits only one way goes on that way. If it fits both, the spacer has to bring it
 // closer, which it does just if the wheel has more than half its thickness of extra offset.
-spec fn spacer_under(brief: Brief, tire: Tire, wheel: Wheel) -> Spacer? {
-  (car, current) = (brief.car, brief.current.fitment)
-  if brief.spacer is some(spacer)
+spec fn spacer_under(query: Query, tire: Tire, wheel: Wheel) -> Spacer? {
+  (car, current) = (query.brief.car, query.brief.current.fitment)
+  if query.spacer is some(spacer)
       and clearance.is_within_limits(car, current.tire, tire.size, wheel.size, spacer)
       and (not clearance.is_within_limits(car, current.tire, tire.size, wheel.size, none)
         or 2 * (wheel.size.offset.units - current.offset().units) > spacer.units) {
-    brief.spacer
+    query.spacer
   } else {
     none
   }

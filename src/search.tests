@@ -1,10 +1,13 @@
 import tasks
-import ./samples { catalog_of, coupe, for_coupe }
+import ./clearance { Car }
+import ./samples { catalog_of, coupe, coupe_brief }
 import ./setup
 
 // Searches for the sample coupe, and returns the positions of each tire and wheel that's suggested.
 fn search(markings: [Text], codes: [Text]) -> List<(Int, Int)> {
-  positions(best_alternatives(catalog_of(markings, codes), for_coupe(), Int.max_value()))
+  positions(
+    best_alternatives(catalog_of(markings, codes), Query { brief: coupe_brief() }, Int.max_value())
+  )
 }
 
 fn positions(found: Shortlist<CatalogPair>) -> List<(Int, Int)> {
@@ -20,15 +23,15 @@ test "with a tire that's good enough, its size is only an alternative on another
 
 test "the current size is an alternative if either rating is too low, unknown or unmarked" {
   marked = each("95H", "98U", "100U", "95Y", "95/100H", "101H", "98W", "")
-  brief = Brief { ..for_coupe(), current: setup.parse("245/40R19 {marked}", "8.5Jx19 ET35") }
+  brief = Brief { ..coupe_brief(), current: setup.parse("245/40R19 {marked}", "8.5Jx19 ET35") }
   markings: List<Text> = ["245/40R19 {marked}", "245/40R19 98H", "245/35R20 98H"]
   catalog = catalog_of(markings, ["8.5Jx19 ET36", "19x8.5 ET35", "8.5Jx20 ET35"])
-  expect positions(best_alternatives(catalog, brief, 10)) == [(2, 2), (1, 1), (1, 0)]
+  expect positions(best_alternatives(catalog, Query { brief }, 10)) == [(2, 2), (1, 1), (1, 0)]
 
   // It's held to the limits and to --rim, like any other pair.
-  cramped = clearance.Car { ..coupe(), inner: 157 }
-  expect best_alternatives(catalog, Brief { ..brief, car: cramped }, 10).total == 0
-  expect positions(best_alternatives(catalog, Brief { ..brief, rim: 20 }, 10)) == [(2, 2)]
+  cramped = Brief { ..brief, car: Car { ..coupe(), inner: 157 } }
+  expect best_alternatives(catalog, Query { brief: cramped }, 10).total == 0
+  expect positions(best_alternatives(catalog, Query { brief, rim: 20 }, 10)) == [(2, 2)]
 }
 
 test "larger rims come first, then the closest height, and then the least movement" {
@@ -43,12 +46,14 @@ test "ties stay in the catalog's order" {
 }
 
 // Returns the position of each wheel that's suggested for one tire, and the spacer under it.
-fn spacers_under(brief: Brief, tire: Str, codes: [Text]) -> List<(Int, Spacer?)> {
-  best_alternatives(catalog_of([Text(tire)], codes), brief, Int.max_value()).best
+fn spacers_under(query: Query, tire: Str, codes: [Text]) -> List<(Int, Spacer?)> {
+  best_alternatives(catalog_of([Text(tire)], codes), query, Int.max_value()).best
     .map(suggestion => (Int(suggestion.wheel), suggestion.fitment.spacer))
 }
 
-fn with_spacer(spacer: Spacer) -> Brief { Brief { ..for_coupe(), spacer } }
+fn with_spacer(spacer: Spacer, car: Car = coupe()) -> Query {
+  Query { brief: Brief { ..coupe_brief(), car }, spacer }
+}
 
 test "a wheel that fits both ways only goes on the spacer if that brings it strictly closer" {
   codes: List<Text> = ["8.5Jx20 ET40", "8.5Jx20 ET30", "8.5Jx20 ET40.001", "8.5Jx20 ET35"]
@@ -63,18 +68,18 @@ test "spacers aren't stacked" {
 }
 
 test "a wheel that the spacer brings no closer is put on it to clear the suspension" {
-  brief = Brief { ..with_spacer(10), car: clearance.Car { ..coupe(), inner: 160 } }
+  query = with_spacer(10, Car { ..coupe(), inner: 160 })
 
   // Bare, the third reaches just 160 mm inward, and the last a micrometer further.
   codes: List<Text> = ["8.5Jx20 ET40", "8.5Jx20 ET41", "8.5Jx20 ET37.5", "8.5Jx20 ET37.501"]
-  expect spacers_under(brief, "245/35R20 98H", codes) == [(2, none), (1, 10), (0, 10), (3, 10)]
+  expect spacers_under(query, "245/35R20 98H", codes) == [(2, none), (1, 10), (0, 10), (3, 10)]
 }
 
 test "a pair that would stick out on the spacer is listed bare, if it fits that way" {
   // On the spacer, the first reaches 100 mm outward, and the others a micrometer or more further.
   codes: List<Text> = ["9Jx20 ET42.5", "9Jx20 ET42.499", "9Jx20 ET41"]
-  brief = Brief { ..with_spacer(10), car: clearance.Car { ..coupe(), inner: 174 } }
-  expect spacers_under(brief, "265/32R20 98H", codes) == [(0, 10), (2, none)]
+  query = with_spacer(10, Car { ..coupe(), inner: 174 })
+  expect spacers_under(query, "265/32R20 98H", codes) == [(0, 10), (2, none)]
 }
 
 test "a wheel on a spacer isn't the current size, even in the same place" {
@@ -83,20 +88,17 @@ test "a wheel on a spacer isn't the current size, even in the same place" {
 }
 
 test "a spacer may put a wheel further out than any code could say" {
-  brief = Brief {
-    ..with_spacer(100),
-    current: setup.parse("245/40R19 98H", "8.5Jx19 ET-999.999"),
-    car: clearance.Car { ..coupe(), outer: 2000 },
-  }
-
-  expect spacers_under(brief, "245/40R19 98H", ["8.5Jx19 ET-949.998"]) == [(0, 100)]
+  current = setup.parse("245/40R19 98H", "8.5Jx19 ET-999.999")
+  brief = Brief { ..coupe_brief(), current, car: Car { ..coupe(), outer: 2000 } }
+  query = Query { brief, spacer: 100 }
+  expect spacers_under(query, "245/40R19 98H", ["8.5Jx19 ET-949.998"]) == [(0, 100)]
 }
 
 fn search_within(bytes: Int, catalog: Catalog, top: Top) -> Shortlist<CatalogPair> {
-  brief = for_coupe()
+  query = Query { brief: coupe_brief() }
   tasks.isolated(
     limits: tasks.Limits { memory: bytes },
-    () => best_alternatives(catalog, brief, top),
+    () => best_alternatives(catalog, query, top),
   )
 }
 
@@ -193,6 +195,6 @@ test "the search agrees with a plain model" (
   expected = model(drawn_tires, drawn_wheels)
   expect search(markings, codes) == expected
 
-  found = best_alternatives(catalog_of(markings, codes), for_coupe(), top)
+  found = best_alternatives(catalog_of(markings, codes), Query { brief: coupe_brief() }, top)
   expect found.total == expected.size and positions(found) == expected.first_items(top)
 }

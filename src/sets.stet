@@ -10,12 +10,17 @@ import ./rules { Brief }
 import ./tires { TireSize }
 import ./units { MarkedInches, Millimeters }
 
-// What a set is judged against. The rake may change by `max_rake` either way.
-pub data Axles { front: Brief, rear: Brief, max_rake: Millimeters }
+// What a set is judged against.
+pub data Axles {
+  front: Brief,
+  rear: Brief,
+  max_rake: Millimeters,            // how far the rake may change, either way
+  front_rim: MarkedInches? = none,  // the only front diameter that's wanted, or none for any
+}
 
 // Either axle may take a tire of this diameter. The rear's follows from the one wanted in front.
 pub fn Axles.wants_rim(self, rim: MarkedInches) -> Bool {
-  wanted = @front.rim else return true
+  wanted = @front_rim else return true
   rim == wanted or rim - wanted == @rear.current.tire.size.rim - @front.current.tire.size.rim
 }
 
@@ -41,7 +46,7 @@ pub fn best_sets(catalog: Catalog, axles: Axles, top: Top) -> Shortlist<MatchedS
     }
   }
 
-  claim result.total == axle.choices(catalog, axles.front)
+  claim result.total == axle.choices(catalog, axles.front, axles.front_rim)
     .sum(front => count_partners(axles, front, axle.choices(catalog, axles.rear)))
   claim result.best.size == min(top, result.total)
 
@@ -54,7 +59,8 @@ pub fn best_sets(catalog: Catalog, axles: Axles, top: Top) -> Shortlist<MatchedS
   // Whatever two pairs someone matches by hand, a list with room to spare has their tire sizes.
   claim if result.best.size < top { has_every_match(catalog, axles, result.best) }
 
-  (fronts, rears) = (axle.choices(catalog, axles.front), axle.choices(catalog, axles.rear))
+  fronts = axle.choices(catalog, axles.front, axles.front_rim)
+  rears = axle.choices(catalog, axles.rear)
   var best = Contenders<MatchedSet, SetKey> {}, total: Size = 0
   for front_at, front in fronts {
     invariant total == fronts[..front_at].sum(each => count_partners(axles, each, rears))
@@ -111,9 +117,12 @@ proof fn choices_make_every_match(
   rears: [CatalogPair],
   listed: [MatchedSet],
 ) {
-  require axle.has_every_size(catalog, axles.front, fronts)
-  require axle.has_every_size(catalog, axles.rear, rears)
-  require every front in fronts { axle.is_choice(catalog, axles.front, front) }
+  require axle.has_every_size(catalog, axles.front, fronts, axles.front_rim)
+  require axle.has_every_size(catalog, axles.rear, rears, rim: none)
+  require every front in fronts {
+    axle.is_choice(catalog, axles.front, front) and axle.is_wanted(front, axles.front_rim)
+  }
+
   require every rear in rears { axle.is_choice(catalog, axles.rear, rear) }
 
   claim if has_every_set(catalog, axles, listed) { has_every_match(catalog, axles, listed) }
@@ -155,13 +164,13 @@ fn sets_with(axles: Axles, front: CatalogPair, rears: [CatalogPair]) -> List<Mat
 fn needs_change(brief: Brief) -> Bool {
   claim result == not is_fine_now(brief)
 
-  not brief.needed.accepts(brief.current.tire.ratings)
-    or not brief.car.allows(brief.current.fitment, brief.current.fitment)
+  not brief.needed.accepts(brief.current.tire.ratings) or not brief.allows(brief.current.fitment)
 }
 
 // Each axle has its choice for its size, and the two sizes go together.
 spec fn is_set(catalog: Catalog, axles: Axles, set: MatchedSet) -> Bool {
   axle.is_choice(catalog, axles.front, set.front)
+    and axle.is_wanted(set.front, axles.front_rim)
     and axle.is_choice(catalog, axles.rear, set.rear)
     and go_together(axles, set.front.fitment.tire, set.rear.fitment.tire)
 }
@@ -176,6 +185,7 @@ spec fn has_every_set(catalog: Catalog, axles: Axles, listed: [MatchedSet]) -> B
 spec fn has_every_match(catalog: Catalog, axles: Axles, listed: [MatchedSet]) -> Bool {
   every by_hand: MatchedSet {
     if axle.is_acceptable(catalog, axles.front, by_hand.front)
+        and axle.is_wanted(by_hand.front, axles.front_rim)
         and axle.is_acceptable(catalog, axles.rear, by_hand.rear)
         and go_together(axles, by_hand.front.fitment.tire, by_hand.rear.fitment.tire) {
       any set in listed { sizes(set) == sizes(by_hand) }
