@@ -1,8 +1,7 @@
 // Finds the tire sizes that one axle can take, and the catalog pair that stands for each in a set.
 import ./catalog { Catalog, CatalogPair }
-import ./clearance
 import ./deviations
-import ./fitment
+import ./fitment { Fitment }
 import ./rules { Brief }
 import ./tires { TireSize }
 import ./units { MarkedInches }
@@ -71,7 +70,7 @@ fn on_best_wheel(catalog: Catalog, brief: Brief, tire_at: Size) -> CatalogPair? 
 
   claim if result is none {
     every listed in catalog.wheels {
-      not holds(brief, catalog.tires[tire_at].tire.size, listed.wheel.size)
+      allowed_pair(brief, catalog.tires[tire_at].tire.size, listed.wheel.size) is none
     }
   }
 
@@ -82,12 +81,12 @@ fn on_best_wheel(catalog: Catalog, brief: Brief, tire_at: Size) -> CatalogPair? 
       kept.tire == tire_at
         and kept.wheel < wheel_at
         and is_from(catalog, kept)
-        and holds(brief, size, kept.fitment.wheel)
+        and rules.keeps_limits(brief, kept.fitment)
     }
 
     invariant every at in 0..wheel_at {
-      if holds(brief, size, catalog.wheels[at].wheel.size) {
-        best is some(kept) and is_no_worse(brief, kept, at, catalog.wheels[at].wheel.size)
+      if allowed_pair(brief, size, catalog.wheels[at].wheel.size) is some(other) {
+        best is some(kept) and is_no_worse(brief, kept, at, other)
       }
     }
 
@@ -125,13 +124,7 @@ pub spec fn is_choice(catalog: Catalog, brief: Brief, pair: CatalogPair) -> Bool
 
 // The pair is from the catalog, and compare would accept it.
 pub spec fn is_acceptable(catalog: Catalog, brief: Brief, pair: CatalogPair) -> Bool {
-  is_from(catalog, pair)
-    and rules.meets_rules(
-      brief,
-      catalog.tires[pair.tire].tire,
-      catalog.wheels[pair.wheel].wheel,
-      none,
-    )
+  is_from(catalog, pair) and rules.meets_rules(brief, catalog.tires[pair.tire].tire, pair.fitment)
 }
 
 pub spec fn is_wanted(pair: CatalogPair, rim: MarkedInches?) -> Bool {
@@ -152,23 +145,22 @@ spec fn is_stocked_before(catalog: Catalog, brief: Brief, size: TireSize, tire_a
 }
 
 spec fn has_best_wheel(catalog: Catalog, brief: Brief, pair: CatalogPair) -> Bool {
-  holds(brief, pair.fitment.tire, pair.fitment.wheel) and every at, listed in catalog.wheels {
-    if holds(brief, pair.fitment.tire, listed.wheel.size) {
-      is_no_worse(brief, pair, at, listed.wheel.size)
+  rules.keeps_limits(brief, pair.fitment) and every at, listed in catalog.wheels {
+    if allowed_pair(brief, pair.fitment.tire, listed.wheel.size) is some(other) {
+      is_no_worse(brief, pair, at, other)
     }
   }
 }
 
-// The wheel takes the tire, and keeps it within the limits.
-spec fn holds(brief: Brief, tire: TireSize, wheel: WheelSize) -> Bool {
-  tire.rim == wheel.rim
-    and clearance.is_within_limits(brief.car, brief.current.tire.size, tire, wheel, none)
+// The tire on the wheel, if the wheel takes it and keeps it within the limits.
+spec fn allowed_pair(brief: Brief, tire: TireSize, wheel: WheelSize) -> Fitment? {
+  pair = try fitment.mount(tire, wheel)
+  if rules.keeps_limits(brief, pair) { pair } else { none }
 }
 
 // On the other wheel, the furthest edge would move more, or as much with that wheel no earlier.
-spec fn is_no_worse(brief: Brief, pair: CatalogPair, other_at: Int, other: WheelSize) -> Bool {
-  own_move =
-    deviations.furthest_move(brief.current.fitment, pair.fitment.tire, pair.fitment.wheel, none)
-  other_move = deviations.furthest_move(brief.current.fitment, pair.fitment.tire, other, none)
+spec fn is_no_worse(brief: Brief, pair: CatalogPair, other_at: Int, other: Fitment) -> Bool {
+  own_move = deviations.furthest_move(brief.current.fitment, pair.fitment)
+  other_move = deviations.furthest_move(brief.current.fitment, other)
   own_move < other_move or (own_move == other_move and pair.wheel <= other_at)
 }

@@ -1,9 +1,8 @@
 // The studio's limits for one wheel opening, and whether a fitment keeps to them.
 import csv
-import ./fitment { Edge, Fitment, Spacer }
-import ./tires { Extent, TireSize }
+import ./fitment { Edge, Fitment }
+import ./tires { Extent }
 import ./units { MarkedInches, Millimeters }
-import ./wheels { WheelSize }
 
 // No tire that a marking can spell needs more.
 pub type Room = Millimeters where 0 <= it <= 25_000, "has to be from 0 to 25000"
@@ -94,21 +93,16 @@ pub fn Car.allows(self, current: Fitment, new: Fitment) -> Bool {
     every edge: Edge { -@inner <= new.position(edge) <= @outer }
   }
 
-  claim result == is_within_limits(self, current.tire, new.tire, new.wheel, new.spacer)
+  claim result == is_within_limits(self, current, new)
 
   Limit.all.all(limit => @keeps(limit, current, new))
 }
 
 // The limits in plain numbers, with lengths in micrometers and shares in hundredths of a percent.
-pub spec fn is_within_limits(
-  car: Car,
-  current: TireSize,
-  tire: TireSize,
-  wheel: WheelSize,
-  spacer: Spacer?,
-) -> Bool {
+pub spec fn is_within_limits(car: Car, current: Fitment, new: Fitment) -> Bool {
+  (tire, wheel, spacer) = (new.tire, new.wheel, new.spacer)
   (tire_width, rim_width) = (tire.width.units, wheel.width.units * 254)
-  (height, old_height) = (tire.height.units, current.height.units)
+  (height, old_height) = (tire.height.units, current.tire.height.units)
   (widest, offset) = (max(tire_width, rim_width), wheel.offset.units - (spacer?.units else 0))
   widest + 2 * offset <= 2 * car.inner.units
     and widest - 2 * offset <= 2 * car.outer.units

@@ -1,8 +1,6 @@
 // How far a new pair strays from the current one, which is what both searches sort by.
-import ./fitment { Edge, Fitment, Spacer }
-import ./tires { TireSize }
+import ./fitment { Edge, Fitment }
 import ./units { Millimeters }
-import ./wheels { WheelSize }
 
 // Lower is better, and the earlier field decides.
 pub data Deviation {
@@ -45,14 +43,9 @@ pub fn measure(current: Fitment, new: Fitment) -> Deviation {
 
 // How far the furthest of the four edges moves, in micrometers. That's the change in offset, plus
 // half of the larger change in width.
-pub spec fn furthest_move(
-  current: Fitment,
-  tire: TireSize,
-  wheel: WheelSize,
-  spacer: Spacer?,
-) -> Int {
-  tire_growth = tire.width.units - current.tire.width.units
-  rim_growth = (wheel.width.units - current.wheel.width.units) * 254
-  (wheel.offset.units - (spacer?.units else 0) - current.offset().units).abs()
+pub spec fn furthest_move(current: Fitment, new: Fitment) -> Int {
+  tire_growth = new.tire.width.units - current.tire.width.units
+  rim_growth = (new.wheel.width.units - current.wheel.width.units) * 254
+  (new.wheel.offset.units - (new.spacer?.units else 0) - current.offset().units).abs()
     + max(tire_growth.abs(), rim_growth.abs()) / 2
 }

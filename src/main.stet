@@ -180,7 +180,7 @@ spec fn answers_compare(answer: Answer, current: Setup, new: Setup, options: Com
   if options.studio?.path() is some(folder) {
     options.car is some(name) and any read_brief returned brief {
       is_brief_for(brief, folder, current, name, options.load, options.speed)
-        and answer.fits == rules.meets_rules(brief, new.tire, new.wheel, none)
+        and answer.fits == rules.meets_rules(brief, new.tire, new.fitment)
         and any report.verdict returned verdict {
           answer.text.ends_with(verdict) and report.gives_verdict(verdict, answer.fits)
         }

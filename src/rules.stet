@@ -1,10 +1,9 @@
 // The rules that compare, suggest and sets all hold a new tire and wheel to.
 import ./clearance { Car }
-import ./fitment { Fitment, Spacer }
+import ./fitment { Fitment }
 import ./requirement { Requirement }
 import ./setup { Setup }
 import ./tires { Tire }
-import ./wheels { Wheel }
 
 // What a new pair is judged against.
 pub data Brief { current: Setup, car: Car, needed: Requirement }
@@ -15,15 +14,20 @@ pub fn Brief.accepts(self, tire: Tire) -> Bool {
   tire.service.may_replace(@current.tire.service) and @needed.accepts(tire.ratings)
 }
 
-pub fn Brief.allows(self, pair: Fitment) -> Bool { @car.allows(@current.fitment, pair) }
+pub fn Brief.allows(self, pair: Fitment) -> Bool {
+  claim result == keeps_limits(self, pair)
 
-// Every suggestion, each axle of a set and compare's verdict are proved against these.
-pub spec fn meets_rules(brief: Brief, tire: Tire, wheel: Wheel, spacer: Spacer?) -> Bool {
-  tire.size.rim == wheel.size.rim
-    and is_suitable(brief, tire)
-    and clearance.is_within_limits(
-      brief.car, brief.current.tire.size, tire.size, wheel.size, spacer,
-    )
+  @car.allows(@current.fitment, pair)
+}
+
+// Every suggestion, each axle of a set and compare's verdict are proved against these. `pair` is
+// the tire as it's fitted, on a wheel and any spacer.
+pub spec fn meets_rules(brief: Brief, tire: Tire, pair: Fitment) -> Bool {
+  pair.tire == tire.size and is_suitable(brief, tire) and keeps_limits(brief, pair)
+}
+
+pub spec fn keeps_limits(brief: Brief, pair: Fitment) -> Bool {
+  clearance.is_within_limits(brief.car, brief.current.fitment, pair)
 }
 
 // The rules on a tire that don't depend on its size.

@@ -1,6 +1,5 @@
 // Finds and ranks the pairs in a catalog that could replace the current tire and wheel.
 import ./catalog { Catalog, CatalogPair }
-import ./clearance
 import ./deviations { Deviation }
 import ./fitment { Fitment, Spacer }
 import ./ranking { Shortlist, Top, count_better, keep_best }
@@ -27,9 +26,7 @@ pub fn best_alternatives(catalog: Catalog, query: Query, top: Top) -> Shortlist<
 
   // There's only one order that they can be in.
   claim every j in 0..result.best.size {
-    every i in 0..j {
-      pair_comes_before(query.brief.current.fitment, result.best[i], result.best[j])
-    }
+    every i in 0..j { pair_comes_before(query, result.best[i], result.best[j]) }
   }
 
   // An alternative is only left off if the list is full of better ones.
@@ -37,9 +34,7 @@ pub fn best_alternatives(catalog: Catalog, query: Query, top: Top) -> Shortlist<
     if is_suggestion(catalog, query, other) {
       result.best.has(other)
         or (result.best.size == top
-          and result.best.all(
-            listed => pair_comes_before(query.brief.current.fitment, listed, other)
-          ))
+          and result.best.all(listed => pair_comes_before(query, listed, other)))
     }
   }
 
@@ -59,7 +54,9 @@ pub fn best_alternatives(catalog: Catalog, query: Query, top: Top) -> Shortlist<
     requirement.is_rated_for(query.brief.needed, query.brief.current.tire.ratings)
       or every tire in catalog.tires {
         every wheel in catalog.wheels {
-          not rules.meets_rules(query.brief, tire.tire, wheel.wheel, none)
+          if fitment.mount(tire.tire.size, wheel.wheel.size) is some(bare) {
+            not rules.meets_rules(query.brief, tire.tire, bare)
+          }
         }
       }
   }
@@ -68,9 +65,8 @@ pub fn best_alternatives(catalog: Catalog, query: Query, top: Top) -> Shortlist<
   claim every suggestion in result.best {
     (pair, now) = (suggestion.fitment, query.brief.current.fitment.offset())
     is_closer = (pair.offset() - now).abs() < (pair.wheel.offset - now).abs()
-    fits_bare = clearance.is_within_limits(
-      query.brief.car, query.brief.current.tire.size, pair.tire, pair.wheel, none,
-    )
+    fits_bare =
+      fitment.mount(pair.tire, pair.wheel) is some(bare) and rules.keeps_limits(query.brief, bare)
     pair.spacer is none or (pair.spacer == query.spacer and (is_closer or not fits_bare))
   }
 
@@ -82,8 +78,7 @@ pub fn best_alternatives(catalog: Catalog, query: Query, top: Top) -> Shortlist<
     // Each alternative so far is still here, or else enough better ones are to fill the list.
     invariant every other: CatalogPair {
       if other.tire < tire_at and is_suggestion(catalog, query, other) {
-        best.has(other)
-          or count_better(best, other, each => pair_key(query.brief.current.fitment, each)) >= top
+        best.has(other) or count_better(best, other, each => pair_key(query, each)) >= top
       }
     }
 
@@ -92,12 +87,10 @@ pub fn best_alternatives(catalog: Catalog, query: Query, top: Top) -> Shortlist<
     best.append(found)
 
     // Waiting until half can go keeps a long list from being sorted again for each tire.
-    if best.size / 2 >= top {
-      keep_best(edit best, top, each => pair_key(query.brief.current.fitment, each))
-    }
+    if best.size / 2 >= top { keep_best(edit best, top, each => pair_key(query, each)) }
   }
 
-  keep_best(edit best, top, each => pair_key(query.brief.current.fitment, each))
+  keep_best(edit best, top, each => pair_key(query, each))
   Shortlist { best, total }
 }
 
@@ -112,16 +105,17 @@ pub proof fn spacer_loses_no_alternative(query: Query, tire: Tire, wheel: Wheel)
 // A pair that meets the rules either way is an alternative, so `best_alternatives` counts and ranks
 // it. The one exception is what's already on the car, if that needs neither a spacer nor better
 // tires.
-pub proof fn no_fit_is_overlooked(query: Query, tire: Tire, wheel: Wheel) {
-  require rules.meets_rules(query.brief, tire, wheel, none)
-    or rules.meets_rules(query.brief, tire, wheel, query.spacer)
-  require query.wants_rim(wheel.size.rim)
+pub proof fn no_fit_is_overlooked(query: Query, tire: Tire, wheel: Wheel, pair: Fitment) {
+  require pair.wheel == wheel.size, pair.spacer is none or pair.spacer == query.spacer
+  require rules.meets_rules(query.brief, tire, pair),
+    query.rim is none or query.rim == wheel.size.rim
 
+  spec now = query.brief.current
   claim is_alternative(query, tire, wheel)
-    or (tire.size == query.brief.current.tire.size
-      and wheel.size == query.brief.current.wheel.size
-      and rules.meets_rules(query.brief, tire, wheel, none)
-      and requirement.is_rated_for(query.brief.needed, query.brief.current.tire.ratings))
+    or (tire.size == now.tire.size
+      and wheel.size == now.wheel.size
+      and rules.meets_rules(query.brief, tire, now.fitment)
+      and requirement.is_rated_for(query.brief.needed, now.tire.ratings))
 }
 
 // Returns the alternatives that have this tire.
@@ -175,8 +169,8 @@ fn Query.if_allowed(self, pair: Fitment) -> Fitment? {
   if @brief.allows(pair) { pair } else { none }
 }
 
-fn pair_key(current: Fitment, pair: CatalogPair) -> (Deviation, Size, Size) {
-  (deviations.measure(current, pair.fitment), pair.tire, pair.wheel)
+fn pair_key(query: Query, pair: CatalogPair) -> (Deviation, Size, Size) {
+  (deviations.measure(query.brief.current.fitment, pair.fitment), pair.tire, pair.wheel)
 }
 
 spec fn wheels_that_suit(catalog: Catalog, query: Query, tire: Tire) -> Int {
@@ -199,48 +193,45 @@ pub spec fn has_alternative(catalog: Catalog, query: Query) -> Bool {
 spec fn is_suggestion(catalog: Catalog, query: Query, suggestion: CatalogPair) -> Bool {
   catalog.tires.get(suggestion.tire) is some(listed_tire)
     and catalog.wheels.get(suggestion.wheel) is some(listed_wheel)
-    and suggestion.fitment.tire == listed_tire.tire.size
-    and suggestion.fitment.wheel == listed_wheel.wheel.size
-    and suggestion.fitment.spacer == spacer_under(query, listed_tire.tire, listed_wheel.wheel)
     and is_alternative(query, listed_tire.tire, listed_wheel.wheel)
+    and as_fitted(query, listed_tire.tire, listed_wheel.wheel) == suggestion.fitment
 }
 
 // The current size is only left out if the current tire is already good enough.
 spec fn is_alternative(query: Query, tire: Tire, wheel: Wheel) -> Bool {
-  spacer = spacer_under(query, tire, wheel)
-  is_current_size = tire.size == query.brief.current.tire.size
-    and wheel.size == query.brief.current.wheel.size
-    and spacer is none
-  rules.meets_rules(query.brief, tire, wheel, spacer)
-    and not (is_current_size
-      and requirement.is_rated_for(query.brief.needed, query.brief.current.tire.ratings))
+  now = query.brief.current
+  as_fitted(query, tire, wheel) is some(pair)
+    and rules.meets_rules(query.brief, tire, pair)
+    and not (pair == now.fitment and requirement.is_rated_for(query.brief.needed, now.tire.ratings))
     and (query.rim is none or query.rim == wheel.size.rim)
 }
 
 // A pair that fits only one way goes on that way. If it fits both, the spacer has to bring it
 // closer, which it does just if the wheel has more than half its thickness of extra offset.
-spec fn spacer_under(query: Query, tire: Tire, wheel: Wheel) -> Spacer? {
-  (car, current) = (query.brief.car, query.brief.current.fitment)
-  if query.spacer is some(spacer)
-      and clearance.is_within_limits(car, current.tire, tire.size, wheel.size, spacer)
-      and (not clearance.is_within_limits(car, current.tire, tire.size, wheel.size, none)
-        or 2 * (wheel.size.offset.units - current.offset().units) > spacer.units) {
-    query.spacer
+spec fn as_fitted(query: Query, tire: Tire, wheel: Wheel) -> Fitment? {
+  bare = try fitment.mount(tire.size, wheel.size)
+  spacer = query.spacer else return bare
+  spaced = bare.on_spacer(spacer)
+  extra_offset = wheel.size.offset.units - query.brief.current.wheel.size.offset.units
+  if rules.keeps_limits(query.brief, spaced)
+      and (not rules.keeps_limits(query.brief, bare) or 2 * extra_offset > spacer.units) {
+    spaced
   } else {
-    none
+    bare
   }
 }
 
 // The better rim group comes first, then the closer height, and then the closer edges. Ties are in
 // the order of the tires, and then of the wheels.
-spec fn pair_comes_before(current: Fitment, a: CatalogPair, b: CatalogPair) -> Bool {
-  (first, second) = (closeness(current, a), closeness(current, b))
+spec fn pair_comes_before(query: Query, a: CatalogPair, b: CatalogPair) -> Bool {
+  (first, second) = (closeness(query, a), closeness(query, b))
   first < second or (first == second and is_earlier_in_catalog(a, b))
 }
 
 // This spells the order out, so that the claims don't depend on the order of Deviation's fields.
-spec fn closeness(current: Fitment, pair: CatalogPair) -> (Int, Millimeters, Millimeters) {
-  Deviation { rim_group, height, furthest_move } = deviations.measure(current, pair.fitment)
+spec fn closeness(query: Query, pair: CatalogPair) -> (Int, Millimeters, Millimeters) {
+  Deviation { rim_group, height, furthest_move } =
+    deviations.measure(query.brief.current.fitment, pair.fitment)
   (rim_group, height, furthest_move)
 }
 

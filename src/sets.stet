@@ -1,7 +1,6 @@
 // Matches the sizes that the two axles can take, and ranks the sets that they make.
 import ./axle
 import ./catalog { Catalog, CatalogPair }
-import ./clearance
 import ./deviations
 import ./fitment { Edge }
 import ./ranking { Contenders, Shortlist, Top }
@@ -219,9 +218,8 @@ spec fn go_together(axles: Axles, front: TireSize, rear: TireSize) -> Bool {
 
 // The current tire meets its required ratings, and the current pair keeps to the axle's limits.
 spec fn is_fine_now(brief: Brief) -> Bool {
-  now = brief.current.fitment
   requirement.is_rated_for(brief.needed, brief.current.tire.ratings)
-    and clearance.is_within_limits(brief.car, now.tire, now.tire, now.wheel, now.spacer)
+    and rules.keeps_limits(brief, brief.current.fitment)
 }
 
 spec fn set_comes_before(axles: Axles, a: MatchedSet, b: MatchedSet) -> Bool {
@@ -239,9 +237,7 @@ spec fn total_change(axles: Axles, set: MatchedSet) -> Int {
 }
 
 spec fn change(brief: Brief, pair: CatalogPair) -> Int {
-  height_change(brief, pair).abs() + deviations.furthest_move(
-    brief.current.fitment, pair.fitment.tire, pair.fitment.wheel, pair.fitment.spacer,
-  )
+  height_change(brief, pair).abs() + deviations.furthest_move(brief.current.fitment, pair.fitment)
 }
 
 spec fn height_change(brief: Brief, pair: CatalogPair) -> Int {
