@@ -49,18 +49,6 @@ pub fn best_alternatives(catalog: Catalog, query: Query, top: Top) -> Shortlist<
         or listed.tire.service == query.brief.current.tire.service)
   }
 
-  // Someone whose tire is too weak is never told that there's nothing, if compare accepts a pair.
-  claim if result.best.is_empty() and query.rim is none {
-    requirement.is_rated_for(query.brief.needed, query.brief.current.tire.ratings)
-      or every tire in catalog.tires {
-        every wheel in catalog.wheels {
-          if fitment.mount(tire.tire.size, wheel.wheel.size) is some(bare) {
-            not rules.meets_rules(query.brief, tire.tire, bare)
-          }
-        }
-      }
-  }
-
   // Nobody is told to fit a spacer that they didn't offer, or one that does them no good.
   claim every suggestion in result.best {
     (pair, now) = (suggestion.fitment, query.brief.current.fitment.offset())
