@@ -671,7 +671,7 @@ test "a mistake in the catalog is reported with its line" with scenarios {
 test "a wheel code with its numbers the wrong way round is refused, and not passed over"
     with scenarios {
   with_tool(() => {
-    unclear = marking.Problem.unclear_width.message
+    unclear = marking.Problem.wider_than_diameter.message
     write_file("s/wheels.csv", "name,code\nTurbine,9x20J ET42\n")
     expect run_command("suggest {stock} {for_coupe}")
       == refused(`wheels.csv: line 2: "9x20J ET42": ` + unclear)
@@ -682,7 +682,7 @@ test "a wheel code with its numbers the wrong way round is refused, and not pass
 test "a wheel that would be wider than its diameter is refused, even with its letter first"
     with scenarios {
   with_tool(() => {
-    reason = marking.Problem.unclear_width.message
+    reason = marking.Problem.wider_than_diameter.message
     expect run_command("decode '19Jx8.5 ET35'") == refused(`"19Jx8.5 ET35": ` + reason)
     write_file("s/wheels.csv", "name,code\nTurbine,20Jx9 ET42\n")
     expect run_command("suggest {stock} {for_coupe}")
@@ -779,7 +779,7 @@ test "compare and suggest name the marking that they can't read" with scenarios 
     expect run_command("{command} 185R14 '6Jx14 ET35' {for_coupe}")
       == refused(`"185R14": ` + marking.Problem.no_height.message)
     expect run_command("{command} 245/40R19 '8.5x19 ET35' {for_coupe}")
-      == refused(`"8.5x19 ET35": ` + marking.Problem.unclear_width.message)
+      == refused(`"8.5x19 ET35": ` + marking.Problem.wider_than_diameter.message)
     expect run_command("{command} '8.5Jx19 ET35' 245/40R19 {for_coupe}")
       == refused(`"8.5Jx19 ET35": ` + marking.Problem.not_a_tire.message)
   })

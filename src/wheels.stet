@@ -22,7 +22,7 @@ pub fn parse(text: Str) -> Wheel {
   (width, rim) = read_width_and_rim(edit scanner)
 
   // 8.5x19 and 19Jx8.5 are probably the wrong way round.
-  if width > rim { fail Problem.unclear_width }
+  if width > rim { fail Problem.wider_than_diameter }
   _ = eat_one_of(edit scanner, humps)
   offset = read_offset(edit scanner)
   if scanner.skip_to_token() is not none { fail Problem.bad_offset }

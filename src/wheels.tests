@@ -7,8 +7,12 @@ expect parse("15Jx15 ET-22.5").size == WheelSize { width: 15, rim: 15, offset: -
 expect parse("9.75Jx16.5 ET0").size == WheelSize { width: 9.75, rim: 16.5, offset: 0 }
 
 expect parse(each("", "8.5J", "8.5Jx", "Jx19 ET35", "245/40R19")) fails Problem.not_a_wheel
-expect parse(each("8.5x19 ET35", "15x16 ET0", "15x16J ET-22.5")) fails Problem.unclear_width
-expect parse(each("19Jx8.5 ET35", "16Jx15 ET-22.5", "15.01Bx15 H2 ET0")) fails Problem.unclear_width
+expect parse(each("8.5x19 ET35", "15x16 ET0", "15x16J ET-22.5")) fails Problem.wider_than_diameter
+
+expect parse(
+  each("19Jx8.5 ET35", "16Jx15 ET-22.5", "15.01Bx15 H2 ET0")
+) fails Problem.wider_than_diameter
+
 expect parse(each("0Jx19 ET35", "8.5Jx190 ET35")) fails Problem.bad_inches
 
 expect parse(
@@ -24,7 +28,7 @@ test "any size reads back from its code, unless it's wider than its diameter" (
   if width <= rim {
     expect parse(code).size == WheelSize { width, rim, offset }
   } else {
-    expect parse(code) fails Problem.unclear_width
+    expect parse(code) fails Problem.wider_than_diameter
   }
 }
 
@@ -37,7 +41,7 @@ test "an ordinary wheel is read as itself or refused, whichever number comes fir
   (width, rim) = (min(one, other), max(one, other))
   numbers = each("{rim}x{width}", "{width}x{rim}")
   wheel = parse("{numbers}{each("", "J", " JJ", "B", "J H2")} ET35") catch problem {
-    expect problem is :unclear_width and numbers != "{rim}x{width}"
+    expect problem is :wider_than_diameter and numbers != "{rim}x{width}"
     return
   }
 
