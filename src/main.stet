@@ -170,7 +170,7 @@ fn compare(current: Setup, new: Setup, options: Compare) -> Answer {
 
   objections = broken_limits
     + report.shortfalls(needed, new.tire.ratings)
-    + report.wrong_service(current.tire.service, new.tire.service)
+    + report.wrong_kind(current.tire.kind, new.tire.kind)
   Answer { text: "{comparison}\n{report.verdict(car, objections)}", fits: objections.is_empty() }
 }
 

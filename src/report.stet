@@ -9,7 +9,7 @@ import ./ratings { Table, Tables }
 import ./requirement { Requirement }
 import ./rules { Brief }
 import ./sets { Axles, MatchedSet }
-import ./tires { Ratings, Service, Tire }
+import ./tires { Ratings, Tire, TireKind }
 import ./units { MarkedInches, Millimeters, exact }
 import ./wheels { Wheel }
 
@@ -123,16 +123,16 @@ pub fn shortfalls(needed: Requirement, offered: Ratings?) -> List<Text> {
   reasons
 }
 
-fn shortfall(kind: Str, table: Table, offered: Str, needed: Str) -> Text {
-  "the {kind} {offered} {if table.has(offered) { "is below {needed}" } else { "isn't in the table" }}"
+fn shortfall(label: Str, table: Table, offered: Str, needed: Str) -> Text {
+  "the {label} {offered} {if table.has(offered) { "is below {needed}" } else { "isn't in the table" }}"
 }
 
 // Gives a reason if the offered tire isn't made for the current one's job.
-pub fn wrong_service(current: Service, offered: Service) -> List<Text> {
+pub fn wrong_kind(current: TireKind, offered: TireKind) -> List<Text> {
   claim result.is_empty() == tires.is_made_for(current, offered)
 
   if offered.may_replace(current) { return [] }
-  ["the tire is {if offered == :trailer { "for trailers only" } else { "a temporary spare" }}"]
+  ["the tire is {offered.description}"]
 }
 
 pub fn alternatives(catalog: Catalog, brief: Brief, found: Shortlist<CatalogPair>) -> Text {

@@ -11,7 +11,7 @@ pub data Brief { current: Setup, car: Car, needed: Requirement }
 pub fn Brief.accepts(self, tire: Tire) -> Bool {
   claim result == is_suitable(self, tire)
 
-  tire.service.may_replace(@current.tire.service) and @needed.accepts(tire.ratings)
+  tire.kind.may_replace(@current.tire.kind) and @needed.accepts(tire.ratings)
 }
 
 pub fn Brief.allows(self, pair: Fitment) -> Bool {
@@ -33,5 +33,5 @@ pub spec fn keeps_limits(brief: Brief, pair: Fitment) -> Bool {
 // The rules on a tire that don't depend on its size.
 pub spec fn is_suitable(brief: Brief, tire: Tire) -> Bool {
   requirement.is_rated_for(brief.needed, tire.ratings)
-    and tires.is_made_for(brief.current.tire.service, tire.service)
+    and tires.is_made_for(brief.current.tire.kind, tire.kind)
 }

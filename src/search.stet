@@ -45,8 +45,7 @@ pub fn best_alternatives(catalog: Catalog, query: Query, top: Top) -> Shortlist<
   // Nobody is offered a trailer tire or a temporary spare, unless that's what they have.
   claim every suggestion in result.best {
     catalog.tires.get(suggestion.tire) is some(listed)
-      and (listed.tire.service == :general
-        or listed.tire.service == query.brief.current.tire.service)
+      and (listed.tire.kind == :general or listed.tire.kind == query.brief.current.tire.kind)
   }
 
   // Nobody is told to fit a spacer that they didn't offer, or one that does them no good.

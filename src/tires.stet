@@ -20,18 +20,22 @@ pub data TireSize { width: Extent, height: Extent, rim: MarkedInches }
 pub data Ratings { load: Text, dual_load: Text? = none, speed: Text }
 
 // What a tire is made for. ST before its size marks a trailer's, and T a temporary spare.
-pub type Service = general | trailer | temporary_spare
+pub table TireKind | description: Str {
+  general          | "for general use"
+  trailer          | "for trailers only"
+  temporary_spare  | "a temporary spare"
+}
 
-pub data Tire { marking: Text, service: Service, size: TireSize, ratings: Ratings? }
+pub data Tire { marking: Text, kind: TireKind, size: TireSize, ratings: Ratings? }
 
-pub fn Service.may_replace(self, current: Service) -> Bool {
+pub fn TireKind.may_replace(self, current: TireKind) -> Bool {
   claim result == is_made_for(current, self)
 
   self == :general or self == current
 }
 
 // A trailer tire or a temporary spare only replaces one of its own kind.
-pub spec fn is_made_for(current: Service, offered: Service) -> Bool {
+pub spec fn is_made_for(current: TireKind, offered: TireKind) -> Bool {
   (offered != :trailer or current == :trailer)
     and (offered != :temporary_spare or current == :temporary_spare)
 }
@@ -65,15 +69,15 @@ fn inch_size(height: MarkedInches, width: MarkedInches, rim: MarkedInches) -> Ti
 pub fn parse(text: Str) -> Tire {
   normal = marking.normalize(text)
   var scanner = scan.new(normal)
-  service = read_service(edit scanner)
+  kind = read_kind(edit scanner)
   size = read_size(edit scanner)
   ratings = read_ratings(edit scanner)
   while eat_one_of(edit scanner, ["XL", "RF", "M+S"]) {}
   if scanner.skip_to_token() is not none { fail Problem.bad_ratings }
-  Tire { marking: normal, service, size, ratings }
+  Tire { marking: normal, kind, size, ratings }
 }
 
-fn read_service(edit scanner: Scanner) -> Service {
+fn read_kind(edit scanner: Scanner) -> TireKind {
   if scanner.eat_token("ST") { return :trailer }
   if scanner.eat_token("T") { return :temporary_spare }
   _ = eat_one_of(edit scanner, ["P", "LT", "HL"])

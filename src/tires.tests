@@ -1,6 +1,6 @@
 expect parse("245/40R19 98Y") == Tire {
   marking: "245/40R19 98Y",
-  service: :general,
+  kind: :general,
   size: TireSize { width: 245, height: 678.6, rim: 19 },
   ratings: Ratings { load: "98", speed: "Y" },
 }
@@ -15,11 +15,11 @@ test "other spellings have the same size" {
 test "only the letters before a size say what a tire is made for, however they're written" {
   // The last T is a speed symbol.
   rest = "{each("", " ")}{each("235/80R16", "31x10.50R15LT")}{each("", " 99T")}"
-  expect parse("{each("ST", " st")}{rest}").service == :trailer
-  expect parse("{each("T", " t")}{rest}").service == :temporary_spare
+  expect parse("{each("ST", " st")}{rest}").kind == :trailer
+  expect parse("{each("T", " t")}{rest}").kind == :temporary_spare
 }
 
-expect parse("{each("", "P", "LT", "lt ", "HL")}235/80R16 99T").service == :general
+expect parse("{each("", "P", "LT", "lt ", "HL")}235/80R16 99T").kind == :general
 
 // No other place or spacing hides the letters of a trailer tire or a spare.
 expect parse(
