@@ -20,6 +20,12 @@ pub fn Brief.allows(self, pair: Fitment) -> Bool {
   @car.allows(@current.fitment, pair)
 }
 
+pub fn Brief.needs_stronger_tire(self) -> Bool {
+  claim result == not is_rated_now(self)
+
+  not @needed.accepts(@current.tire.ratings)
+}
+
 // Every suggestion, each axle of a set and compare's verdict are proved against these. `pair` is
 // the tire as it's fitted, on a wheel and any spacer.
 pub spec fn meets_rules(brief: Brief, tire: Tire, pair: Fitment) -> Bool {
@@ -34,4 +40,9 @@ pub spec fn keeps_limits(brief: Brief, pair: Fitment) -> Bool {
 pub spec fn is_suitable(brief: Brief, tire: Tire) -> Bool {
   requirement.is_rated_for(brief.needed, tire.ratings)
     and tires.is_made_for(brief.current.tire.kind, tire.kind)
+}
+
+// The current tire meets the required ratings.
+pub spec fn is_rated_now(brief: Brief) -> Bool {
+  requirement.is_rated_for(brief.needed, brief.current.tire.ratings)
 }

@@ -3,7 +3,6 @@ import ./catalog { Catalog, CatalogPair }
 import ./deviations { Deviation }
 import ./fitment { Fitment, Spacer }
 import ./ranking { Shortlist, Top, count_better, keep_best }
-import ./requirement
 import ./rules { Brief }
 import ./tires { Tire }
 import ./units { MarkedInches, Millimeters }
@@ -102,7 +101,7 @@ pub proof fn no_fit_is_overlooked(query: Query, tire: Tire, wheel: Wheel, pair: 
     or (tire.size == now.tire.size
       and wheel.size == now.wheel.size
       and rules.meets_rules(query.brief, tire, now.fitment)
-      and requirement.is_rated_for(query.brief.needed, now.tire.ratings))
+      and rules.is_rated_now(query.brief))
 }
 
 // Returns the alternatives that have this tire.
@@ -120,7 +119,9 @@ fn alternatives_with(catalog: Catalog, query: Query, tire_at: Size) -> List<Cata
   tire = catalog.tires[tire_at].tire
   if not query.wants_rim(tire.size.rim) or not query.brief.accepts(tire) { return [] }
 
-  needs_stronger_tire = not query.brief.needed.accepts(query.brief.current.tire.ratings)
+  // Unlike sets.needs_change, this needn't ask about the limits. It only leaves out the current
+  // tire size on the current wheel size, and if that breaks a limit, it's no alternative anyway.
+  needs_stronger_tire = query.brief.needs_stronger_tire()
   var found = List<CatalogPair>()
   for wheel_at, listed in catalog.wheels {
     invariant every each in found { each.wheel < wheel_at }
@@ -186,10 +187,9 @@ spec fn is_suggestion(catalog: Catalog, query: Query, suggestion: CatalogPair) -
 
 // The current size is only left out if the current tire is already good enough.
 spec fn is_alternative(query: Query, tire: Tire, wheel: Wheel) -> Bool {
-  now = query.brief.current
   as_fitted(query, tire, wheel) is some(pair)
     and rules.meets_rules(query.brief, tire, pair)
-    and not (pair == now.fitment and requirement.is_rated_for(query.brief.needed, now.tire.ratings))
+    and not (pair == query.brief.current.fitment and rules.is_rated_now(query.brief))
     and (query.rim is none or query.rim == wheel.size.rim)
 }
 

@@ -4,7 +4,6 @@ import ./catalog { Catalog, CatalogPair }
 import ./deviations
 import ./fitment { Edge }
 import ./ranking { Contenders, Shortlist, Top }
-import ./requirement
 import ./rules { Brief }
 import ./tires { TireSize }
 import ./units { MarkedInches, Millimeters }
@@ -160,10 +159,12 @@ fn sets_with(axles: Axles, front: CatalogPair, rears: [CatalogPair]) -> List<Mat
   found
 }
 
+// suggest only asks about the ratings, and this is meant to ask more. sets leaves out the current
+// tire sizes on any wheels, which would hide the new wheels that cure a broken limit.
 fn needs_change(brief: Brief) -> Bool {
   claim result == not is_fine_now(brief)
 
-  not brief.needed.accepts(brief.current.tire.ratings) or not brief.allows(brief.current.fitment)
+  brief.needs_stronger_tire() or not brief.allows(brief.current.fitment)
 }
 
 // Each axle has its choice for its size, and the two sizes go together.
@@ -218,8 +219,7 @@ spec fn go_together(axles: Axles, front: TireSize, rear: TireSize) -> Bool {
 
 // The current tire meets its required ratings, and the current pair keeps to the axle's limits.
 spec fn is_fine_now(brief: Brief) -> Bool {
-  requirement.is_rated_for(brief.needed, brief.current.tire.ratings)
-    and rules.keeps_limits(brief, brief.current.fitment)
+  rules.is_rated_now(brief) and rules.keeps_limits(brief, brief.current.fitment)
 }
 
 spec fn set_comes_before(axles: Axles, a: MatchedSet, b: MatchedSet) -> Bool {
