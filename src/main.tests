@@ -2,47 +2,15 @@
 import sim
 import server/scenarios { CommandResult, run_command, write_file }
 import ./model { DrawnSpacer, DrawnTire, DrawnWheel, Job, SetsJob }
+import ./studios {
+  Studio, car_columns, coupe_studio, for_coupe, for_truck, gt_front, gt_rear, gt_studio,
+  heavy_studio, stock, truck, truck_studio,
+}
 
-const loads = "rating,kg\n95,690\n98,750\n99,775\n100,800\n"
-const speeds = "rating,kmh\nT,190\nH,210\nV,240\nY,300\n(Y),300\n"
-
-const car_columns = "name,inner_mm,outer_mm,max_height_mm,height_change_percent,min_rim_inches,"
-  + "min_rim_width_percent,max_rim_width_percent\n"
-
-const cars = car_columns + "coupe,170,100,700,2,18,82,100\ntruck,150,175,830,3,15,65,90\n"
-
-const catalog_tires = """
-  name,marking
-  Stock,245/40R19 98Y
-  Light,245/35R20 95Y
-  Winter,255/35R20 100H
-  "Tourer, XL",255/35R20 100Y XL
-  Concept,255/30ZR21 (98Y)
-  """
-
-const catalog_wheels = """
-  name,code
-  Stock,8.5Jx19 ET35
-  Flush,8.5Jx19 ET25
-  Turbine,9Jx20 ET42
-  Dish,9Jx20 ET20
-  Blade,9Jx21 ET37
-  """
-
-// Runs a test's commands on a machine that has a studio's files in the folder s.
-fn with_tool(scene: fn()) {
-  scenarios.run(
-    main,
-    autostart: false,
-    files: [
-      ("s/loads.csv", loads),
-      ("s/speeds.csv", speeds),
-      ("s/cars.csv", cars),
-      ("s/tires.csv", catalog_tires),
-      ("s/wheels.csv", catalog_wheels),
-    ],
-    scene,
-  )
+// Runs a test's commands on a machine that has the studio's files in the folder s.
+fn with_studio(contents: Studio, scene: fn()) {
+  files = contents.files()
+  scenarios.run(main, autostart: false, files: files.map(file => (file.0[..], file.1.bytes)), scene)
 }
 
 fn printed(text: Str, exit_code: u8 = 0) -> CommandResult {
@@ -54,7 +22,7 @@ fn refused(message: Str) -> CommandResult {
 }
 
 test "decode prints a metric tire's dimensions" with scenarios {
-  with_tool(() => {
+  with_studio(coupe_studio, () => {
     expect run_command("decode '245/40r19 98y'") == printed("""
       Tire 245/40R19 98Y
         width           245.0 mm
@@ -68,7 +36,7 @@ test "decode prints a metric tire's dimensions" with scenarios {
 }
 
 test "decode prints an inch-based tire's dimensions" with scenarios {
-  with_tool(() => {
+  with_studio(coupe_studio, () => {
     expect run_command("decode 31X10.50R15LT") == printed("""
       Tire 31x10.50R15LT
         width           266.7 mm
@@ -81,7 +49,7 @@ test "decode prints an inch-based tire's dimensions" with scenarios {
 }
 
 test "decode prints each wheel's dimensions" with scenarios {
-  with_tool(() => {
+  with_studio(coupe_studio, () => {
     expect run_command("decode '8.5Jx19 ET35' '15x8 ET-19'") == printed("""
       Wheel 8.5Jx19 ET35
         width         215.9 mm (8.5 in)
@@ -97,7 +65,7 @@ test "decode prints each wheel's dimensions" with scenarios {
 }
 
 test "decode still reads the markings that are nearest to being refused" with scenarios {
-  with_tool(() => {
+  with_studio(coupe_studio, () => {
     expect run_command("decode 60/100-14 18x9.50-8 '15Jx15 ET0'") == printed("""
       Tire 60/100-14
         width           60.0 mm
@@ -122,7 +90,7 @@ test "decode still reads the markings that are nearest to being refused" with sc
 }
 
 test "decode looks up ratings in the studio's tables" with scenarios {
-  with_tool(() => {
+  with_studio(coupe_studio, () => {
     expect run_command("decode '245/40R19 100/97(Y)' --studio s").stdout.lines()[5..] == [
       "  load index      100 (800 kg)",
       "  load in pairs   97 (not in the table)",
@@ -132,7 +100,7 @@ test "decode looks up ratings in the studio's tables" with scenarios {
 }
 
 test "a mistake in a rating table is reported with its line" with scenarios {
-  with_tool(() => {
+  with_studio(coupe_studio, () => {
     command = "decode 245/40R19 --studio s"
     write_file("s/speeds.csv", "rating,kmh\nV,240\nH,210\n")
     expect run_command(command)
@@ -149,7 +117,7 @@ test "a mistake in a rating table is reported with its line" with scenarios {
 }
 
 test "decode prints nothing if a marking can't be read" with scenarios {
-  with_tool(() => {
+  with_studio(coupe_studio, () => {
     expect run_command("decode 245/40R19 245/0R19")
       == refused(`"245/0R19": the sidewall has to be a whole percentage, from 1 to 999`)
     expect run_command("decode 245/40R19 98Y")
@@ -173,10 +141,8 @@ test "a damaged marking is read or refused, and never panics" (
   _ = describe(damaged, none) catch _ { "" }
 }
 
-const stock = "'245/40R19 98Y' '8.5Jx19 ET35'"
-
 test "compare prints how far each edge moves" with scenarios {
-  with_tool(() => {
+  with_studio(coupe_studio, () => {
     expect run_command("compare {stock} '255/35R20 99Y' '9Jx20 ET42'") == printed("""
       In millimeters, with edges measured from the center of the hub's face
                           now           new           change
@@ -194,14 +160,12 @@ test "compare prints how far each edge moves" with scenarios {
 }
 
 test "compare refuses a tire on a wheel of another diameter" with scenarios {
-  with_tool(() => {
+  with_studio(coupe_studio, () => {
     mismatch = "33x12.50R16.5 '9Jx16 ET0'"
     expect run_command(each("compare {stock} {mismatch}", "compare {mismatch} {stock}"))
       == refused("33x12.50R16.5 can't go on 9Jx16 ET0: it needs a rim of 16.5 inches, not 16")
   })
 }
-
-const for_coupe = "--studio s --car coupe"
 
 // Returns the exit code, and the lines that follow the table.
 fn verdict(arguments: Str) -> (Int, List<Text>) {
@@ -210,7 +174,7 @@ fn verdict(arguments: Str) -> (Int, List<Text>) {
 }
 
 test "compare names each limit that's broken" with scenarios {
-  with_tool(() => {
+  with_studio(coupe_studio, () => {
     expect verdict("{stock} '255/35R20 99Y' '9Jx20 ET42.5' {for_coupe}")
       == (0, ["This is within the limits for coupe."])
     expect verdict("{stock} '255/35R20 99Y' '9Jx20 ET42.51' {for_coupe}")
@@ -228,26 +192,31 @@ test "compare names each limit that's broken" with scenarios {
   })
 }
 
-test "limits that are missing or make no sense are refused" with scenarios {
-  with_tool(() => {
+test "compare needs a car that the studio has" with scenarios {
+  with_studio(coupe_studio, () => {
     command = "compare {stock} {stock} --studio s"
     expect run_command(command) == refused("--car is needed: it picks one of the studio's limits")
     expect run_command("{command} --car van")
       == refused(`"van": not in cars.csv, which has: coupe, truck`)
-    for (row, message) in [
-      ("coupe,1,1,1,1,1,1,1", `"coupe": this car is already in the table`),
-      ("van,-1,1,1,1,1,1,1", "inner_mm: has to be from 0 to 25000"),
-      ("van,1,1,1,1,1,2,1", "the least rim width is above the greatest"),
-    ] {
-      write_file("s/cars.csv", "{cars}{row}\n")
-      expect run_command("{command} --car coupe") == refused("cars.csv: line 4: {message}")
-    }
+  })
+}
+
+test "a mistake in a car's limits is reported with its line" with scenarios {
+  (row, message) = each(
+    ("coupe,1,1,1,1,1,1,1", `"coupe": this car is already in the table`),
+    ("van,-1,1,1,1,1,1,1", "inner_mm: has to be from 0 to 25000"),
+    ("van,1,1,1,1,1,2,1", "the least rim width is above the greatest"),
+  )
+
+  with_studio(Studio { ..coupe_studio, cars: coupe_studio.cars + [Text(row)] }, () => {
+    expect run_command("compare {stock} {stock} {for_coupe}")
+      == refused("cars.csv: line 4: {message}")
   })
 }
 
 test "compare holds the new tire to the current one's ratings, or to those that are named"
     with scenarios {
-  with_tool(() => {
+  with_studio(coupe_studio, () => {
     for (marked, options, reasons) in [
       ("100(Y)", "", ""),
       ("95V", "", "the load index 95 is below 98; the speed symbol V is below Y"),
@@ -264,7 +233,7 @@ test "compare holds the new tire to the current one's ratings, or to those that 
 }
 
 test "the required ratings have to be known" with scenarios {
-  with_tool(() => {
+  with_studio(coupe_studio, () => {
     command = "compare 245/40ZR19 '8.5Jx19 ET35' {stock} {for_coupe}"
     expect run_command(command)
       == refused("--load is needed: the current tire's marking has no ratings")
@@ -279,7 +248,7 @@ test "the required ratings have to be known" with scenarios {
 }
 
 test "suggest ranks the catalog's alternatives" with scenarios {
-  with_tool(() => {
+  with_studio(coupe_studio, () => {
     expect run_command("suggest {stock} {for_coupe}") == printed("""
       3 alternatives for coupe, rated at least 98Y, with changes in millimeters
         #  tire               wheel         height  inner edge    outer edge    catalog names
@@ -291,7 +260,7 @@ test "suggest ranks the catalog's alternatives" with scenarios {
 }
 
 test "suggest's options narrow or widen the list" with scenarios {
-  with_tool(() => {
+  with_studio(coupe_studio, () => {
     expect run_command("suggest {stock} {for_coupe} --rim 20 --load 95 --speed h --top 2")
       == printed("""
         The best 2 of 3 alternatives for coupe, rated at least 95H, with changes in millimeters
@@ -310,7 +279,7 @@ test "suggest's options narrow or widen the list" with scenarios {
 
 test "suggest needs the current tire's ratings, and each option replaces only its own"
     with scenarios {
-  with_tool(() => {
+  with_studio(coupe_studio, () => {
     for (marked, options, needed, names) in [
       ("95H", "", "95H", "Light; Winter; Tourer, XL"),
       ("95V", "", "95V", "Light; Tourer, XL"),
@@ -335,35 +304,9 @@ test "suggest needs the current tire's ratings, and each option replaces only it
   })
 }
 
-// The catalog has the coupe's own tire and wheel, and a stronger tire of the same size.
-fn write_heavy_catalog() {
-  write_file("s/loads.csv", "rating,kg\n95,690\n98,750\n100,800\n101,825\n")
-  write_file("s/speeds.csv", "rating,kmh\nV,240\nW,270\nY,300\n")
-  write_file(
-    "s/tires.csv",
-    """
-      name,marking
-      Sport 19,245/40R19 98Y
-      Heavy 19,HL245/40R19 101Y
-      Heavy 20,HL245/35R20 101Y
-      """,
-  )
-
-  write_file(
-    "s/wheels.csv",
-    """
-      name,code
-      Deep 19,8.5Jx19 ET30
-      Mesh 19,8.5Jx19 ET35
-      Turbine 20,8.5Jx20 ET35
-      """,
-  )
-}
-
 test "a stronger tire of the current size is offered when the current one is too weak"
     with scenarios {
-  with_tool(() => {
-    write_heavy_catalog()
+  with_studio(heavy_studio, () => {
     expect run_command("suggest {stock} {for_coupe} --load 101") == printed("""
       3 alternatives for coupe, rated at least 101Y, with changes in millimeters
         #  tire              wheel         height  inner edge   outer edge   catalog names
@@ -375,8 +318,7 @@ test "a stronger tire of the current size is offered when the current one is too
 }
 
 test "the current size is left out when the current tire is good enough" with scenarios {
-  with_tool(() => {
-    write_heavy_catalog()
+  with_studio(heavy_studio, () => {
     expect run_command("suggest {stock} {for_coupe} --load 95") == printed("""
       3 alternatives for coupe, rated at least 95Y, with changes in millimeters
         #  tire              wheel         height  inner edge   outer edge   catalog names
@@ -389,8 +331,7 @@ test "the current size is left out when the current tire is good enough" with sc
 
 test "the current size is counted and obeys --rim and --top, when the current tire has no ratings"
     with scenarios {
-  with_tool(() => {
-    write_heavy_catalog()
+  with_studio(heavy_studio, () => {
     options = "{for_coupe} --load 98 --speed W --rim 19 --top 3"
     expect run_command("suggest 245/40R19 '8.5Jx19 ET35' {options}") == printed("""
       The best 3 of 4 alternatives for coupe, rated at least 98W, with changes in millimeters
@@ -408,13 +349,14 @@ fn cells(line: Str) -> List<Text> {
 }
 
 test "suggest prints the rim's edges where the rim is wider than its tire" with scenarios {
-  with_tool(() => {
-    write_file("s/cars.csv", car_columns + "stretched,180,110,700,2,18,82,120\n")
-    write_file("s/tires.csv", "name,marking\nStock,245/40R19 98Y\n")
-    write_file(
-      "s/wheels.csv",
-      "name,code\nNarrow,9Jx19 ET35\nWide,10Jx19 ET38\nWidest,11Jx19 ET32\n",
-    )
+  studio = Studio {
+    ..coupe_studio,
+    cars: ["stretched,180,110,700,2,18,82,120"],
+    tires: ["Stock,245/40R19 98Y"],
+    wheels: ["Narrow,9Jx19 ET35", "Wide,10Jx19 ET38", "Widest,11Jx19 ET32"],
+  }
+
+  with_studio(studio, () => {
     options = "--studio s --car stretched"
 
     // The tire is 245 mm wide, and the rims are 228.6, 254 and 279.4 mm.
@@ -437,8 +379,7 @@ test "suggest prints the rim's edges where the rim is wider than its tire" with 
 }
 
 test "suggest says when it can't judge a tire's ratings" with scenarios {
-  with_tool(() => {
-    write_file("s/tires.csv", "name,marking\nA,255/35R20 100W\nB,255/35ZR20\n")
+  with_studio(Studio { ..coupe_studio, tires: ["A,255/35R20 100W", "B,255/35ZR20"] }, () => {
     expect run_command("suggest {stock} {for_coupe}") == printed(
       """
         No alternatives for coupe, rated at least 98Y.
@@ -451,8 +392,7 @@ test "suggest says when it can't judge a tire's ratings" with scenarios {
 }
 
 test "with --rim, suggest only counts the tires of that diameter as left out" with scenarios {
-  with_tool(() => {
-    write_file("s/tires.csv", "name,marking\nA,255/35R20 100W\nB,255/30ZR21\n")
+  with_studio(Studio { ..coupe_studio, tires: ["A,255/35R20 100W", "B,255/30ZR21"] }, () => {
     expect run_command("suggest {stock} {for_coupe} --rim 21").stdout.lines()[2..] == [
       "Left out 1 tire whose ratings aren't marked or aren't in the tables, such as 255/30ZR21.",
     ]
@@ -462,9 +402,8 @@ test "with --rim, suggest only counts the tires of that diameter as left out" wi
 }
 
 test "suggest lists ten unless --top says otherwise" with scenarios {
-  with_tool(() => {
-    codes = List.filled_by(11, at => "W,8.5Jx19 ET{36 + at}")
-    write_file("s/wheels.csv", "name,code\n{codes.join("\n")}")
+  wheels = List.filled_by(11, at => "W,8.5Jx19 ET{36 + at}")
+  with_studio(Studio { ..coupe_studio, wheels }, () => {
     for (option, title, rows) in [
       ("", "The best 10 of 11 alternatives", 10),
       ("--top 1", "The best 1 of 11 alternatives", 1),
@@ -477,17 +416,19 @@ test "suggest lists ten unless --top says otherwise" with scenarios {
   })
 }
 
-fn write_catalog(tire_rows: [Text], wheel_rows: [Text]) {
-  write_file("s/tires.csv", "name,marking\n{tire_rows.join("\n")}\n")
-  write_file("s/wheels.csv", "name,code\n{wheel_rows.join("\n")}\n")
-}
-
 test "--spacer changes the edges, the limits and the order" with scenarios {
-  with_tool(() => {
-    write_catalog(
-      ["Sport 20,245/35R20 98Y", "Light 20,245/35R20 95Y"],
-      ["Turbine,8.5Jx20 ET38", "Blade,8.5Jx20 ET44", "Spoke,8.5Jx20 ET52", "Dish,8.5Jx20 ET30"],
-    )
+  studio = Studio {
+    ..coupe_studio,
+    tires: ["Sport 20,245/35R20 98Y", "Light 20,245/35R20 95Y"],
+    wheels: [
+      "Turbine,8.5Jx20 ET38",
+      "Blade,8.5Jx20 ET44",
+      "Spoke,8.5Jx20 ET52",
+      "Dish,8.5Jx20 ET30",
+    ],
+  }
+
+  with_studio(studio, () => {
     expect run_command("suggest {stock} {for_coupe} --spacer 10") == printed("""
       4 alternatives for coupe, rated at least 98Y, with changes in millimeters
         #  tire           wheel                        height  inner edge   outer edge   catalog names
@@ -508,11 +449,13 @@ test "--spacer changes the edges, the limits and the order" with scenarios {
 }
 
 test "a wheel that's equally close either way goes on bare" with scenarios {
-  with_tool(() => {
-    write_catalog(
-      ["Sport 20,245/35R20 98Y"],
-      ["Even,8.5Jx20 ET40", "Just over,8.5Jx20 ET40.5", "Low,8.5Jx20 ET30"],
-    )
+  studio = Studio {
+    ..coupe_studio,
+    tires: ["Sport 20,245/35R20 98Y"],
+    wheels: ["Even,8.5Jx20 ET40", "Just over,8.5Jx20 ET40.5", "Low,8.5Jx20 ET30"],
+  }
+
+  with_studio(studio, () => {
     expect run_command("suggest {stock} {for_coupe} --spacer 10") == printed("""
       3 alternatives for coupe, rated at least 98Y, with changes in millimeters
         #  tire           wheel                          height  inner edge   outer edge   catalog names
@@ -524,17 +467,19 @@ test "a wheel that's equally close either way goes on bare" with scenarios {
 }
 
 test "--spacer goes with --rim and --top, and prints no trailing zeros" with scenarios {
-  with_tool(() => {
-    write_catalog(
-      ["Sport 20,245/35R20 98Y", "Concept 21,255/30R21 98Y"],
-      [
-        "Blade 21,9Jx21 ET44",
-        "Limit,8.5Jx20 ET55",
-        "Past,8.5Jx20 ET55.5",
-        "Turbine,20x8.5 ET42",
-        "Mesh,8.5Jx20 ET36",
-      ],
-    )
+  studio = Studio {
+    ..coupe_studio,
+    tires: ["Sport 20,245/35R20 98Y", "Concept 21,255/30R21 98Y"],
+    wheels: [
+      "Blade 21,9Jx21 ET44",
+      "Limit,8.5Jx20 ET55",
+      "Past,8.5Jx20 ET55.5",
+      "Turbine,20x8.5 ET42",
+      "Mesh,8.5Jx20 ET36",
+    ],
+  }
+
+  with_studio(studio, () => {
     expect run_command("suggest {stock} {for_coupe} --spacer 7.50 --rim 20 --top 2") == printed("""
       The best 2 of 3 alternatives for coupe, rated at least 98Y, with changes in millimeters
         #  tire           wheel                        height  inner edge   outer edge   catalog names
@@ -545,8 +490,13 @@ test "--spacer goes with --rim and --top, and prints no trailing zeros" with sce
 }
 
 test "a wheel on a spacer is an alternative, even just where the current one is" with scenarios {
-  with_tool(() => {
-    write_catalog(["Sport 19,245/40R19 98Y"], ["Mesh,8.5Jx19 ET35", "Mesh high,8.5Jx19 ET45"])
+  studio = Studio {
+    ..coupe_studio,
+    tires: ["Sport 19,245/40R19 98Y"],
+    wheels: ["Mesh,8.5Jx19 ET35", "Mesh high,8.5Jx19 ET45"],
+  }
+
+  with_studio(studio, () => {
     expect run_command("suggest {stock} {for_coupe} --spacer 10") == printed("""
       1 alternative for coupe, rated at least 98Y, with changes in millimeters
         #  tire           wheel                        height  inner edge  outer edge  catalog names
@@ -556,13 +506,15 @@ test "a wheel on a spacer is an alternative, even just where the current one is"
 }
 
 test "a spacer may take an offset below zero" with scenarios {
-  with_tool(() => {
-    write_file("s/loads.csv", "rating,kg\n109,1030\n115,1215\n")
-    write_file("s/speeds.csv", "rating,kmh\nQ,160\nS,180\n")
-    write_catalog(
-      ["Trail 16,265/70R16 115S"],
-      ["Steel,16x8 ET-12", "Alloy,16x8 ET0", "Factory,16x7.5 ET30"],
-    )
+  studio = Studio {
+    ..coupe_studio,
+    loads: ["109,1030", "115,1215"],
+    speeds: ["Q,160", "S,180"],
+    tires: ["Trail 16,265/70R16 115S"],
+    wheels: ["Steel,16x8 ET-12", "Alloy,16x8 ET0", "Factory,16x7.5 ET30"],
+  }
+
+  with_studio(studio, () => {
     current = "'31x10.50R15 109Q' '15x8 ET-19'"
     expect run_command("suggest {current} --studio s --car truck --spacer 25.4") == printed("""
       3 alternatives for truck, rated at least 109Q, with changes in millimeters
@@ -575,17 +527,27 @@ test "a spacer may take an offset below zero" with scenarios {
 }
 
 test "a spacer that's too thin to clear the suspension finds nothing" with scenarios {
-  with_tool(() => {
-    write_catalog(["Sport 20,245/35R20 98Y"], ["Spoke,8.5Jx20 ET53"])
+  studio = Studio {
+    ..coupe_studio,
+    tires: ["Sport 20,245/35R20 98Y"],
+    wheels: ["Spoke,8.5Jx20 ET53"],
+  }
+
+  with_studio(studio, () => {
     expect run_command("suggest {stock} {for_coupe} --spacer 5")
       == printed("No alternatives for coupe, rated at least 98Y.", exit_code: 1)
   })
 }
 
 test "a row doesn't name a spacer that its pair would stick out on" with scenarios {
-  with_tool(() => {
-    write_catalog(["Sport,245/35R20 98Y", "Wide,255/35R20 98Y"], ["Blade,8.5Jx20 ET42.5"])
-    write_file("s/cars.csv", car_columns + "coupe,170,92,700,2,18,82,100\n")
+  studio = Studio {
+    ..coupe_studio,
+    tires: ["Sport,245/35R20 98Y", "Wide,255/35R20 98Y"],
+    wheels: ["Blade,8.5Jx20 ET42.5"],
+    cars: ["coupe,170,92,700,2,18,82,100"],
+  }
+
+  with_studio(studio, () => {
     expect run_command("suggest {stock} {for_coupe} --spacer 10") == printed("""
       2 alternatives for coupe, rated at least 98Y, with changes in millimeters
         #  tire           wheel                          height  inner edge   outer edge   catalog names
@@ -596,12 +558,14 @@ test "a row doesn't name a spacer that its pair would stick out on" with scenari
 }
 
 test "a pair that only fits on the spacer is listed on it, though that's no closer" with scenarios {
-  with_tool(() => {
-    write_file("s/cars.csv", car_columns + "coupe,165,100,700,2,18,82,100\n")
-    write_catalog(
-      ["Tourer 20,255/35R20 100Y", "Sport 19,245/40R19 98Y"],
-      ["Turbine,9Jx20 ET40", "Mesh,8.5Jx19 ET35"],
-    )
+  studio = Studio {
+    ..coupe_studio,
+    cars: ["coupe,165,100,700,2,18,82,100"],
+    tires: ["Tourer 20,255/35R20 100Y", "Sport 19,245/40R19 98Y"],
+    wheels: ["Turbine,9Jx20 ET40", "Mesh,8.5Jx19 ET35"],
+  }
+
+  with_studio(studio, () => {
     expect run_command("suggest {stock} {for_coupe} --spacer 10") == printed("""
       1 alternative for coupe, rated at least 98Y, with changes in millimeters
         #  tire            wheel                      height  inner edge  outer edge    catalog names
@@ -611,12 +575,14 @@ test "a pair that only fits on the spacer is listed on it, though that's no clos
 }
 
 test "the current size is listed if it only fits on the spacer" with scenarios {
-  with_tool(() => {
-    write_file("s/cars.csv", car_columns + "coupe,155,100,700,2,18,82,100\n")
-    write_catalog(
-      ["Sport 20,245/35R20 98Y", "Sport 19,245/40R19 98Y"],
-      ["Turbine,8.5Jx20 ET38", "Dish,8.5Jx20 ET30", "Mesh,8.5Jx19 ET35"],
-    )
+  studio = Studio {
+    ..coupe_studio,
+    cars: ["coupe,155,100,700,2,18,82,100"],
+    tires: ["Sport 20,245/35R20 98Y", "Sport 19,245/40R19 98Y"],
+    wheels: ["Turbine,8.5Jx20 ET38", "Dish,8.5Jx20 ET30", "Mesh,8.5Jx19 ET35"],
+  }
+
+  with_studio(studio, () => {
     expect run_command("suggest {stock} {for_coupe} --spacer 10") == printed("""
       3 alternatives for coupe, rated at least 98Y, with changes in millimeters
         #  tire           wheel                        height  inner edge    outer edge    catalog names
@@ -628,16 +594,21 @@ test "the current size is listed if it only fits on the spacer" with scenarios {
 }
 
 test "the thinnest and the thickest spacer are named exactly" with scenarios {
-  with_tool(() => {
-    (given, offset, shown) = each(("0.001", 36, "0.001"), ("100.0000", 135, "100"))
-    write_catalog(["Sport,245/35R20 98Y"], ["Blade,8.5Jx20 ET{offset}"])
+  (given, offset, shown) = each(("0.001", 36, "0.001"), ("100.0000", 135, "100"))
+  studio = Studio {
+    ..coupe_studio,
+    tires: ["Sport,245/35R20 98Y"],
+    wheels: ["Blade,8.5Jx20 ET{offset}"],
+  }
+
+  with_studio(studio, () => {
     output = run_command("suggest {stock} {for_coupe} --spacer {given}").stdout
     expect cells(output.lines()[2])[2] == "8.5Jx20 ET{offset} + {shown} mm spacer"
   })
 }
 
 test "any other thickness is refused" with scenarios {
-  with_tool(() => {
+  with_studio(coupe_studio, () => {
     given = each("0", "-5", "100.001", "0.0001", "7.5001", "10mm", "7,5", "''")
     outcome = run_command("suggest {stock} {for_coupe} --spacer {given}")
     expect outcome.exit_code == 2 and outcome.stdout == "" and outcome.stderr.contains("--spacer")
@@ -645,7 +616,7 @@ test "any other thickness is refused" with scenarios {
 }
 
 test "compare and sets don't take --spacer" with scenarios {
-  with_tool(() => {
+  with_studio(coupe_studio, () => {
     command = each(
       "compare {stock} {stock} {for_coupe}",
       "sets {stock} {stock} --studio s --front coupe --rear coupe",
@@ -657,7 +628,7 @@ test "compare and sets don't take --spacer" with scenarios {
 }
 
 test "a mistake in the catalog is reported with its line" with scenarios {
-  with_tool(() => {
+  with_studio(coupe_studio, () => {
     command = "suggest {stock} {for_coupe}"
     write_file("s/wheels.csv", "name,code\nA,9Jx20 ET42\nB,9Jx20\n")
     expect run_command(command)
@@ -670,7 +641,7 @@ test "a mistake in the catalog is reported with its line" with scenarios {
 
 test "a wheel code with its numbers the wrong way round is refused, and not passed over"
     with scenarios {
-  with_tool(() => {
+  with_studio(coupe_studio, () => {
     unclear = marking.Problem.wider_than_diameter.message
     write_file("s/wheels.csv", "name,code\nTurbine,9x20J ET42\n")
     expect run_command("suggest {stock} {for_coupe}")
@@ -681,7 +652,7 @@ test "a wheel code with its numbers the wrong way round is refused, and not pass
 
 test "a wheel that would be wider than its diameter is refused, even with its letter first"
     with scenarios {
-  with_tool(() => {
+  with_studio(coupe_studio, () => {
     reason = marking.Problem.wider_than_diameter.message
     expect run_command("decode '19Jx8.5 ET35'") == refused(`"19Jx8.5 ET35": ` + reason)
     write_file("s/wheels.csv", "name,code\nTurbine,20Jx9 ET42\n")
@@ -691,7 +662,7 @@ test "a wheel that would be wider than its diameter is refused, even with its le
 }
 
 test "a racing size is refused, and not taken for a tire that's meters tall" with scenarios {
-  with_tool(() => {
+  with_studio(coupe_studio, () => {
     reason = marking.Problem.unclear_sidewall.message
     write_file("s/tires.csv", "name,marking\nSlick,245/680R20 98Y\n")
     expect run_command("suggest {stock} {for_coupe}")
@@ -701,17 +672,17 @@ test "a racing size is refused, and not taken for a tire that's meters tall" wit
 }
 
 test "a size in inches or centimeters is refused, and not read as millimeters" with scenarios {
-  with_tool(() => {
+  with_studio(coupe_studio, () => {
     reason = marking.Problem.bad_width.message
     expect run_command("decode 31/10R15") == refused(`"31/10R15": ` + reason)
-    write_file("s/tires.csv", "{catalog_tires}\nSlick,24/64-18 98Y\n")
+    write_file("s/tires.csv", "name,marking\n{coupe_studio.tires.join("\n")}\nSlick,24/64-18 98Y\n")
     expect run_command("suggest {stock} {for_coupe}")
       == refused(`tires.csv: line 7: "24/64-18 98Y": ` + reason)
   })
 }
 
 test "a wheel whose offset has no ET is refused, and not taken for a tire" with scenarios {
-  with_tool(() => {
+  with_studio(coupe_studio, () => {
     reason = marking.Problem.unclear_dash.message
     expect reason.contains("offset with ET")
     expect run_command("decode '17x9 -12'") == refused(`"17x9 -12": ` + reason)
@@ -723,7 +694,7 @@ test "a wheel whose offset has no ET is refused, and not taken for a tire" with 
 
 test "a size that ends in a ply rating is refused, and that isn't taken for its rim"
     with scenarios {
-  with_tool(() => {
+  with_studio(coupe_studio, () => {
     size = each("12x16.5-10", "7.50x16-6", "9.00x20-8", "12.4x28-8")
     decoded = run_command("decode {size}")
     expect decoded.exit_code == 2 and decoded.stdout == "" and decoded.stderr.contains(size)
@@ -734,7 +705,7 @@ test "a size that ends in a ply rating is refused, and that isn't taken for its 
 }
 
 test "a file without its header is refused, and isn't taken for an empty one" with scenarios {
-  with_tool(() => {
+  with_studio(coupe_studio, () => {
     command = "suggest {stock} {for_coupe}"
     write_file("s/wheels.csv", "name,code\n")
     expect run_command(command)
@@ -747,7 +718,7 @@ test "a file without its header is refused, and isn't taken for an empty one" wi
 }
 
 test "a file that isn't valid CSV is refused, and never read in part" with scenarios {
-  with_tool(() => {
+  with_studio(coupe_studio, () => {
     for (text, message) in [
       ("name,code,code\nA,9Jx20 ET42,9Jx20 ET40\n", "two columns have the same name, on line 1"),
       ("name,code\nA,9Jx20 ET42\n\"B,9Jx20 ET40\n", "a quote isn't closed, on line 3"),
@@ -763,18 +734,19 @@ test "a file that isn't valid CSV is refused, and never read in part" with scena
 }
 
 test "a spreadsheet's way of saving a file doesn't change the answer" with scenarios {
-  with_tool(() => {
+  with_studio(coupe_studio, () => {
     command = "suggest {stock} {for_coupe}"
     before = run_command(command)
     expect before.exit_code == 0
     write_file("s/speeds.csv", "kmh, note, rating\n190,,t\n210,,h\n\n240,,v\n300,,y\n300,over,(y)")
-    write_file("s/tires.csv", "\u{feff}{catalog_tires.replace("\n", "\r\n")}\r\n\r\n")
+    rows = coupe_studio.tires.join("\r\n")
+    write_file("s/tires.csv", "\u{feff}name,marking\r\n{rows}\r\n\r\n")
     expect run_command(command) == before
   })
 }
 
 test "compare and suggest name the marking that they can't read" with scenarios {
-  with_tool(() => {
+  with_studio(coupe_studio, () => {
     command = each("suggest", "compare {stock}")
     expect run_command("{command} 185R14 '6Jx14 ET35' {for_coupe}")
       == refused(`"185R14": ` + marking.Problem.no_height.message)
@@ -786,16 +758,10 @@ test "compare and suggest name the marking that they can't read" with scenarios 
 }
 
 test "a name in the catalog can't add lines or control the terminal" with scenarios {
-  with_tool(() => {
-    write_file("s/wheels.csv", "name,code\n\"A\n\u{1b}[2J\",9Jx20 ET42\n")
+  with_studio(Studio { ..coupe_studio, wheels: ["\"A\n\u{1b}[2J\",9Jx20 ET42"] }, () => {
     output = run_command("suggest {stock} {for_coupe}").stdout
     expect output.lines().size == 3 and not output.contains("\u{1b}")
   })
-}
-
-fn write_studio(job: Job) {
-  for (name, text) in job.files() { write_file("s/{name}", text) }
-  write_file("s/cars.csv", "{car_columns}first,0,0,0,0,1,0,0\n{job.car_row()}last,0,0,0,0,1,0,0\n")
 }
 
 test "suggest prints what a plain model does" (drawn: Job, offered: DrawnSpacer) with scenarios {
@@ -806,8 +772,7 @@ test "suggest prints what a plain model does" (drawn: Job, offered: DrawnSpacer)
     drawn.stocked_with_each_prefix(),
   )
   spacer: DrawnSpacer? = each(none, offered)
-  with_tool(() => {
-    write_studio(job)
+  with_studio(job.studio(), () => {
     var options = "{for_coupe}{job.rating_options()}{job.listing_options()}"
     if spacer is not none { options.add(" --spacer {offered.millimeters()}") }
     outcome = run_command("suggest {job.operands()} {options}")
@@ -823,8 +788,7 @@ test "suggest prints what a plain model does" (drawn: Job, offered: DrawnSpacer)
 
 test "compare judges a pair as a plain model does" (job: Job, tire: DrawnTire, drawn: DrawnWheel)
     with scenarios {
-  with_tool(() => {
-    write_studio(job)
+  with_studio(job.studio(), () => {
     wheel = DrawnWheel { ..drawn, rim: tire.rim }
     operands = "{job.operands()} '{tire.marking()}' '{wheel.code()}'"
     outcome = run_command("compare {operands} {for_coupe}{job.rating_options()}")
@@ -839,60 +803,12 @@ test "compare judges a pair as a plain model does" (job: Job, tire: DrawnTire, d
   })
 }
 
-const gt_tires = """
-  name,marking
-  Touring A,245/45R18 96Y
-  Touring B,275/40R18 100Y
-  Sport A,245/40R19 94Y
-  Sport B,275/35R19 96Y
-  Sport C,285/35R19 100Y
-  Winter A,245/35R20 95V
-  Sport D,245/35ZR20 (95Y)
-  Sport E,245/35R20 98Y
-  Sport F,275/30R20 97Y
-  Sport G,255/35R20 97Y
-  Sport H,285/30R20 95Y
-  """
-
-const gt_wheels = """
-  name,code
-  Mesh 1,8.5Jx18 ET35
-  Mesh 2,9.5Jx18 ET42
-  Mesh 3,8.5Jx19 ET35
-  Mesh 4,9.5Jx19 ET42
-  Turbine 1,8.5Jx20 ET42
-  Turbine 2,8.5Jx20 ET38
-  Turbine 3,20x8.5 ET32
-  Turbine 4,9.5Jx20 ET45
-  """
-
-// Runs a test's commands on the studio of a car that has wider tires behind.
-fn with_gt_studio(scene: fn()) {
-  with_tool(() => {
-    write_file(
-      "s/loads.csv",
-      "rating,kg\n94,670\n95,690\n96,710\n97,730\n98,750\n100,800\n102,850\n",
-    )
-    write_file("s/speeds.csv", "rating,kmh\nV,240\nW,270\nY,300\n(Y),300\n")
-    write_file(
-      "s/cars.csv",
-      car_columns + "gt front,170,100,700,2,18,82,100\ngt rear,190,110,700,2,18,82,100\n",
-    )
-    write_file("s/tires.csv", gt_tires)
-    write_file("s/wheels.csv", gt_wheels)
-    scene()
-  })
-}
-
-const gt_front = "'245/40R19 94Y' '8.5Jx19 ET35'"
-const gt_rear = "'275/35R19 96Y' '9.5Jx19 ET42'"
-
 fn run_sets(options: Str, front: Str = gt_front, rear: Str = gt_rear) -> CommandResult {
   run_command("sets {front} {rear} --studio s --front 'gt front' --rear 'gt rear' {options}")
 }
 
 test "sets ranks the catalog's matched sets" with scenarios {
-  with_gt_studio(() => {
+  with_studio(gt_studio, () => {
     expect run_sets("") == printed("""
       2 sets for gt front and gt rear, rated at least 94Y and 96Y, with changes in millimeters
         #  axle   tire              wheel         height  inner edge  outer edge  rake  catalog names
@@ -905,8 +821,7 @@ test "sets ranks the catalog's matched sets" with scenarios {
 }
 
 test "a larger --rake finds more sets, and --top lists the best" with scenarios {
-  with_gt_studio(() => {
-    write_file("s/tires.csv", "{gt_tires}\nShow A,255/30R21\n")
+  with_studio(Studio { ..gt_studio, tires: gt_studio.tires + ["Show A,255/30R21"] }, () => {
     expect run_sets("--rake 5.25 --top 2") == printed("""
       The best 2 of 5 sets for gt front and gt rear, rated at least 94Y and 96Y, with changes in millimeters
         #  axle   tire              wheel         height  inner edge  outer edge   rake  catalog names
@@ -922,12 +837,13 @@ test "a larger --rake finds more sets, and --top lists the best" with scenarios 
 
 test "with --rim, the rear keeps its step, and its diameter's unjudged tires are counted"
     with scenarios {
-  with_gt_studio(() => {
-    write_file(
-      "s/tires.csv",
-      "{gt_tires}\nShow A,255/30R21\nShow B,255/35R19\nSport I,285/25R21 98Y\n",
-    )
-    write_file("s/wheels.csv", "{gt_wheels}\nBlade 1,10Jx21 ET45\n")
+  studio = Studio {
+    ..gt_studio,
+    tires: gt_studio.tires + ["Show A,255/30R21", "Show B,255/35R19", "Sport I,285/25R21 98Y"],
+    wheels: gt_studio.wheels + ["Blade 1,10Jx21 ET45"],
+  }
+
+  with_studio(studio, () => {
     expect run_sets("--rim 20", rear: "'275/30R20 97Y' '9.5Jx20 ET45'") == printed("""
       2 sets for gt front and gt rear, rated at least 94Y and 97Y, with changes in millimeters
         #  axle   tire              wheel         height  inner edge  outer edge   rake  catalog names
@@ -942,8 +858,7 @@ test "with --rim, the rear keeps its step, and its diameter's unjudged tires are
 }
 
 test "the current sizes are a set when one axle needs a stronger tire" with scenarios {
-  with_gt_studio(() => {
-    write_file("s/tires.csv", "{gt_tires}\nHeavy B,275/35R19 102Y\n")
+  with_studio(Studio { ..gt_studio, tires: gt_studio.tires + ["Heavy B,275/35R19 102Y"] }, () => {
     expect run_sets("--rear-load 100 --rim 19") == printed("""
       1 set for gt front and gt rear, rated at least 94Y and 100Y, with changes in millimeters
         #  axle   tire            wheel         height  inner edge  outer edge  rake  catalog names
@@ -954,12 +869,14 @@ test "the current sizes are a set when one axle needs a stronger tire" with scen
 }
 
 test "the current tire sizes are a set when new wheels alone would make them fit" with scenarios {
-  with_tool(() => {
-    write_file(
-      "s/cars.csv",
-      car_columns + "coupe,170,85,700,2,18,82,100\ncoupe rear,190,115,700,2,18,82,100\n",
-    )
-    write_catalog(["Sport 19,245/40R19 98Y"], ["Blade,8.5Jx19 ET40", "Mesh,8.5Jx19 ET35"])
+  studio = Studio {
+    ..coupe_studio,
+    cars: ["coupe,170,85,700,2,18,82,100", "coupe rear,190,115,700,2,18,82,100"],
+    tires: ["Sport 19,245/40R19 98Y"],
+    wheels: ["Blade,8.5Jx19 ET40", "Mesh,8.5Jx19 ET35"],
+  }
+
+  with_studio(studio, () => {
     expect run_command("sets {stock} {stock} --studio s --front coupe --rear 'coupe rear'")
       == printed("""
         1 set for coupe and coupe rear, rated at least 98Y and 98Y, with changes in millimeters
@@ -971,7 +888,7 @@ test "the current tire sizes are a set when new wheels alone would make them fit
 }
 
 test "each axle shows the first tire that meets its own ratings" with scenarios {
-  with_gt_studio(() => {
+  with_studio(gt_studio, () => {
     expect run_sets("--speed v --rear-load 96", rear: gt_front) == printed("""
       3 sets for gt front and gt rear, rated at least 94V and 96V, with changes in millimeters
         #  axle   tire           wheel         height  inner edge  outer edge   rake  catalog names
@@ -986,14 +903,14 @@ test "each axle shows the first tire that meets its own ratings" with scenarios 
 }
 
 test "sets exits with 1 if there are none" with scenarios {
-  with_gt_studio(() => {
+  with_studio(gt_studio, () => {
     expect run_sets("--rim 20 --rake 1.499")
       == printed("No sets for gt front and gt rear, rated at least 94Y and 96Y.", exit_code: 1)
   })
 }
 
 test "--rake may have any number of decimals, and is never rounded up" with scenarios {
-  with_gt_studio(() => {
+  with_studio(gt_studio, () => {
     // The only set changes the rake by 1.5 mm.
     expect run_sets("--rim 20 --rake {each("1.5", "1.50001")}").exit_code == 0
     expect run_sets("--rim 20 --rake {each("1.49999", "0")}").exit_code == 1
@@ -1002,7 +919,7 @@ test "--rake may have any number of decimals, and is never rounded up" with scen
 }
 
 test "sets names the option that would give a missing rating" with scenarios {
-  with_gt_studio(() => {
+  with_studio(gt_studio, () => {
     unmarked = "275/35R19 '9.5Jx19 ET42'"
     reason = "is needed: the current tire's marking has no ratings"
     expect run_sets("--speed Y", rear: unmarked) == refused("--rear-load {reason}")
@@ -1012,7 +929,7 @@ test "sets names the option that would give a missing rating" with scenarios {
 }
 
 test "sets refuses bad input as suggest does" with scenarios {
-  with_gt_studio(() => {
+  with_studio(gt_studio, () => {
     expect run_sets("", rear: "'275/35R19 96Y' '9.5Jx20 ET45'")
       == refused("275/35R19 96Y can't go on 9.5Jx20 ET45: it needs a rim of 19 inches, not 20")
     expect run_sets("--front-load 99") == refused(`"99": the required rating isn't in loads.csv`)
@@ -1027,14 +944,23 @@ test "sets refuses bad input as suggest does" with scenarios {
 test "a file that's replaced while sets runs gives the answer of one version" with scenarios {
   (fits, cramped) = ("170,100,700,2,18,82,100", "100,100,700,2,18,82,100")
   (file, first, second) = each(
-    ("s/cars.csv", "{car_columns}a,{fits}\nb,{cramped}\n", "{car_columns}a,{cramped}\nb,{fits}\n"),
+    (
+      "s/cars.csv",
+      "{car_columns}\na,{fits}\nb,{cramped}\n",
+      "{car_columns}\na,{cramped}\nb,{fits}\n",
+    ),
     ("s/loads.csv", "rating,kg\n95,1\n100,1\n98,1\n", "rating,kg\n98,1\n100,1\n95,1\n"),
     ("s/speeds.csv", "rating,kmh\nH,1\nY,1\nV,1\n", "rating,kmh\nV,1\nY,1\nH,1\n"),
   )
 
-  with_tool(() => {
-    write_file("s/cars.csv", "{car_columns}a,{fits}\nb,{fits}\n")
-    write_catalog(["Sport 20,245/35R20 100Y"], ["Turbine,8.5Jx20 ET35"])
+  studio = Studio {
+    ..coupe_studio,
+    cars: ["a,{fits}", "b,{fits}"],
+    tires: ["Sport 20,245/35R20 100Y"],
+    wheels: ["Turbine,8.5Jx20 ET35"],
+  }
+
+  with_studio(studio, () => {
     operands = "'245/40R19 95H' '8.5Jx19 ET35' '245/40R19 98V' '8.5Jx19 ET35'"
     command = "sets {operands} --studio s --front a --rear b"
     expect run_command(command).exit_code == 0
@@ -1062,9 +988,7 @@ test "a file that's replaced while sets runs gives the answer of one version" wi
 
 test "sets prints what a plain model does" (drawn: SetsJob) with scenarios {
   job = each(drawn, drawn.roomy(), drawn.stocked_with_each_offset())
-  with_tool(() => {
-    write_studio(job.front)
-    write_file("s/cars.csv", car_columns + job.rear.car_row("b") + job.front.car_row("a"))
+  with_studio(job.studio(), () => {
     operands = "{job.front.operands()} {job.rear.operands()}"
     outcome = run_command("sets {operands} --studio s --front a --rear b{job.options()}")
     (lines, expected) = (outcome.stdout.lines(), job.listing())
@@ -1078,21 +1002,8 @@ test "sets prints what a plain model does" (drawn: SetsJob) with scenarios {
   })
 }
 
-// Runs a test's commands on a studio that lists a trailer tire before a truck tire of its size.
-fn with_truck_studio(scene: fn()) {
-  with_tool(() => {
-    write_file("s/loads.csv", "rating,kg\n95,690\n98,750\n100,800\n120,1400\n124,1600\n")
-    write_file("s/speeds.csv", "rating,kmh\nM,130\nN,140\nR,170\nW,270\nY,300\n")
-    write_catalog(["Hauler,ST235/80R16 124N", "Road,LT235/80R16 120R"], ["Steel,7Jx16 ET0"])
-    scene()
-  })
-}
-
-const truck = "'LT235/85R16 120N' '7Jx16 ET0'"
-const for_truck = "--studio s --car truck"
-
 test "suggest doesn't offer a trailer tire for a truck" with scenarios {
-  with_truck_studio(() => {
+  with_studio(truck_studio, () => {
     expect run_command("suggest {truck} {for_truck}") == printed("""
       1 alternative for truck, rated at least 120N, with changes in millimeters
         #  tire              wheel      height  inner edge  outer edge  catalog names
@@ -1102,7 +1013,7 @@ test "suggest doesn't offer a trailer tire for a truck" with scenarios {
 }
 
 test "in a set, a trailer tire doesn't hide the truck tire of its size" with scenarios {
-  with_truck_studio(() => {
+  with_studio(truck_studio, () => {
     expect run_command("sets {truck} {truck} --studio s --front truck --rear truck") == printed("""
       1 set for truck and truck, rated at least 120N and 120N, with changes in millimeters
         #  axle   tire              wheel      height  inner edge  outer edge  rake  catalog names
@@ -1113,7 +1024,7 @@ test "in a set, a trailer tire doesn't hide the truck tire of its size" with sce
 }
 
 test "each axle of a set goes by its own current tire's letters" with scenarios {
-  with_truck_studio(() => {
+  with_studio(truck_studio, () => {
     trailer = "'ST235/85R16 120N' '7Jx16 ET0'"
     for (operands, front, rear) in [
       ("{truck} {trailer}", "LT235/80R16 120R", "ST235/80R16 124N"),
@@ -1127,7 +1038,7 @@ test "each axle of a set goes by its own current tire's letters" with scenarios 
 }
 
 test "compare rejects a trailer tire for a truck" with scenarios {
-  with_truck_studio(() => {
+  with_studio(truck_studio, () => {
     expect run_command("compare {truck} 'ST235/80R16 124M' '7Jx16 ET0' {for_truck}") == printed(
       """
         In millimeters, with edges measured from the center of the hub's face
@@ -1153,7 +1064,7 @@ test "compare rejects a trailer tire for a truck" with scenarios {
 
 test "a temporary spare is compare's last reason, and is only judged given a studio"
     with scenarios {
-  with_truck_studio(() => {
+  with_studio(truck_studio, () => {
     operands = "{truck} T235/80R16 '7Jx16 ET40'"
     (exit_code, lines) = verdict("{operands} {for_truck}")
     expect exit_code == 1
@@ -1168,12 +1079,14 @@ test "a temporary spare is compare's last reason, and is only judged given a stu
 }
 
 test "a trailer may have a trailer tire or a truck tire, but not a temporary spare" with scenarios {
-  with_truck_studio(() => {
-    write_file("s/cars.csv", car_columns + "trailer,150,175,830,4,15,55,90\n")
-    write_catalog(
-      ["Spare,T195/95R16 120M", "Hauler,ST235/80R16 124N", "Road,LT235/80R16 120R"],
-      ["Narrow,6Jx16 ET0"],
-    )
+  studio = Studio {
+    ..truck_studio,
+    cars: ["trailer,150,175,830,4,15,55,90"],
+    tires: ["Spare,T195/95R16 120M", "Hauler,ST235/80R16 124N", "Road,LT235/80R16 120R"],
+    wheels: ["Narrow,6Jx16 ET0"],
+  }
+
+  with_studio(studio, () => {
     expect run_command("suggest 'ST235/85R16 120M' '6Jx16 ET0' --studio s --car trailer")
       == printed("""
         2 alternatives for trailer, rated at least 120M, with changes in millimeters
@@ -1185,8 +1098,13 @@ test "a trailer may have a trailer tire or a truck tire, but not a temporary spa
 }
 
 test "the note on unjudged ratings counts a trailer tire like any other" with scenarios {
-  with_truck_studio(() => {
-    write_catalog(["Unmarked,ST235/80R16", "Hauler,ST235/80R16 124N"], ["Steel,7Jx16 ET0"])
+  studio = Studio {
+    ..truck_studio,
+    tires: ["Unmarked,ST235/80R16", "Hauler,ST235/80R16 124N"],
+    wheels: ["Steel,7Jx16 ET0"],
+  }
+
+  with_studio(studio, () => {
     expect run_command("suggest {truck} {for_truck}") == printed(
       """
         No alternatives for truck, rated at least 120N.

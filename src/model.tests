@@ -1,5 +1,6 @@
 // A plain model of compare, suggest and sets, for main.tests. It follows README.md and NOTES.md,
 // works in whole micrometers, and calls none of the program's code.
+import ./studios { Studio }
 
 // The choices are close together, so that many pairs fit, tie or only just fail.
 type Pick = Int where 0 <= it <= 2
@@ -69,19 +70,19 @@ fn DrawnCar.limits(self) -> [Int; 7] {
   ]
 }
 
-pub fn Job.files(self) -> List<(Text, Text)> {
-  tire_rows = List.filled_by(@tires.size, at => "t{at},{@tires[at].marking()}\n")
-  wheel_rows = List.filled_by(@wheels.size, at => "w{at},{@wheels[at].code()}\n")
-  [
-    ("loads.csv", "rating,kg\n{loads.map(load => "{load},700\n").join("")}"),
-    ("speeds.csv", "rating,kmh\n{speeds.map(speed => "{speed},200\n").join("")}"),
-    ("tires.csv", "name,marking\n{tire_rows.join("")}"),
-    ("wheels.csv", "name,code\n{wheel_rows.join("")}"),
-  ]
+// The job's car is the coupe, between two that nothing fits.
+pub fn Job.studio(self) -> Studio {
+  Studio {
+    loads: loads.map(load => "{load},700"),
+    speeds: speeds.map(speed => "{speed},200"),
+    cars: ["first,0,0,0,0,1,0,0", @car_row("coupe"), "last,0,0,0,0,1,0,0"],
+    tires: List.filled_by(@tires.size, at => "t{at},{@tires[at].marking()}"),
+    wheels: List.filled_by(@wheels.size, at => "w{at},{@wheels[at].code()}"),
+  }
 }
 
-pub fn Job.car_row(self, name: Str = "coupe") -> Text {
-  "{name},{@car.limits().map(limit => "{limit}").join(",")}\n"
+fn Job.car_row(self, name: Str) -> Text {
+  "{name},{@car.limits().map(limit => "{limit}").join(",")}"
 }
 
 fn Job.wheel(self) -> DrawnWheel {
@@ -284,6 +285,11 @@ pub fn SetsJob.stocked_with_each_offset(self) -> SetsJob {
   (front, rear) = (@front.stocked_with_each_offset(), @rear.stocked_with_each_offset())
   (tires, wheels) = (front.tires + rear.tires, front.wheels + rear.wheels)
   SetsJob { ..self, front: Job { ..front, tires, wheels }, rear }
+}
+
+// The front axle is the car a, and the rear is b.
+pub fn SetsJob.studio(self) -> Studio {
+  Studio { ..@front.studio(), cars: [@rear.car_row("b"), @front.car_row("a")] }
 }
 
 pub fn SetsJob.options(self) -> Text {
