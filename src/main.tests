@@ -1,6 +1,7 @@
 // These tests run the real main on a simulated machine.
 import sim
 import server/scenarios { CommandResult, run_command, write_file }
+import ./marking { Problem }
 import ./model { DrawnSpacer, DrawnTire, DrawnWheel, Job, SetsJob }
 import ./studios {
   Studio, car_columns, coupe_studio, for_coupe, for_truck, gt_front, gt_rear, gt_studio,
@@ -120,10 +121,8 @@ test "decode prints nothing if a marking can't be read" with scenarios {
   with_studio(coupe_studio, () => {
     expect run_command("decode 245/40R19 245/0R19")
       == refused(`"245/0R19": the sidewall has to be a whole percentage, from 1 to 999`)
-    expect run_command("decode 245/40R19 98Y")
-      == refused(`"98Y": ` + marking.Problem.unrecognized.message)
-    expect run_command("decode 8.5Jx19")
-      == refused(`"8.5Jx19": ` + marking.Problem.bad_offset.message)
+    expect run_command("decode 245/40R19 98Y") == refused(`"98Y": ` + Problem.unrecognized.message)
+    expect run_command("decode 8.5Jx19") == refused(`"8.5Jx19": ` + Problem.bad_offset.message)
     expect run_command("decode").exit_code == 2
   })
 }
@@ -632,76 +631,49 @@ test "a mistake in the catalog is reported with its line" with scenarios {
     command = "suggest {stock} {for_coupe}"
     write_file("s/wheels.csv", "name,code\nA,9Jx20 ET42\nB,9Jx20\n")
     expect run_command(command)
-      == refused(`wheels.csv: line 3: "9Jx20": ` + marking.Problem.bad_offset.message)
+      == refused(`wheels.csv: line 3: "9Jx20": ` + Problem.bad_offset.message)
     write_file("s/tires.csv", "name,marking\nA,7.50R16\n")
     expect run_command(command)
-      == refused(`tires.csv: line 2: "7.50R16": ` + marking.Problem.no_height.message)
+      == refused(`tires.csv: line 2: "7.50R16": ` + Problem.no_height.message)
   })
 }
 
-test "a wheel code with its numbers the wrong way round is refused, and not passed over"
+// Runs decode on a marking, and suggest on a studio whose catalog has it in `place`.
+fn expect_both_refuse(text: Str, problem: Problem, studio: Studio, place: Str) {
+  with_studio(studio, () => {
+    message = "\"{text}\": {problem.message}"
+    expect run_command("decode '{text}'") == refused(message)
+    expect run_command("suggest {stock} {for_coupe}") == refused("{place}: {message}")
+  })
+}
+
+test "a tire marking that's probably in another notation is refused, and not guessed at"
     with scenarios {
-  with_studio(coupe_studio, () => {
-    unclear = marking.Problem.wider_than_diameter.message
-    write_file("s/wheels.csv", "name,code\nTurbine,9x20J ET42\n")
-    expect run_command("suggest {stock} {for_coupe}")
-      == refused(`wheels.csv: line 2: "9x20J ET42": ` + unclear)
-    expect run_command("decode '8.5x19J ET35'") == refused(`"8.5x19J ET35": ` + unclear)
-  })
+  (size, problem) = each(
+    ("245/640R18", Problem.unclear_sidewall),  // A racing size gives the height in millimeters.
+    ("245/680R20", Problem.unclear_sidewall),
+    ("31/10R15", Problem.bad_width),          // This is in inches.
+    ("24/64-18", Problem.bad_width),          // This is in centimeters.
+    ("17x9 -12", Problem.unclear_dash),       // This is a wheel whose offset has no ET.
+    ("12x16.5-10", Problem.wider_than_tall),  // These end in a ply rating, and not in a rim.
+    ("7.50x16-6", Problem.wider_than_tall),
+    ("9.00x20-8", Problem.wider_than_tall),
+    ("12.4x28-8", Problem.wider_than_tall),
+  )
+
+  text = "{size}{each("", " 98Y")}"
+  earlier = coupe_studio.tires.first_items(each(0, 5))
+  studio = Studio { ..coupe_studio, tires: earlier + ["Odd,{text}"] }
+  expect_both_refuse(text, problem, studio, "tires.csv: line {earlier.size + 2}")
 }
 
-test "a wheel that would be wider than its diameter is refused, even with its letter first"
+expect Problem.unclear_dash.message.contains("offset with ET")
+
+test "a wheel code with its numbers the wrong way round is refused, wherever its letter is"
     with scenarios {
-  with_studio(coupe_studio, () => {
-    reason = marking.Problem.wider_than_diameter.message
-    expect run_command("decode '19Jx8.5 ET35'") == refused(`"19Jx8.5 ET35": ` + reason)
-    write_file("s/wheels.csv", "name,code\nTurbine,20Jx9 ET42\n")
-    expect run_command("suggest {stock} {for_coupe}")
-      == refused(`wheels.csv: line 2: "20Jx9 ET42": ` + reason)
-  })
-}
-
-test "a racing size is refused, and not taken for a tire that's meters tall" with scenarios {
-  with_studio(coupe_studio, () => {
-    reason = marking.Problem.unclear_sidewall.message
-    write_file("s/tires.csv", "name,marking\nSlick,245/680R20 98Y\n")
-    expect run_command("suggest {stock} {for_coupe}")
-      == refused(`tires.csv: line 2: "245/680R20 98Y": ` + reason)
-    expect run_command("decode 245/640R18") == refused(`"245/640R18": ` + reason)
-  })
-}
-
-test "a size in inches or centimeters is refused, and not read as millimeters" with scenarios {
-  with_studio(coupe_studio, () => {
-    reason = marking.Problem.bad_width.message
-    expect run_command("decode 31/10R15") == refused(`"31/10R15": ` + reason)
-    write_file("s/tires.csv", "name,marking\n{coupe_studio.tires.join("\n")}\nSlick,24/64-18 98Y\n")
-    expect run_command("suggest {stock} {for_coupe}")
-      == refused(`tires.csv: line 7: "24/64-18 98Y": ` + reason)
-  })
-}
-
-test "a wheel whose offset has no ET is refused, and not taken for a tire" with scenarios {
-  with_studio(coupe_studio, () => {
-    reason = marking.Problem.unclear_dash.message
-    expect reason.contains("offset with ET")
-    expect run_command("decode '17x9 -12'") == refused(`"17x9 -12": ` + reason)
-    write_file("s/tires.csv", "name,marking\nMisfiled,17x9 -12\n")
-    expect run_command("suggest {stock} {for_coupe}")
-      == refused(`tires.csv: line 2: "17x9 -12": ` + reason)
-  })
-}
-
-test "a size that ends in a ply rating is refused, and that isn't taken for its rim"
-    with scenarios {
-  with_studio(coupe_studio, () => {
-    size = each("12x16.5-10", "7.50x16-6", "9.00x20-8", "12.4x28-8")
-    decoded = run_command("decode {size}")
-    expect decoded.exit_code == 2 and decoded.stdout == "" and decoded.stderr.contains(size)
-    write_file("s/tires.csv", "name,marking\nLoader,{size} 98Y\n")
-    listed = run_command("suggest {stock} {for_coupe}")
-    expect listed.exit_code == 2 and listed.stderr.contains("tires.csv: line 2: \"{size} 98Y\"")
-  })
+  code = each("8.5x19J ET35", "9x20J ET42", "19Jx8.5 ET35", "20Jx9 ET42")
+  studio = Studio { ..coupe_studio, wheels: ["Odd,{code}"] }
+  expect_both_refuse(code, :wider_than_diameter, studio, "wheels.csv: line 2")
 }
 
 test "a file without its header is refused, and isn't taken for an empty one" with scenarios {
@@ -749,11 +721,11 @@ test "compare and suggest name the marking that they can't read" with scenarios 
   with_studio(coupe_studio, () => {
     command = each("suggest", "compare {stock}")
     expect run_command("{command} 185R14 '6Jx14 ET35' {for_coupe}")
-      == refused(`"185R14": ` + marking.Problem.no_height.message)
+      == refused(`"185R14": ` + Problem.no_height.message)
     expect run_command("{command} 245/40R19 '8.5x19 ET35' {for_coupe}")
-      == refused(`"8.5x19 ET35": ` + marking.Problem.wider_than_diameter.message)
+      == refused(`"8.5x19 ET35": ` + Problem.wider_than_diameter.message)
     expect run_command("{command} '8.5Jx19 ET35' 245/40R19 {for_coupe}")
-      == refused(`"8.5Jx19 ET35": ` + marking.Problem.not_a_tire.message)
+      == refused(`"8.5Jx19 ET35": ` + Problem.not_a_tire.message)
   })
 }
 
