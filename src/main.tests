@@ -1,103 +1,30 @@
-// These tests run the real main on a simulated machine.
+// The tests in commands/ use these helpers to run the real main on a simulated machine.
 import sim
 import server/scenarios { CommandResult, run_command, write_file }
 import ./marking { Problem }
-import ./model { DrawnSpacer, DrawnTire, DrawnWheel, Job, SetsJob }
-import ./studios {
+import ./commands/model { DrawnSpacer, Job, SetsJob }
+import ./commands/studios {
   Studio, car_columns, coupe_studio, for_coupe, for_truck, gt_front, gt_rear, gt_studio,
   heavy_studio, stock, truck, truck_studio,
 }
 
 // Runs a test's commands on a machine that has the studio's files in the folder s.
-fn with_studio(contents: Studio, scene: fn()) {
+pub fn with_studio(contents: Studio, scene: fn()) {
   files = contents.files()
   scenarios.run(main, autostart: false, files: files.map(file => (file.0[..], file.1.bytes)), scene)
 }
 
-fn printed(text: Str, exit_code: u8 = 0) -> CommandResult {
+pub fn printed(text: Str, exit_code: u8 = 0) -> CommandResult {
   CommandResult { exit_code, stdout: "{text}\n" }
 }
 
-fn refused(message: Str) -> CommandResult {
+pub fn refused(message: Str) -> CommandResult {
   CommandResult { exit_code: 2, stderr: "stance: {message}\n" }
 }
 
-test "decode prints a metric tire's dimensions" with scenarios {
-  with_studio(coupe_studio, () => {
-    expect run_command("decode '245/40r19 98y'") == printed("""
-      Tire 245/40R19 98Y
-        width           245.0 mm
-        sidewall        98.0 mm (40% of the width)
-        rim diameter    482.6 mm (19 in)
-        overall height  678.6 mm
-        load index      98
-        speed symbol    Y
-      """)
-  })
-}
-
-test "decode prints an inch-based tire's dimensions" with scenarios {
-  with_studio(coupe_studio, () => {
-    expect run_command("decode 31X10.50R15LT") == printed("""
-      Tire 31x10.50R15LT
-        width           266.7 mm
-        sidewall        203.2 mm (76.19% of the width)
-        rim diameter    381.0 mm (15 in)
-        overall height  787.4 mm
-        ratings         not marked
-      """)
-  })
-}
-
-test "decode prints each wheel's dimensions" with scenarios {
-  with_studio(coupe_studio, () => {
-    expect run_command("decode '8.5Jx19 ET35' '15x8 ET-19'") == printed("""
-      Wheel 8.5Jx19 ET35
-        width         215.9 mm (8.5 in)
-        rim diameter  482.6 mm (19 in)
-        offset        35.0 mm
-
-      Wheel 15x8 ET-19
-        width         203.2 mm (8 in)
-        rim diameter  381.0 mm (15 in)
-        offset        -19.0 mm
-      """)
-  })
-}
-
-test "decode still reads the markings that are nearest to being refused" with scenarios {
-  with_studio(coupe_studio, () => {
-    expect run_command("decode 60/100-14 18x9.50-8 '15Jx15 ET0'") == printed("""
-      Tire 60/100-14
-        width           60.0 mm
-        sidewall        60.0 mm (100% of the width)
-        rim diameter    355.6 mm (14 in)
-        overall height  475.6 mm
-        ratings         not marked
-
-      Tire 18x9.50-8
-        width           241.3 mm
-        sidewall        127.0 mm (52.63% of the width)
-        rim diameter    203.2 mm (8 in)
-        overall height  457.2 mm
-        ratings         not marked
-
-      Wheel 15Jx15 ET0
-        width         381.0 mm (15 in)
-        rim diameter  381.0 mm (15 in)
-        offset        0.0 mm
-      """)
-  })
-}
-
-test "decode looks up ratings in the studio's tables" with scenarios {
-  with_studio(coupe_studio, () => {
-    expect run_command("decode '245/40R19 100/97(Y)' --studio s").stdout.lines()[5..] == [
-      "  load index      100 (800 kg)",
-      "  load in pairs   97 (not in the table)",
-      "  speed symbol    (Y) (300 km/h)",
-    ]
-  })
+// Splits a printed row, whose cells are at least two spaces apart.
+pub fn cells(line: Str) -> List<Text> {
+  line.split_text("  ").filter(cell => not cell.is_blank()).map(cell => Text(cell.trim()))
 }
 
 test "a mistake in a rating table is reported with its line" with scenarios {
@@ -140,66 +67,6 @@ test "a damaged marking is read or refused, and never panics" (
   _ = describe(damaged, none) catch _ { "" }
 }
 
-test "compare prints how far each edge moves" with scenarios {
-  with_studio(coupe_studio, () => {
-    expect run_command("compare {stock} '255/35R20 99Y' '9Jx20 ET42'") == printed("""
-      In millimeters, with edges measured from the center of the hub's face
-                          now           new           change
-        overall height    678.6         686.5         +7.9
-        sidewall          98.0          89.3          -8.8
-        tire width        245.0         255.0         +10.0
-        rim width         215.9         228.6         +12.7
-        tire, inner edge  157.5 inward  169.5 inward  12.0 inward
-        tire, outer edge  87.5 outward  85.5 outward  2.0 inward
-        rim, inner edge   143.0 inward  156.3 inward  13.4 inward
-        rim, outer edge   73.0 outward  72.3 outward  0.7 inward
-        tire, top edge    339.3 up      343.3 up      4.0 up
-      """)
-  })
-}
-
-test "compare refuses a tire on a wheel of another diameter" with scenarios {
-  with_studio(coupe_studio, () => {
-    mismatch = "33x12.50R16.5 '9Jx16 ET0'"
-    expect run_command(each("compare {stock} {mismatch}", "compare {mismatch} {stock}"))
-      == refused("33x12.50R16.5 can't go on 9Jx16 ET0: it needs a rim of 16.5 inches, not 16")
-  })
-}
-
-// Returns the exit code, and the lines that follow the table.
-fn verdict(arguments: Str) -> (Int, List<Text>) {
-  outcome = run_command("compare {arguments}")
-  (outcome.exit_code, outcome.stdout.lines()[12..].map(line => Text(line)))
-}
-
-test "compare names each limit that's broken" with scenarios {
-  with_studio(coupe_studio, () => {
-    expect verdict("{stock} '255/35R20 99Y' '9Jx20 ET42.5' {for_coupe}")
-      == (0, ["This is within the limits for coupe."])
-    expect verdict("{stock} '255/35R20 99Y' '9Jx20 ET42.51' {for_coupe}")
-      == (1, ["This is outside the limits for coupe", "  it reaches 0.01 mm too far inward"])
-    expect verdict("{stock} '275/55R17 99Y' '8Jx17 ET20' {for_coupe}").1[1..] == [
-      "  it reaches 17.5 mm too far outward",
-      "  it's 34.3 mm too tall for the opening",
-      "  the height changes by 55.7 mm, which is over 2%",
-      "  the rim's diameter is under 18 inches",
-      "  the rim's width is under 82% of the tire's",
-    ]
-
-    expect verdict("{stock} '245/40R19 98Y' '10Jx19 ET35' {for_coupe}").1[1..]
-      == ["  the rim's width is over 100% of the tire's"]
-  })
-}
-
-test "compare needs a car that the studio has" with scenarios {
-  with_studio(coupe_studio, () => {
-    command = "compare {stock} {stock} --studio s"
-    expect run_command(command) == refused("--car is needed: it picks one of the studio's limits")
-    expect run_command("{command} --car van")
-      == refused(`"van": not in cars.csv, which has: coupe, truck`)
-  })
-}
-
 test "a mistake in a car's limits is reported with its line" with scenarios {
   (row, message) = each(
     ("coupe,1,1,1,1,1,1,1", `"coupe": this car is already in the table`),
@@ -210,39 +77,6 @@ test "a mistake in a car's limits is reported with its line" with scenarios {
   with_studio(Studio { ..coupe_studio, cars: coupe_studio.cars + [Text(row)] }, () => {
     expect run_command("compare {stock} {stock} {for_coupe}")
       == refused("cars.csv: line 4: {message}")
-  })
-}
-
-test "compare holds the new tire to the current one's ratings, or to those that are named"
-    with scenarios {
-  with_studio(coupe_studio, () => {
-    for (marked, options, reasons) in [
-      ("100(Y)", "", ""),
-      ("95V", "", "the load index 95 is below 98; the speed symbol V is below Y"),
-      ("95V", "--load 95 --speed h", ""),
-      ("98Y", "--load 100", "the load index 98 is below 100"),
-      ("98W", "--speed T", "the speed symbol W isn't in the table"),
-      ("", "", "the tire has no load index or speed symbol"),
-    ] {
-      (code, lines) = verdict("{stock} '245/40R19 {marked}' '8.5Jx19 ET35' {for_coupe} {options}")
-      expect lines[1..].map(line => Text(line.trim())).join("; ") == reasons
-      expect code == if reasons.is_empty() { 0 } else { 1 }
-    }
-  })
-}
-
-test "the required ratings have to be known" with scenarios {
-  with_studio(coupe_studio, () => {
-    command = "compare 245/40ZR19 '8.5Jx19 ET35' {stock} {for_coupe}"
-    expect run_command(command)
-      == refused("--load is needed: the current tire's marking has no ratings")
-    expect run_command("{command} --load 98")
-      == refused("--speed is needed: the current tire's marking has no ratings")
-    expect run_command("{command} --load 98 --speed Z")
-      == refused(`"Z": the required rating isn't in speeds.csv`)
-    expect run_command("{command} --load 98 --speed Y").exit_code == 0
-    expect run_command("compare {stock} {stock} {each("--car coupe", "--load 98", "--speed Y")}")
-      == refused("--studio is needed: it has the limits for --car, --load and --speed")
   })
 }
 
@@ -340,11 +174,6 @@ test "the current size is counted and obeys --rim and --top, when the current ti
         3  245/40R19 98Y     8.5Jx19 ET30  0       5.0 outward  5.0 outward  Sport 19 on Deep 19
       """)
   })
-}
-
-// Splits a printed row, whose cells are at least two spaces apart.
-fn cells(line: Str) -> List<Text> {
-  line.split_text("  ").filter(cell => not cell.is_blank()).map(cell => Text(cell.trim()))
 }
 
 test "suggest prints the rim's edges where the rim is wider than its tire" with scenarios {
@@ -758,23 +587,6 @@ test "suggest prints what a plain model does" (drawn: Job, offered: DrawnSpacer)
   })
 }
 
-test "compare judges a pair as a plain model does" (job: Job, tire: DrawnTire, drawn: DrawnWheel)
-    with scenarios {
-  with_studio(job.studio(), () => {
-    wheel = DrawnWheel { ..drawn, rim: tire.rim }
-    operands = "{job.operands()} '{tire.marking()}' '{wheel.code()}'"
-    outcome = run_command("compare {operands} {for_coupe}{job.rating_options()}")
-    lines = outcome.stdout.lines()
-    expect lines[6..10].map(line => Text(cells(line)[3])) == job.printed_moves(tire, wheel)
-    if job.fits(tire, wheel) {
-      expect outcome.exit_code == 0 and lines[12..] == ["This is within the limits for coupe."]
-    } else {
-      expect outcome.exit_code == 1 and lines[12] == "This is outside the limits for coupe"
-      expect lines.size > 13
-    }
-  })
-}
-
 fn run_sets(options: Str, front: Str = gt_front, rear: Str = gt_rear) -> CommandResult {
   run_command("sets {front} {rear} --studio s --front 'gt front' --rear 'gt rear' {options}")
 }
@@ -1006,47 +818,6 @@ test "each axle of a set goes by its own current tire's letters" with scenarios 
       lines = output.lines()
       expect lines.size == 4 and cells(lines[2])[2] == front and cells(lines[3])[1] == rear
     }
-  })
-}
-
-test "compare rejects a trailer tire for a truck" with scenarios {
-  with_studio(truck_studio, () => {
-    expect run_command("compare {truck} 'ST235/80R16 124M' '7Jx16 ET0' {for_truck}") == printed(
-      """
-        In millimeters, with edges measured from the center of the hub's face
-                            now            new            change
-          overall height    805.9          782.4          -23.5
-          sidewall          199.8          188.0          -11.8
-          tire width        235.0          235.0          0
-          rim width         177.8          177.8          0
-          tire, inner edge  117.5 inward   117.5 inward   0
-          tire, outer edge  117.5 outward  117.5 outward  0
-          rim, inner edge   88.9 inward    88.9 inward    0
-          rim, outer edge   88.9 outward   88.9 outward   0
-          tire, top edge    403.0 up       391.2 up       11.8 down
-
-        This is outside the limits for truck
-          the speed symbol M is below N
-          the tire is for trailers only
-        """,
-      exit_code: 1,
-    )
-  })
-}
-
-test "a temporary spare is compare's last reason, and is only judged given a studio"
-    with scenarios {
-  with_studio(truck_studio, () => {
-    operands = "{truck} T235/80R16 '7Jx16 ET40'"
-    (exit_code, lines) = verdict("{operands} {for_truck}")
-    expect exit_code == 1
-    expect lines[1..] == [
-      "  it reaches 7.5 mm too far inward",
-      "  the tire has no load index or speed symbol",
-      "  the tire is a temporary spare",
-    ]
-
-    expect run_command("compare {operands}").exit_code == 0
   })
 }
 

@@ -1,5 +1,5 @@
-// A plain model of compare, suggest and sets, for main.tests. It follows README.md and NOTES.md,
-// works in whole micrometers, and calls none of the program's code.
+// A plain model of compare, suggest and sets. It follows README.md and NOTES.md, works in whole
+// micrometers, and calls none of the program's code.
 import ./studios { Studio }
 
 // The choices are close together, so that many pairs fit, tie or only just fail.
