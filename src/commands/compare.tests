@@ -2,7 +2,7 @@
 import server/scenarios { run_command }
 import /src/main { cells, printed, refused, with_studio }
 import ./model { DrawnTire, DrawnWheel, Job }
-import ./studios { coupe_studio, for_coupe, for_truck, stock, truck, truck_studio }
+import ./studios { coupe_studio, for_coupe, for_truck, mixed_studio, stock, truck, truck_studio }
 
 // Returns the exit code, and the lines that follow the table.
 fn verdict(arguments: Str) -> (Int, List<Text>) {
@@ -52,6 +52,27 @@ test "compare names each limit that's broken" with scenarios {
 
     expect verdict("{stock} '245/40R19 98Y' '10Jx19 ET35' {for_coupe}").1[1..]
       == ["  the rim's width is over 100% of the tire's"]
+  })
+}
+
+test "compare prints its table and its verdict for a pair that just reaches a limit"
+    with scenarios {
+  with_studio(mixed_studio, () => {
+    expect run_command("compare {stock} '255/35R20 100Y' '9Jx20 ET42.5' {for_coupe}") == printed("""
+      In millimeters, with edges measured from the center of the hub's face
+                          now           new           change
+        overall height    678.6         686.5         +7.9
+        sidewall          98.0          89.3          -8.8
+        tire width        245.0         255.0         +10.0
+        rim width         215.9         228.6         +12.7
+        tire, inner edge  157.5 inward  170.0 inward  12.5 inward
+        tire, outer edge  87.5 outward  85.0 outward  2.5 inward
+        rim, inner edge   143.0 inward  156.8 inward  13.9 inward
+        rim, outer edge   73.0 outward  71.8 outward  1.2 inward
+        tire, top edge    339.3 up      343.3 up      4.0 up
+
+      This is within the limits for coupe.
+      """)
   })
 }
 
@@ -116,6 +137,34 @@ test "compare rejects a trailer tire for a truck" with scenarios {
         This is outside the limits for truck
           the speed symbol M is below N
           the tire is for trailers only
+        """,
+      exit_code: 1,
+    )
+  })
+}
+
+test "compare gives every reason against a spare, with its kind last" with scenarios {
+  with_studio(mixed_studio, () => {
+    expect run_command("compare {stock} 'T135/80D17 103M' '4Bx17 ET40' {for_coupe}") == printed(
+      """
+        In millimeters, with edges measured from the center of the hub's face
+                            now           new           change
+          overall height    678.6         647.8         -30.8
+          sidewall          98.0          108.0         +10.0
+          tire width        245.0         135.0         -110.0
+          rim width         215.9         101.6         -114.3
+          tire, inner edge  157.5 inward  107.5 inward  50.0 outward
+          tire, outer edge  87.5 outward  27.5 outward  60.0 inward
+          rim, inner edge   143.0 inward  90.8 inward   52.2 outward
+          rim, outer edge   73.0 outward  10.8 outward  62.2 inward
+          tire, top edge    339.3 up      323.9 up      15.4 down
+
+        This is outside the limits for coupe
+          the height changes by 30.8 mm, which is over 2%
+          the rim's diameter is under 18 inches
+          the rim's width is under 82% of the tire's
+          the speed symbol M is below Y
+          the tire is a temporary spare
         """,
       exit_code: 1,
     )

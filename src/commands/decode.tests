@@ -1,7 +1,7 @@
 // What decode prints. markings.tests has the markings that it refuses.
 import server/scenarios { run_command }
 import /src/main { printed, with_studio }
-import ./studios { coupe_studio }
+import ./studios { coupe_studio, mixed_studio }
 
 test "decode prints a metric tire's dimensions" with scenarios {
   with_studio(coupe_studio, () => {
@@ -78,5 +78,28 @@ test "decode looks up ratings in the studio's tables" with scenarios {
       "  load in pairs   97 (not in the table)",
       "  speed symbol    (Y) (300 km/h)",
     ]
+  })
+}
+
+test "decode reads a tire that's as wide as it's tall, and looks up both of a truck's loads"
+    with scenarios {
+  with_studio(mixed_studio, () => {
+    expect run_command("decode 12x12-6 'LT245/75R16 120/116S' --studio s") == printed("""
+      Tire 12x12-6
+        width           304.8 mm
+        sidewall        76.2 mm (25% of the width)
+        rim diameter    152.4 mm (6 in)
+        overall height  304.8 mm
+        ratings         not marked
+
+      Tire LT245/75R16 120/116S
+        width           245.0 mm
+        sidewall        183.8 mm (75% of the width)
+        rim diameter    406.4 mm (16 in)
+        overall height  773.9 mm
+        load index      120 (1400 kg)
+        load in pairs   116 (not in the table)
+        speed symbol    S (180 km/h)
+      """)
   })
 }

@@ -2,7 +2,9 @@
 import server/scenarios { CommandResult, run_command }
 import /src/main { cells, printed, refused, with_studio }
 import ./model { SetsJob }
-import ./studios { Studio, coupe_studio, gt_front, gt_rear, gt_studio, stock, truck, truck_studio }
+import ./studios {
+  Studio, coupe_studio, gt_front, gt_rear, gt_studio, mixed_studio, stock, truck, truck_studio,
+}
 
 fn run_sets(options: Str, front: Str = gt_front, rear: Str = gt_rear) -> CommandResult {
   run_command("sets {front} {rear} --studio s --front 'gt front' --rear 'gt rear' {options}")
@@ -39,6 +41,30 @@ test "a larger --rake finds more sets, and --top lists the best" with scenarios 
            rear   275/30R20 97Y     9.5Jx20 ET45  -2.1    3.0 inward  3.0 inward         Sport F on Turbine 4
 
       Left out 1 tire whose ratings aren't marked or aren't in the tables, such as 255/30R21.
+      """)
+  })
+}
+
+test "sets counts every set, however many --top leaves off" with scenarios {
+  studio = Studio {
+    ..mixed_studio,
+    cars: ["roomy,180,110,720,4,18,82,100"],
+    tires: [
+      "A,245/45R18 98Y", "B,245/43R19 98Y", "C,245/42R19 98Y", "D,245/41R19 98Y", "E,245/39R19 98Y",
+      "F,245/37R20 98Y", "G,245/36R20 98Y", "H,245/35R20 98Y",
+    ],
+    wheels: ["Mesh 18,8.5Jx18 ET35", "Mesh 19,8.5Jx19 ET35", "Mesh 20,8.5Jx20 ET35"],
+  }
+
+  with_studio(studio, () => {
+    command = "sets {stock} {stock} --studio s --front roomy --rear roomy --rake 10 --top 2"
+    expect run_command(command) == printed("""
+      The best 2 of 26 sets for roomy and roomy, rated at least 98Y and 98Y, with changes in millimeters
+        #  axle   tire           wheel         height  inner edge  outer edge  rake  catalog names
+        1  front  245/35R20 98Y  8.5Jx20 ET35  +0.9    0           0           0     H on Mesh 20
+           rear   245/35R20 98Y  8.5Jx20 ET35  +0.9    0           0                 H on Mesh 20
+        2  front  245/36R20 98Y  8.5Jx20 ET35  +5.8    0           0           -2.5  G on Mesh 20
+           rear   245/35R20 98Y  8.5Jx20 ET35  +0.9    0           0                 H on Mesh 20
       """)
   })
 }
@@ -144,6 +170,25 @@ test "each axle of a set goes by its own current tire's letters" with scenarios 
   })
 }
 
+test "only the axle that has a trailer tire gets one, and neither gets a spare" with scenarios {
+  studio = Studio {
+    ..mixed_studio,
+    cars: ["truck,150,175,830,3,15,65,90"],
+    tires: ["Spare,T235/80R16 124N", "Hauler,ST235/80R16 124N", "Road,LT235/80R16 120R"],
+    wheels: ["Steel,7Jx16 ET0"],
+  }
+
+  with_studio(studio, () => {
+    command = "sets {truck} 'ST235/85R16 120N' '7Jx16 ET0' --studio s --front truck --rear truck"
+    expect run_command(command) == printed("""
+      1 set for truck and truck, rated at least 120N and 120N, with changes in millimeters
+        #  axle   tire              wheel      height  inner edge  outer edge  rake  catalog names
+        1  front  LT235/80R16 120R  7Jx16 ET0  -23.5   0           0           0     Road on Steel
+           rear   ST235/80R16 124N  7Jx16 ET0  -23.5   0           0                 Hauler on Steel
+      """)
+  })
+}
+
 test "sets names the option that would give a missing rating" with scenarios {
   with_studio(gt_studio, () => {
     unmarked = "275/35R19 '9.5Jx19 ET42'"
@@ -163,6 +208,26 @@ test "sets refuses bad input as suggest does" with scenarios {
       == refused(`"van": not in cars.csv, which has: gt front, gt rear`)
     outcome = run_sets(each("--rake -1", "--rake wide", "--top 0", "--rim 0", "--load 94"))
     expect outcome.exit_code == 2 and outcome.stdout == ""
+  })
+}
+
+test "sets reports the front's unknown rating before the rear's unknown car" with scenarios {
+  studio = Studio {
+    ..mixed_studio,
+    tires: ["Sport 20,245/35R20 98Y"],
+    wheels: ["Turbine,8.5Jx20 ET35"],
+  }
+
+  with_studio(studio, () => {
+    command = "sets {stock} {stock} --studio s --front coupe --rear van --front-load 99"
+    expect run_command(command) == refused(`"99": the required rating isn't in loads.csv`)
+  })
+}
+
+test "sets reports the front's unknown car before a mistake in the tables" with scenarios {
+  with_studio(Studio { ..mixed_studio, loads: ["98,heavy"] }, () => {
+    expect run_command("sets {stock} {stock} --studio s --front van --rear coupe")
+      == refused(`"van": not in cars.csv, which has: coupe`)
   })
 }
 

@@ -1,7 +1,7 @@
 // What --spacer changes in suggest's list.
 import server/scenarios { run_command }
 import /src/main { cells, printed, with_studio }
-import ./studios { Studio, coupe_studio, for_coupe, stock }
+import ./studios { Studio, coupe_studio, for_coupe, mixed_studio, stock }
 
 test "--spacer changes the edges, the limits and the order" with scenarios {
   studio = Studio {
@@ -140,6 +140,24 @@ test "a row doesn't name a spacer that its pair would stick out on" with scenari
         #  tire           wheel                          height  inner edge   outer edge   catalog names
         1  245/35R20 98Y  8.5Jx20 ET42.5 + 10 mm spacer  +0.9    2.5 outward  2.5 outward  Sport on Blade
         2  255/35R20 98Y  8.5Jx20 ET42.5                 +7.9    12.5 inward  2.5 inward   Wide on Blade
+      """)
+  })
+}
+
+test "each wheel goes on whichever way it fits, and is left out if it fits neither" with scenarios {
+  studio = Studio {
+    ..mixed_studio,
+    cars: ["coupe,180,92.5,700,2,18,82,100"],
+    tires: ["Tourer 20,255/35R20 100Y"],
+    wheels: ["Turbine,9Jx20 ET42", "Blade,9Jx20 ET45", "Dish,9Jx20 ET34"],
+  }
+
+  with_studio(studio, () => {
+    expect run_command("suggest {stock} {for_coupe} --spacer 10") == printed("""
+      2 alternatives for coupe, rated at least 98Y, with changes in millimeters
+        #  tire            wheel                      height  inner edge   outer edge   catalog names
+        1  255/35R20 100Y  9Jx20 ET45 + 10 mm spacer  +7.9    5.0 inward   5.0 outward  Tourer 20 on Blade
+        2  255/35R20 100Y  9Jx20 ET42                 +7.9    12.0 inward  2.0 inward   Tourer 20 on Turbine
       """)
   })
 }

@@ -70,6 +70,14 @@ pub const truck_studio = Studio {
   wheels: ["Steel,7Jx16 ET0"],
 }
 
+// The tables have ratings for cars, trucks and spares alike, and the coupe is the only car.
+pub const mixed_studio = Studio {
+  ..coupe_studio,
+  loads: ["95,690", "98,750", "100,800", "103,875", "120,1400", "124,1600"],
+  speeds: ["M,130", "N,140", "R,170", "S,180", "W,270", "Y,300"],
+  cars: ["coupe,170,100,700,2,18,82,100"],
+}
+
 pub const gt_front = "'245/40R19 94Y' '8.5Jx19 ET35'"
 pub const gt_rear = "'275/35R19 96Y' '9.5Jx19 ET42'"
 

@@ -3,7 +3,8 @@ import server/scenarios { run_command }
 import /src/main { cells, printed, refused, with_studio }
 import ./model { DrawnSpacer, Job }
 import ./studios {
-  Studio, coupe_studio, for_coupe, for_truck, heavy_studio, stock, truck, truck_studio,
+  Studio, coupe_studio, for_coupe, for_truck, heavy_studio, mixed_studio, stock, truck,
+  truck_studio,
 }
 
 test "suggest ranks the catalog's alternatives" with scenarios {
@@ -203,6 +204,27 @@ test "with --rim, suggest only counts the tires of that diameter as left out" wi
     ]
     expect run_command("suggest {stock} {for_coupe} --rim 19")
       == printed("No alternatives for coupe, rated at least 98Y.", exit_code: 1)
+  })
+}
+
+test "with --rim, a list of wide rims is followed by the note on that diameter's tires"
+    with scenarios {
+  studio = Studio {
+    ..mixed_studio,
+    cars: ["stretched,180,110,700,2,18,82,120"],
+    tires: ["Show 21,255/30R21", "Sport 20,245/35R20 98Y", "Winter 20,255/35R20 100H"],
+    wheels: ["Widest,11Jx20 ET32", "Wide,10Jx20 ET38", "Mesh,8.5Jx19 ET30"],
+  }
+
+  with_studio(studio, () => {
+    expect run_command("suggest {stock} --studio s --car stretched --rim 20") == printed("""
+      2 alternatives for stretched, rated at least 98Y, with changes in millimeters
+        #  tire           wheel        height  inner edge   outer edge    catalog names
+        1  245/35R20 98Y  10Jx20 ET38  +0.9    7.5 inward   1.5 outward   Sport 20 on Wide
+        2  245/35R20 98Y  11Jx20 ET32  +0.9    14.2 inward  20.2 outward  Sport 20 on Widest
+
+      Left out 1 tire whose ratings aren't marked or aren't in the tables, such as 255/35R20 100H.
+      """)
   })
 }
 
