@@ -125,11 +125,24 @@ test "memory grows with the catalog and the list, and not with the number of alt
   expect found.total == tire_count * wheel_count and found.best.size == min(top, found.total)
 }
 
-// The model draws from sizes near the current one, so that many pairs fit and many only just fail.
-type Pick = Int where 0 <= it <= 3
-data DrawnTire { width: Pick, height: Pick, rim: Pick, load: Pick, speed: Pick }
-data DrawnWheel { width: Pick, rim: Pick, offset: Pick }
-type Few<T> = List<T> where it.size <= 20
+// commands/model.tests varies the car, the current pair and the options, on catalogs of up to eight
+// tires and eight wheels. This model fixes those, to check what that one can't: catalogs of up to
+// 20 of each, whose list is cut down many times in a search, every row of a long list, and tires
+// whose load index isn't in the table.
+//
+// It draws from sizes near the coupe's, so that many pairs fit and many only just fail.
+type OneOfFour = Int where 0 <= it <= 3
+
+data NearbyTire {
+  width: OneOfFour,
+  height: OneOfFour,
+  rim: OneOfFour,
+  load: OneOfFour,
+  speed: OneOfFour,
+}
+
+data NearbyWheel { width: OneOfFour, rim: OneOfFour, offset: OneOfFour }
+type UpToTwenty<T> = List<T> where it.size <= 20
 
 const widths = [245, 255, 235, 275]
 const rim_halves = [38, 40, 36, 39]  // in half inches
@@ -138,10 +151,10 @@ const offsets = [35, 42, 23, 48]
 const loads: [Str; 4] = ["98", "100", "95", "101"]
 const speeds: [Str; 4] = ["H", "V", "U", "Y"]
 
-fn percent_of(tire: DrawnTire) -> Int { [40, 35, 45, 38][tire.rim] + [0, 1, -1, -3][tire.height] }
+fn percent_of(tire: NearbyTire) -> Int { [40, 35, 45, 38][tire.rim] + [0, 1, -1, -3][tire.height] }
 
 // Works in whole micrometers from the drawn numbers, and calls none of the program's code.
-fn model(drawn_tires: [DrawnTire], drawn_wheels: [DrawnWheel]) -> List<(Int, Int)> {
+fn coupe_model(drawn_tires: [NearbyTire], drawn_wheels: [NearbyWheel]) -> List<(Int, Int)> {
   var rows = List<(Int, Int, Int, Int, Int)>()
   for tire_at, tire in drawn_tires {
     for wheel_at, wheel in drawn_wheels {
@@ -177,9 +190,9 @@ fn model(drawn_tires: [DrawnTire], drawn_wheels: [DrawnWheel]) -> List<(Int, Int
   rows.sorted().map(row => (row.3, row.4))
 }
 
-test "the search agrees with a plain model" (
-  drawn_tires: Few<DrawnTire>,
-  drawn_wheels: Few<DrawnWheel>,
+test "on longer catalogs, the search for the coupe agrees with a plain model" (
+  drawn_tires: UpToTwenty<NearbyTire>,
+  drawn_wheels: UpToTwenty<NearbyWheel>,
   top: Rows,
 ) {
   markings = drawn_tires.map(tire => {
@@ -192,7 +205,7 @@ test "the search agrees with a plain model" (
     "{width}Jx{rim} ET{offsets[wheel.offset]}"
   })
 
-  expected = model(drawn_tires, drawn_wheels)
+  expected = coupe_model(drawn_tires, drawn_wheels)
   expect search(markings, codes) == expected
 
   found = best_alternatives(catalog_of(markings, codes), Query { brief: coupe_brief() }, top)
