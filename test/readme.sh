@@ -20,6 +20,7 @@ test -s sets
 sed -n 's|^    \(tmp/main .*\)|\1|p' README.md > commands
 sh -e commands > out
 diff - out <<END
+$(cat listing spaced sets)
 Tire 245/40R19 98Y
   width           245.0 mm
   sidewall        98.0 mm (40% of the width)
@@ -52,18 +53,18 @@ In millimeters, with edges measured from the center of the hub's face
   tire, top edge    339.3 up      343.3 up      4.0 up
 
 This is within the limits for coupe.
-$(cat listing spaced sets)
 END
 
-# Each marking in README.md's table is read as the kind that its row names.
-sed -n '/^## Markings/,/^## The studio/p' README.md | grep '^|.*`' > rows
-while IFS='|' read -r _ kind examples _; do
+# Each marking in README.md's table is read as the notation that its row names.
+sed -n '/^## Markings/,/^These are refused/p' README.md | grep '^|.*`' > rows
+test -s rows
+while IFS='|' read -r _ notation examples _; do
   echo "$examples" | grep -o '`[^`]*`' | tr -d '`' > markings
   while read -r marking; do
     tmp/main decode "$marking" > out
-    case "$kind:$(head -n 1 out)" in
+    case "$notation:$(head -n 1 out)" in
       *" tire :Tire "* | " Wheel :Wheel "*) ;;
-      *) echo "$marking is listed under$kind, but was read as: $(cat out)"; exit 1 ;;
+      *) echo "$marking is listed under$notation, but was read as: $(cat out)"; exit 1 ;;
     esac
   done < markings
 done < rows
