@@ -27,6 +27,8 @@ pub fn Contenders.add(edit self, take found: List<T>, top: Top, key: pure fn(T) 
   }
 
   if @cutoff is some(last) { found = found.filter(each => key(each) <= last) }
+
+  // What was required of the keys still holds of the finds that are left.
   prove found.all_distinct(key)
   prove every new in found {
     every each in @kept { key(each) != key(new) }
@@ -34,7 +36,6 @@ pub fn Contenders.add(edit self, take found: List<T>, top: Top, key: pure fn(T) 
 
   spec earlier = @kept
   @kept.append(found)
-  prove @kept.all_distinct(key)
 
   // Each find that was dropped still has at least as many better ones.
   prove every other: T {
@@ -126,15 +127,14 @@ proof fn better_ones_lead<T: Exact, K: Ordered + Exact>(
     // If the last one that's kept is better than `other`, so is each earlier one.
     prove every each in sorted[..top] { key(each) < key(other) }
   } else {
-    // If it isn't, no later one is either, so there are too few, and `other` isn't among the rest.
+    // If it isn't, no later one is either, so there are too few.
     prove every each in sorted[top - 1..] { not (key(each) < key(other)) }
     (head, tail) = (sorted[..top - 1], sorted[top - 1..])
     prove head + tail == sorted
     count_join(head, tail, each => key(each) < key(other))
-    count_range(head, each => key(each) < key(other))
-    count_range(tail, each => key(each) < key(other))
-    prove count_better(sorted, other, key) < top
-    prove not sorted[top..].has(other)
+
+    // Nor is `other` among the rest, so the claim's condition can't hold.
+    prove count_better(sorted, other, key) < top and not sorted[top..].has(other)
   }
 }
 

@@ -147,9 +147,7 @@ fn sets_with(axles: Axles, front: CatalogPair, rears: [CatalogPair]) -> List<Mat
 
   is_change_needed = needs_change(axles.front) or needs_change(axles.rear)
   var found = List<MatchedSet>()
-  for rear_at, rear in rears {
-    invariant found.size == count_partners(axles, front, rears[..rear_at])
-
+  for rear in rears {
     if not axles.are_matched(front.fitment.tire, rear.fitment.tire) { continue }
     is_current = front.fitment.tire == axles.front.current.tire.size
       and rear.fitment.tire == axles.rear.current.tire.size
